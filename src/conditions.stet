@@ -1,0 +1,52 @@
+// Decides whether a fan may blow the outside air through a bin.
+
+pub type Quantity = Decimal(2)
+
+// A value outside these ranges can only come from a broken sensor or a typing mistake.
+pub type Celsius = Quantity where -100 <= it <= 100
+pub type Percent = Quantity where 0 <= it <= 100
+pub type Cooling = Quantity where 0 < it <= 200
+
+// Times are on the monotonic clock, so setting the date can't make a reading fresh again.
+pub data Air { temperature: Celsius, humidity: Percent, expires: MonotonicTime }
+pub data Grain { temperature: Celsius, expires: MonotonicTime }
+
+pub data Limits { max_humidity: Percent, min_cooling: Cooling }
+
+// Why a fan shouldn't run.
+pub table Objection | message: LogLine {
+  no_weather        | "there's no weather reading"
+  stale_weather     | "the weather reading has expired"
+  no_grain          | "there's no grain reading"
+  stale_grain       | "the grain reading has expired"
+  too_humid         | "the air is too humid"
+  too_warm          | "the air isn't cool enough"
+}
+
+// The rule in the farmer's words, for claims.
+pub spec fn qualifies(limits: Limits, outside: Air?, inside: Grain?, now: MonotonicTime) -> Bool {
+  outside is some(air)
+    and inside is some(grain)
+    and now < air.expires
+    and now < grain.expires
+    and air.humidity <= limits.max_humidity
+    and air.temperature + limits.min_cooling <= grain.temperature
+}
+
+// Returns none if the fan should run.
+pub fn Limits.objection(self, outside: Air?, inside: Grain?, now: MonotonicTime) -> Objection? {
+  claim (result is none) == qualifies(self, outside, inside, now)
+
+  // Whatever the limits are, a fan is never approved that would warm the grain.
+  claim if result is none {
+    outside is some(air) and inside is some(grain) and air.temperature < grain.temperature
+  }
+
+  air = outside else return :no_weather
+  if now >= air.expires { return :stale_weather }
+  grain = inside else return :no_grain
+  if now >= grain.expires { return :stale_grain }
+  if air.humidity > @max_humidity { return :too_humid }
+  if grain.temperature - air.temperature < @min_cooling { return :too_warm }
+  none
+}
