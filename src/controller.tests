@@ -1,0 +1,70 @@
+import ./conditions { Celsius, Percent }
+
+const rules = Rules { limits: Limits { max_humidity: 70, min_cooling: 5 } }
+const max_age = 5m
+
+// Times in these tests count from when the worker began.
+fn at(elapsed: Duration) -> MonotonicTime { MonotonicTime.distant_past() + 24h + elapsed }
+
+fn new_controller() -> Controller { Controller.new(rules) }
+
+// The air is at 10 °C.
+fn Controller.weather(edit self, time: Duration, humidity: Percent = 50) -> List<Event> {
+  @hear_weather(Air { temperature: 10, humidity, expires: at(time + max_age) }, at(time))
+}
+
+fn Controller.poll(edit self, time: Duration, bins: [(Str, Celsius)]) -> List<Event> {
+  var statuses = Map<Text, BinStatus>()
+  for (id, temperature) in bins {
+    statuses[id] = BinStatus { grain: Grain { temperature, expires: at(time + max_age) } }
+  }
+
+  @hear_bins(Report { bins: statuses, received: at(time) })
+}
+
+fn event(bin: Str, change: Change) -> Event { Event { bin, change } }
+
+// ## The queue
+
+test "a fan joins the queue once, when both of its readings qualify" {
+  var fans = new_controller()
+  expect fans.poll(0s, [("north", 20), ("south", 12)]).is_empty()
+  expect fans.weather(1s) == [event("north", :queued)]
+  expect fans.poll(2s, [("north", 20), ("south", 12)]).is_empty()
+  expect fans.bins["north"].fan == :queued(at(1s))
+}
+
+fn with_north_queued() -> Controller {
+  var fans = new_controller()
+  _ = fans.weather(0s)
+  _ = fans.poll(0s, [("north", 20)])
+  fans
+}
+
+test "a queued start is canceled when it stops qualifying" {
+  var fans = with_north_queued()
+  expect fans.weather(1s, humidity: 90) == [event("north", :canceled(:too_humid))]
+  expect fans.weather(2s) == [event("north", :queued)]
+  expect fans.poll(3s, [("north", 14)]) == [event("north", :canceled(:too_warm))]
+}
+
+test "a queued start is canceled when either reading expires" {
+  var fans = with_north_queued()
+  _ = fans.weather(1m)
+  expect fans.review(at(5m - 1ms)).is_empty()
+  expect fans.review(at(5m)) == [event("north", :canceled(:stale_grain))]
+  expect fans.poll(330s, [("north", 20)]) == [event("north", :queued)]
+  expect fans.review(at(6m)) == [event("north", :canceled(:stale_weather))]
+}
+
+test "a reading that comes too late doesn't save a start's place" {
+  var fans = with_north_queued()
+  _ = fans.weather(4m)
+  expect fans.poll(6m, [("north", 20)])
+    == [event("north", :canceled(:stale_grain)), event("north", :queued)]
+}
+
+test "a queued start is canceled when its bin is no longer reported" {
+  var fans = with_north_queued()
+  expect fans.poll(1s, []) == [event("north", :canceled(:no_grain))]
+}
