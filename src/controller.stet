@@ -1,12 +1,26 @@
 // Decides when each fan starts and stops. It's given the readings and the time, and calls no server
 // itself.
-import ./conditions { Air, Grain, Limits, Objection, qualifies }
+//
+// Every order has a deadline, after which the bin service won't carry it out. A fan that was
+// ordered to start is taken to have started as late as that, whatever the reply was. So a lost
+// reply or a late request can't shorten a delay.
+import ./conditions { Air, Celsius, Grain, Limits, Objection, qualifies }
 
-pub data Rules { limits: Limits }
+pub type Period = Duration where it > 0s, "has to be more than zero"
 
-pub type Fan = off | queued(since: MonotonicTime)
+// `timeout` is how long the bin service has to carry out an order.
+pub data Rules { limits: Limits, start_delay: Period, timeout: Period }
 
-pub data Bin { grain: Grain? = none, fan: Fan = :off }
+// A fan counts as on unless it's known to be off.
+pub type Fan = off | queued(since: MonotonicTime) | on
+
+pub data Bin {
+  grain: Grain? = none,
+  fan: Fan = :off,
+  started_by: MonotonicTime = MonotonicTime.distant_past(),  // the latest that it may have started
+}
+
+pub data Order { bin: Text, is_start: Bool, deadline: MonotonicTime }
 
 // What the bin service said about one bin, and about all of them.
 pub data BinStatus { grain: Grain? }
@@ -20,9 +34,25 @@ pub type Controller {
   pub readonly rules: Rules,
   pub readonly air: Air? = none,
   pub readonly bins: Map<Text, Bin> = Map(),
+  pub readonly started_by: MonotonicTime,  // the latest that any fan may have started
 }
+  claim every _, bin in @bins { bin.started_by <= @started_by }
 
-pub fn Controller.new(rules: Rules) -> Controller { Controller { rules } }
+  // No start is ever forgotten.
+  claim every method { @started_by >= old @started_by and @rules == old @rules }
+  claim every method {
+    every id, was in old @bins {
+      @bins.get(id) is some(bin) and bin.started_by >= was.started_by
+    }
+  }
+
+// An earlier run may have ordered a start just before it ended, so the first start waits as if one
+// had been ordered now.
+pub fn Controller.new(rules: Rules, now: MonotonicTime) -> Controller {
+  claim result.started_by == now + rules.timeout
+
+  Controller { rules, started_by: now + rules.timeout }
+}
 
 // ## The queue
 
@@ -43,7 +73,7 @@ fn Bin.review(edit self, limits: Limits, air: Air?, now: MonotonicTime) -> Chang
 // Queues the fans that qualify, and cancels the starts that no longer do.
 pub fn Controller.review(edit self, now: MonotonicTime) -> List<Event> {
   claim every _, bin in @bins {
-    (bin.fan is :queued(_)) == qualifies(@rules.limits, @air, bin.grain, now)
+    bin.fan is :on or (bin.fan is :queued(_)) == qualifies(@rules.limits, @air, bin.grain, now)
   }
 
   var events = List<Event>()
@@ -72,4 +102,68 @@ pub fn Controller.hear_bins(edit self, report: Report) -> List<Event> {
   for id, edit bin in @bins { bin.grain = report.bins.get(id)?.grain }
 
   events + @review(report.received)
+}
+
+// ## Starts
+
+// A start that could be ordered now. Its readings are good until `expires`.
+data Candidate { bin: Text, since: MonotonicTime, temperature: Celsius, expires: MonotonicTime }
+
+fn Controller.candidate(self, id: Str, bin: Bin, now: MonotonicTime) -> Candidate? {
+  :queued(since) = bin.fan else return none
+  if @rules.limits.objection(@air, bin.grain, now) is not none { return none }
+  air = try @air
+  grain = try bin.grain
+  Candidate {
+    bin: id,
+    since,
+    temperature: grain.temperature,
+    expires: min(air.expires, grain.expires),
+  }
+}
+
+// The fan that has waited longest goes first, and of those that joined together, the one with the
+// warmest grain.
+fn Controller.first_in_queue(self, now: MonotonicTime) -> Candidate? {
+  candidates = @bins.filter_map((id, bin) => @candidate(id, bin, now))
+  candidates.min_by(each => (each.since, -each.temperature.units))
+}
+
+// Returns the start to send now, if there is one. From here on, its fan counts as on.
+pub fn Controller.next_start(edit self, now: MonotonicTime) -> Order? {
+  // **One at a time.** A start comes a full delay after the deadline of every earlier one.
+  claim if result is some(order) {
+    now >= old @started_by + @rules.start_delay and @started_by >= order.deadline
+  }
+
+  // **Good readings.** The fan qualifies now, and the order runs out before its readings do.
+  claim if result is some(order) {
+    (old @bins).get(order.bin) is some(bin)
+      and bin.fan is :queued(_)
+      and qualifies(@rules.limits, @air, bin.grain, now)
+      and @air is some(air)
+      and order.deadline <= air.expires
+      and bin.grain is some(grain)
+      and order.deadline <= grain.expires
+  }
+
+  claim if result is some(order) {
+    order.is_start and @bins[order.bin].fan == :on and @bins[order.bin].started_by >= order.deadline
+  }
+
+  // **No needless wait.** Once the delay is over, a queued fan that qualifies means a start.
+  claim if result is none and now >= old @started_by + @rules.start_delay {
+    every _, bin in old @bins {
+      not (bin.fan is :queued(_) and qualifies(@rules.limits, @air, bin.grain, now))
+    }
+  }
+
+  if now < @started_by + @rules.start_delay { return none }
+  first = try @first_in_queue(now)
+  deadline = min(now + @rules.timeout, first.expires)
+  @started_by = deadline
+  edit bin = @bins[first.bin]
+  bin.fan = :on
+  bin.started_by = deadline
+  Order { bin: first.bin, is_start: true, deadline }
 }

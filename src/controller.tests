@@ -1,12 +1,17 @@
-import ./conditions { Celsius, Percent }
+import ./conditions { Percent }
 
-const rules = Rules { limits: Limits { max_humidity: 70, min_cooling: 5 } }
+const rules = Rules {
+  limits: Limits { max_humidity: 70, min_cooling: 5 },
+  start_delay: 30s,
+  timeout: 5s,
+}
+
 const max_age = 5m
 
 // Times in these tests count from when the worker began.
 fn at(elapsed: Duration) -> MonotonicTime { MonotonicTime.distant_past() + 24h + elapsed }
 
-fn new_controller() -> Controller { Controller.new(rules) }
+fn new_controller() -> Controller { Controller.new(rules, at(0s)) }
 
 // The air is at 10 °C.
 fn Controller.weather(edit self, time: Duration, humidity: Percent = 50) -> List<Event> {
@@ -67,4 +72,39 @@ test "a reading that comes too late doesn't save a start's place" {
 test "a queued start is canceled when its bin is no longer reported" {
   var fans = with_north_queued()
   expect fans.poll(1s, []) == [event("north", :canceled(:no_grain))]
+}
+
+// ## Starts
+
+test "the first start waits in case an earlier run has just ordered one" {
+  var fans = with_north_queued()
+  expect fans.next_start(at(35s - 1ms)) is none
+  expect fans.next_start(at(35s)) == Order { bin: "north", is_start: true, deadline: at(40s) }
+  expect fans.next_start(at(2m)) is none
+}
+
+test "the delay counts from the deadline of the start before" {
+  var fans = with_north_queued()
+  _ = fans.poll(1s, [("north", 20), ("south", 20)])
+  expect fans.next_start(at(1m))?.deadline == at(65s)
+  expect fans.next_start(at(95s - 1ms)) is none
+  expect fans.next_start(at(95s))?.bin == "south"
+}
+
+test "the longest wait goes first, then the warmest grain, then the first reported" {
+  var fans = with_north_queued()
+  _ = fans.poll(1s, [("north", 20), ("east", 25), ("south", 30), ("west", 25)])
+  for turn, id in ["north", "south", "east", "west"] {
+    expect fans.next_start(at(1m * (turn + 1)))?.bin == id
+  }
+}
+
+test "a start isn't ordered on expired readings, even if nothing has reviewed the queue" {
+  var fans = with_north_queued()
+  expect fans.next_start(at(5m)) is none
+}
+
+test "a start can't be carried out after its readings expire" {
+  var fans = with_north_queued()
+  expect fans.next_start(at(5m - 2s))?.deadline == at(5m)
 }
