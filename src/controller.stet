@@ -9,7 +9,7 @@ import ./conditions { Air, Celsius, Grain, Limits, Objection, qualifies }
 pub type Period = Duration where it > 0s, "has to be more than zero"
 
 // `timeout` is how long the bin service has to carry out an order.
-pub data Rules { limits: Limits, start_delay: Period, timeout: Period }
+pub data Rules { limits: Limits, start_delay: Period, min_run: Period, timeout: Period }
 
 // A fan counts as on unless it's known to be off.
 pub type Fan = off | queued(since: MonotonicTime) | on
@@ -18,9 +18,13 @@ pub data Bin {
   grain: Grain? = none,
   fan: Fan = :off,
   started_by: MonotonicTime = MonotonicTime.distant_past(),  // the latest that it may have started
+
+  // The deadline of its last order. It gets no other until then, so orders can't overtake.
+  settled_at: MonotonicTime = MonotonicTime.distant_past(),
 }
 
-pub data Order { bin: Text, is_start: Bool, deadline: MonotonicTime }
+pub data Order { bin: Text, action: Action, deadline: MonotonicTime }
+pub type Action = start | stop(Objection)
 
 // What the bin service said about one bin, and about all of them.
 pub data BinStatus { grain: Grain? }
@@ -111,6 +115,7 @@ data Candidate { bin: Text, since: MonotonicTime, temperature: Celsius, expires:
 
 fn Controller.candidate(self, id: Str, bin: Bin, now: MonotonicTime) -> Candidate? {
   :queued(since) = bin.fan else return none
+  if now < bin.settled_at { return none }
   if @rules.limits.objection(@air, bin.grain, now) is not none { return none }
   air = try @air
   grain = try bin.grain
@@ -148,13 +153,18 @@ pub fn Controller.next_start(edit self, now: MonotonicTime) -> Order? {
   }
 
   claim if result is some(order) {
-    order.is_start and @bins[order.bin].fan == :on and @bins[order.bin].started_by >= order.deadline
+    order.action == :start
+      and now >= (old @bins)[order.bin].settled_at
+      and @bins[order.bin].fan == :on
+      and @bins[order.bin].started_by >= order.deadline
   }
 
   // **No needless wait.** Once the delay is over, a queued fan that qualifies means a start.
   claim if result is none and now >= old @started_by + @rules.start_delay {
     every _, bin in old @bins {
-      not (bin.fan is :queued(_) and qualifies(@rules.limits, @air, bin.grain, now))
+      not (bin.fan is :queued(_)
+        and now >= bin.settled_at
+        and qualifies(@rules.limits, @air, bin.grain, now))
     }
   }
 
@@ -165,5 +175,55 @@ pub fn Controller.next_start(edit self, now: MonotonicTime) -> Order? {
   edit bin = @bins[first.bin]
   bin.fan = :on
   bin.started_by = deadline
-  Order { bin: first.bin, is_start: true, deadline }
+  bin.settled_at = deadline
+  Order { bin: first.bin, action: :start, deadline }
+}
+
+// ## Stops
+
+// The rule for switching off, for claims.
+spec fn should_stop(rules: Rules, air: Air?, bin: Bin, now: MonotonicTime) -> Bool {
+  bin.fan == :on
+    and now >= bin.settled_at
+    and now >= bin.started_by + rules.min_run
+    and not qualifies(rules.limits, air, bin.grain, now)
+}
+
+fn Bin.stop_action(self, rules: Rules, air: Air?, now: MonotonicTime) -> Action? {
+  if @fan is not :on or now < @settled_at { return none }
+  if now < @started_by + rules.min_run { return none }
+  :stop(try rules.limits.objection(air, @grain, now))
+}
+
+// Returns the stops to send now. Each fan counts as on until its stop is confirmed, and is ordered
+// again if the deadline passes first.
+pub fn Controller.due_stops(edit self, now: MonotonicTime) -> List<Order> {
+  // **A full run.** No fan is stopped early, and none is left out that's due.
+  claim every order in result {
+    order.action is not :start
+      and (old @bins).get(order.bin) is some(bin)
+      and should_stop(@rules, @air, bin, now)
+      and order.deadline == now + @rules.timeout
+  }
+
+  claim every id, bin in old @bins {
+    if should_stop(@rules, @air, bin, now) {
+      result.any(order => order.bin == id) and @bins[id].settled_at == now + @rules.timeout
+    }
+  }
+
+  var orders = List<Order>()
+  for id, edit bin in @bins {
+    action = bin.stop_action(@rules, @air, now) else continue
+    bin.settled_at = now + @rules.timeout
+    orders.push(Order { bin: id, action, deadline: bin.settled_at })
+  }
+
+  orders
+}
+
+// Records that the service carried out a stop. That's old news if the fan has had an order since.
+pub fn Controller.confirm_stop(edit self, order: Order) {
+  edit bin = @bins.get(order.bin) else panic("a bin is never forgotten")
+  if bin.fan is :on and bin.settled_at == order.deadline { bin.fan = :off }
 }

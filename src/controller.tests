@@ -3,6 +3,7 @@ import ./conditions { Percent }
 const rules = Rules {
   limits: Limits { max_humidity: 70, min_cooling: 5 },
   start_delay: 30s,
+  min_run: 2m,
   timeout: 5s,
 }
 
@@ -79,7 +80,7 @@ test "a queued start is canceled when its bin is no longer reported" {
 test "the first start waits in case an earlier run has just ordered one" {
   var fans = with_north_queued()
   expect fans.next_start(at(35s - 1ms)) is none
-  expect fans.next_start(at(35s)) == Order { bin: "north", is_start: true, deadline: at(40s) }
+  expect fans.next_start(at(35s)) == Order { bin: "north", action: :start, deadline: at(40s) }
   expect fans.next_start(at(2m)) is none
 }
 
@@ -107,4 +108,55 @@ test "a start isn't ordered on expired readings, even if nothing has reviewed th
 test "a start can't be carried out after its readings expire" {
   var fans = with_north_queued()
   expect fans.next_start(at(5m - 2s))?.deadline == at(5m)
+}
+
+// ## Stops
+
+// The fan may have started as late as 65 s, so its minimum run lasts until 185 s.
+fn with_north_running() -> Controller {
+  var fans = with_north_queued()
+  _ = fans.next_start(at(1m))
+  fans
+}
+
+test "a fan gets its minimum run, counted from its start's deadline" {
+  var fans = with_north_running()
+  _ = fans.weather(61s, humidity: 90)
+  expect fans.due_stops(at(185s - 1ms)).is_empty()
+  expect fans.due_stops(at(185s))
+    == [Order { bin: "north", action: :stop(:too_humid), deadline: at(190s) }]
+}
+
+test "a fan runs through a shower that's over before its minimum run is" {
+  var fans = with_north_running()
+  _ = fans.weather(70s, humidity: 90)
+  _ = fans.weather(3m)
+  expect fans.due_stops(at(4m)).is_empty()
+}
+
+test "a fan is stopped when its readings expire" {
+  var fans = with_north_running()
+  expect fans.due_stops(at(5m - 1ms)).is_empty()
+  expect fans.due_stops(at(5m))[0].action == :stop(:stale_weather)
+}
+
+test "a stop is ordered again at each deadline, until it's confirmed" {
+  var fans = with_north_running()
+  expect fans.due_stops(at(300s)).size == 1
+  expect fans.due_stops(at(304s)).is_empty()
+  fans.confirm_stop(fans.due_stops(at(305s))[0])
+  expect fans.due_stops(at(310s)).is_empty()
+}
+
+test "a fan isn't started again while a stop may still arrive" {
+  var fans = with_north_running()
+  _ = fans.weather(190s, humidity: 90)
+  stop = fans.due_stops(at(190s))[0]
+  fans.confirm_stop(stop)
+  expect fans.weather(191s) == [event("north", :queued)]
+  expect fans.next_start(at(194s)) is none
+  expect fans.next_start(at(195s))?.bin == "north"
+
+  fans.confirm_stop(stop)
+  expect fans.bins["north"].fan == :on
 }
