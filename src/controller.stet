@@ -26,13 +26,13 @@ pub data Bin {
 pub data Order { bin: Text, action: Action, deadline: MonotonicTime }
 pub type Action = start | stop(Objection)
 
-// What the bin service said about one bin, and about all of them.
-pub data BinStatus { grain: Grain? }
-pub data Report { bins: Map<Text, BinStatus>, received: MonotonicTime }
+// What the bin service said, at some moment between `asked` and `received`.
+pub data Report { bins: Map<Text, BinStatus>, asked: MonotonicTime, received: MonotonicTime }
+pub data BinStatus { grain: Grain?, is_fan_on: Bool }
 
 // Something for the farmer's log.
 pub data Event { bin: Text, change: Change }
-pub type Change = queued | canceled(Objection)
+pub type Change = queued | canceled(Objection) | found_on | found_off
 
 pub type Controller {
   pub readonly rules: Rules,
@@ -100,10 +100,36 @@ pub fn Controller.hear_weather(edit self, air: Air, now: MonotonicTime) -> List<
   events + @review(now)
 }
 
+// A bin that the report leaves out has no reading, and its fan may still be running.
+fn Bin.hear(edit self, id: Str, report: Report) -> Change? {
+  @grain = report.bins.get(id)?.grain
+  status = try report.bins.get(id)
+
+  // A report that was asked for while an order was on its way may be from before that order.
+  if report.asked <= @settled_at { return none }
+
+  match (@fan, status.is_fan_on) {
+    (:off | :queued(_), true) => {
+      @fan = :on
+      @started_by = max(@started_by, report.received)
+      :found_on
+    }
+    (:on, false) => {
+      @fan = :off
+      :found_off
+    }
+    else => none
+  }
+}
+
 pub fn Controller.hear_bins(edit self, report: Report) -> List<Event> {
-  events = @review(report.received)
+  var events = @review(report.received)
   for id, _ in report.bins { _ = @bins.get_or_insert(id, Bin {}) }
-  for id, edit bin in @bins { bin.grain = report.bins.get(id)?.grain }
+  for id, edit bin in @bins {
+    change = bin.hear(id, report) else continue
+    @started_by = max(@started_by, bin.started_by)
+    events.push(Event { bin: id, change })
+  }
 
   events + @review(report.received)
 }

@@ -19,13 +19,21 @@ fn Controller.weather(edit self, time: Duration, humidity: Percent = 50) -> List
   @hear_weather(Air { temperature: 10, humidity, expires: at(time + max_age) }, at(time))
 }
 
-fn Controller.poll(edit self, time: Duration, bins: [(Str, Celsius)]) -> List<Event> {
+// A poll that's answered at `time`, and shows the fans in `running` as on.
+fn Controller.poll(
+  edit self,
+  time: Duration,
+  bins: [(Str, Celsius)],
+  running: [Str] = [],
+  took: Duration = 0s,
+) -> List<Event> {
   var statuses = Map<Text, BinStatus>()
   for (id, temperature) in bins {
-    statuses[id] = BinStatus { grain: Grain { temperature, expires: at(time + max_age) } }
+    grain = Grain { temperature, expires: at(time + max_age) }
+    statuses[id] = BinStatus { grain, is_fan_on: running.has(id) }
   }
 
-  @hear_bins(Report { bins: statuses, received: at(time) })
+  @hear_bins(Report { bins: statuses, asked: at(time - took), received: at(time) })
 }
 
 fn event(bin: Str, change: Change) -> Event { Event { bin, change } }
@@ -159,4 +167,38 @@ test "a fan isn't started again while a stop may still arrive" {
 
   fans.confirm_stop(stop)
   expect fans.bins["north"].fan == :on
+}
+
+// ## What the service says of the fans
+
+test "a fan that someone else started delays the next start, and gets its minimum run" {
+  var fans = with_north_queued()
+  expect fans.poll(1m, [("north", 20), ("south", 5)], running: ["south"])
+    == [event("south", :found_on)]
+  expect fans.next_start(at(89s)) is none
+  expect fans.next_start(at(90s))?.bin == "north"
+  expect fans.due_stops(at(179s)).is_empty()
+  expect fans.due_stops(at(180s))[0].bin == "south"
+}
+
+test "a fan that didn't start goes to the back of the queue" {
+  var fans = with_north_running()
+  _ = fans.poll(62s, [("north", 30), ("south", 20)])
+  expect fans.poll(66s, [("north", 30), ("south", 20)])
+    == [event("north", :found_off), event("north", :queued)]
+  expect fans.next_start(at(94s)) is none
+  expect fans.next_start(at(95s))?.bin == "south"
+}
+
+test "a slow report from before a start's deadline doesn't show that it failed" {
+  var fans = with_north_running()
+  expect fans.poll(70s, [("north", 20)], took: 6s).is_empty()
+  expect fans.bins["north"].fan == :on
+}
+
+test "a running fan whose bin is no longer reported is stopped after its minimum run" {
+  var fans = with_north_running()
+  expect fans.poll(70s, []).is_empty()
+  expect fans.due_stops(at(184s)).is_empty()
+  expect fans.due_stops(at(185s))[0].action == :stop(:no_grain)
 }
