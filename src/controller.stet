@@ -5,6 +5,7 @@
 // ordered to start is taken to have started as late as that, whatever the reply was. So a lost
 // reply or a late request can't shorten a delay.
 import ./conditions { Air, Celsius, Grain, Limits, Objection, qualifies }
+import ./service_clock { ServiceClock }
 
 pub type Period = Duration where it > 0s, "has to be more than zero"
 
@@ -26,8 +27,8 @@ pub data Bin {
 pub data Order { bin: Text, action: Action, deadline: MonotonicTime }
 pub type Action = start | stop(Objection)
 
-// What the bin service said, at some moment between `asked` and `received`.
-pub data Report { bins: Map<Text, BinStatus>, asked: MonotonicTime, received: MonotonicTime }
+// The bin service's answer to a poll.
+pub data Report { bins: Map<Text, BinStatus>, clock: ServiceClock }
 pub data BinStatus { grain: Grain?, is_fan_on: Bool }
 
 // Something for the farmer's log.
@@ -106,12 +107,12 @@ fn Bin.hear(edit self, id: Str, report: Report) -> Change? {
   status = try report.bins.get(id)
 
   // A report that was asked for while an order was on its way may be from before that order.
-  if report.asked <= @settled_at { return none }
+  if report.clock.asked <= @settled_at { return none }
 
   match (@fan, status.is_fan_on) {
     (:off | :queued(_), true) => {
       @fan = :on
-      @started_by = max(@started_by, report.received)
+      @started_by = max(@started_by, report.clock.received)
       :found_on
     }
     (:on, false) => {
@@ -123,7 +124,7 @@ fn Bin.hear(edit self, id: Str, report: Report) -> Change? {
 }
 
 pub fn Controller.hear_bins(edit self, report: Report) -> List<Event> {
-  var events = @review(report.received)
+  var events = @review(report.clock.received)
   for id, _ in report.bins { _ = @bins.get_or_insert(id, Bin {}) }
   for id, edit bin in @bins {
     change = bin.hear(id, report) else continue
@@ -131,7 +132,7 @@ pub fn Controller.hear_bins(edit self, report: Report) -> List<Event> {
     events.push(Event { bin: id, change })
   }
 
-  events + @review(report.received)
+  events + @review(report.clock.received)
 }
 
 // ## Starts

@@ -33,7 +33,8 @@ fn Controller.poll(
     statuses[id] = BinStatus { grain, is_fan_on: running.has(id) }
   }
 
-  @hear_bins(Report { bins: statuses, asked: at(time - took), received: at(time) })
+  clock = ServiceClock { shown: Moment.epoch() + time, asked: at(time - took), received: at(time) }
+  @hear_bins(Report { bins: statuses, clock })
 }
 
 fn event(bin: Str, change: Change) -> Event { Event { bin, change } }

@@ -1,0 +1,52 @@
+import time
+
+fn service() -> BinService { at("https://bins.example", 5s, max_age: 10m) }
+
+fn poll_answered_by(bins: Str) -> Report {
+  body = "\{\"clock\":\"2001-01-01T00:00:00Z\",\"bins\":{bins}\}"
+  with Http = web.FakeHttp { replies: [web.reply(200, body)] } { service().poll() }
+}
+
+test "a broken sensor only costs its own bin a reading" {
+  asked = Clock.monotonic()
+  broken = each(
+    `"temperature":null,"age_seconds":null`,
+    `"temperature":-127,"age_seconds":0`,
+    `"temperature":20,"age_seconds":-1`,
+    `"temperature":20`,
+  )
+  report = poll_answered_by(
+    `{"north":{"temperature":18.5,"age_seconds":60,"fan_on":false},"south":{`
+      + broken
+      + `,"fan_on":true}}`
+  )
+  expect report.bins["north"]
+    == BinStatus { grain: Grain { temperature: 18.5, expires: asked + 9m }, is_fan_on: false }
+  expect report.bins["south"] == BinStatus { grain: none, is_fan_on: true }
+}
+
+test "a report is refused unless it says plainly whether each fan is on" {
+  bins = each(`{"north":{}}`, `{"north":{"fan_on":true},"north":{"fan_on":false}}`, "null")
+  expect poll_answered_by(bins) fails error.Error { .. }
+}
+
+fn start_north() {
+  now = Clock.monotonic()
+  shown = time.parse("2001-01-01T00:00:00Z") else panic("that's a time")
+  order = Order { bin: "north", action: :start, deadline: now + 5s }
+  service().send(order, ServiceClock { shown, asked: now - 22s, received: now - 20s })
+}
+
+test "an order's deadline is given by the service's clock" {
+  var http = web.FakeHttp { replies: [web.reply(204)] }
+  with Http = edit http { start_north() }
+  expect http.sent[0].body == `{"bin":"north","on":true,"before":"2001-01-01T00:00:25.000Z"}`.bytes
+}
+
+test "an order that isn't confirmed fails, and isn't sent again" {
+  reply =
+    each(web.SendResult.timed_out, web.reply(202), web.reply(409), web.reply(429), web.reply(503))
+  var http = web.FakeHttp { replies: [reply, web.reply(204)] }
+  with Http = edit http { expect start_north() fails error.Error { .. } }
+  expect http.sent.size == 1
+}
