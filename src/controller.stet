@@ -40,6 +40,7 @@ pub type Controller {
   pub readonly air: Air? = none,
   pub readonly bins: Map<Text, Bin> = Map(),
   pub readonly started_by: MonotonicTime,  // the latest that any fan may have started
+  clock: ServiceClock? = none,
 }
   claim every _, bin in @bins { bin.started_by <= @started_by }
 
@@ -58,6 +59,9 @@ pub fn Controller.new(rules: Rules, now: MonotonicTime) -> Controller {
 
   Controller { rules, started_by: now + rules.timeout }
 }
+
+// The bin service's clock, as of its latest report.
+pub fn Controller.service_clock(self) -> ServiceClock? { @clock }
 
 // ## The queue
 
@@ -125,6 +129,7 @@ fn Bin.hear(edit self, id: Str, report: Report) -> Change? {
 
 pub fn Controller.hear_bins(edit self, report: Report) -> List<Event> {
   var events = @review(report.clock.received)
+  @clock = report.clock
   for id, _ in report.bins { _ = @bins.get_or_insert(id, Bin {}) }
   for id, edit bin in @bins {
     change = bin.hear(id, report) else continue

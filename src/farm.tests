@@ -1,0 +1,83 @@
+// A fake of both services, as README.md describes them. It checks the rules for motors whenever a
+// fan is switched, so every test that uses it checks them too.
+import json { Json }
+import server/scenarios { FakeResponse, PeerRequest, Peers }
+
+pub const start_delay = 10s
+pub const min_run = 1m
+
+pub data FarmBin { temperature: F64, running_since: MonotonicTime? = none }
+
+pub shared type Farm {
+  pub bins: Map<Text, FarmBin> = Map.of_pairs([
+    ("north", FarmBin { temperature: 20.0 }),
+    ("south", FarmBin { temperature: 25.0 }),
+    ("shed", FarmBin { temperature: 12.0 }),
+  ]),
+  pub humidity: F64 = 50.0,  // The air is at 10 °C.
+  pub weather_age_seconds: Int = 0,
+  pub grain_age_seconds: Int = 0,
+  pub starts: List<Text> = [],
+  pub last_start: MonotonicTime = MonotonicTime.distant_past(),
+}
+
+data Current is Json { temperature: F64, humidity: F64, age_seconds: Int }
+data Listing is Json { clock: Moment, bins: Map<Text, ListedBin> }
+data ListedBin is Json { temperature: F64, age_seconds: Int, fan_on: Bool }
+data Switch is Json { bin: Text, on: Bool, before: Moment }
+
+pub Farm is Peers {
+  fn respond(edit self, request: PeerRequest) -> FakeResponse {
+    match (request.peer[..], request.route[..]) {
+      ("weather", ["GET", "current"]) => FakeResponse { body: json.encode(@current()) }
+      ("bins", ["GET", "bins"]) => FakeResponse { body: json.encode(@listing()) }
+      ("bins", ["POST", "switch"]) => {
+        order = json.try_decode<Switch>(request.body) else panic("the order can't be read")
+        FakeResponse { status: @switch(order) }
+      }
+      else => panic("neither service has this route")
+    }
+  }
+}
+
+pub fn Farm.running(self) -> List<Text> {
+  @bins.keys().filter(id => @bins[id].running_since is not none)
+}
+
+// The service's clock is decades behind the worker's.
+fn Farm.clock(self) -> Moment { Moment.epoch() + 1us * Clock.monotonic_micros() }
+
+fn Farm.current(self) -> Current {
+  Current { temperature: 10.0, humidity: @humidity, age_seconds: @weather_age_seconds }
+}
+
+fn Farm.listing(self) -> Listing {
+  var bins = Map<Text, ListedBin>()
+  for id, bin in @bins {
+    fan_on = bin.running_since is not none
+    bins[id] = ListedBin { temperature: bin.temperature, age_seconds: @grain_age_seconds, fan_on }
+  }
+
+  Listing { clock: @clock(), bins }
+}
+
+fn Farm.switch(edit self, order: Switch) -> Int {
+  if @clock() >= order.before { return 409 }
+  now = Clock.monotonic()
+  edit bin = @bins.get(order.bin) else return 404
+  match (bin.running_since, order.on) {
+    (none, true) => {
+      expect now - @last_start >= start_delay
+      @last_start = now
+      @starts.push(order.bin)
+      bin.running_since = now
+    }
+    (some(since), false) => {
+      expect now - since >= min_run
+      bin.running_since = none
+    }
+    else => {}
+  }
+
+  204
+}
