@@ -25,7 +25,12 @@ pub data Bin {
 }
 
 pub data Order { bin: Text, action: Action, deadline: MonotonicTime }
-pub type Action = start | stop(Objection)
+pub type Action = start | stop(Objection) | shut_down
+
+fn Bin.order(edit self, id: Str, action: Action, deadline: MonotonicTime) -> Order {
+  @settled_at = deadline
+  Order { bin: id, action, deadline }
+}
 
 // The bin service's answer to a poll.
 pub data Report { bins: Map<Text, BinStatus>, clock: ServiceClock }
@@ -207,8 +212,7 @@ pub fn Controller.next_start(edit self, now: MonotonicTime) -> Order? {
   edit bin = @bins[first.bin]
   bin.fan = :on
   bin.started_by = deadline
-  bin.settled_at = deadline
-  Order { bin: first.bin, action: :start, deadline }
+  bin.order(first.bin, :start, deadline)
 }
 
 // ## Stops
@@ -247,8 +251,7 @@ pub fn Controller.due_stops(edit self, now: MonotonicTime) -> List<Order> {
   var orders = List<Order>()
   for id, edit bin in @bins {
     action = bin.stop_action(@rules, @air, now) else continue
-    bin.settled_at = now + @rules.timeout
-    orders.push(Order { bin: id, action, deadline: bin.settled_at })
+    orders.push(bin.order(id, action, deadline: now + @rules.timeout))
   }
 
   orders
@@ -258,4 +261,33 @@ pub fn Controller.due_stops(edit self, now: MonotonicTime) -> List<Order> {
 pub fn Controller.confirm_stop(edit self, order: Order) {
   edit bin = @bins.get(order.bin) else panic("a bin is never forgotten")
   if bin.fan is :on and bin.settled_at == order.deadline { bin.fan = :off }
+}
+
+// ## Shutdown
+
+// Like `due_stops`, for every fan, however long it has run. A fan whose start may still arrive has
+// to wait, or that start could undo its stop.
+pub fn Controller.shutdown_stops(edit self, now: MonotonicTime) -> List<Order> {
+  claim every order in result {
+    order.action == :shut_down and (old @bins).get(order.bin) is some(bin) and now >= bin.settled_at
+  }
+
+  claim every id, bin in old @bins {
+    if bin.fan == :on and now >= bin.settled_at { result.any(order => order.bin == id) }
+  }
+
+  var orders = List<Order>()
+  for id, edit bin in @bins {
+    if bin.fan is :on and now >= bin.settled_at {
+      orders.push(bin.order(id, :shut_down, deadline: now + @rules.timeout))
+    }
+  }
+
+  orders
+}
+
+// The bins whose fans may be running, or none if the service has never said what bins it has.
+pub fn Controller.maybe_running(self) -> List<Text>? {
+  if @clock is none { return none }
+  @bins.keys().filter(id => @bins[id].fan is :on)
 }

@@ -203,3 +203,15 @@ test "a running fan whose bin is no longer reported is stopped after its minimum
   expect fans.due_stops(at(184s)).is_empty()
   expect fans.due_stops(at(185s))[0].action == :stop(:no_grain)
 }
+
+// ## Shutdown
+
+test "a shutdown stops a fan as soon as its start can't arrive" {
+  var fans = with_north_running()
+  expect fans.shutdown_stops(at(64s)).is_empty()
+  stops = fans.shutdown_stops(at(65s))
+  expect stops == [Order { bin: "north", action: :shut_down, deadline: at(70s) }]
+  expect fans.maybe_running() == ["north"]
+  fans.confirm_stop(stops[0])
+  expect fans.maybe_running() == []
+}

@@ -17,6 +17,7 @@ pub shared type Farm {
   pub humidity: F64 = 50.0,  // The air is at 10 °C.
   pub weather_age_seconds: Int = 0,
   pub grain_age_seconds: Int = 0,
+  pub is_shutting_down: Bool = false,
   pub starts: List<Text> = [],
   pub last_start: MonotonicTime = MonotonicTime.distant_past(),
 }
@@ -42,6 +43,11 @@ pub Farm is Peers {
 
 pub fn Farm.running(self) -> List<Text> {
   @bins.keys().filter(id => @bins[id].running_since is not none)
+}
+
+pub fn Farm.switch_on_by_hand(edit self, id: Str) {
+  @last_start = Clock.monotonic()
+  @bins[id].running_since = @last_start
 }
 
 // The service's clock is decades behind the worker's.
@@ -73,7 +79,7 @@ fn Farm.switch(edit self, order: Switch) -> Int {
       bin.running_since = now
     }
     (some(since), false) => {
-      expect now - since >= min_run
+      expect now - since >= min_run or @is_shutting_down
       bin.running_since = none
     }
     else => {}

@@ -43,6 +43,7 @@ fn main() -> u8 {
   configured = configure(options) catch e { return io.report(2, "aerate: {e}") }
 
   // The worker logs each failed call itself.
-  with Http = client.new_pool(quiet: true) { configured.run() }
-  0
+  with Http = client.new_pool(quiet: true) {
+    if configured.run() { 0 } else { 1 }
+  }
 }

@@ -1,5 +1,6 @@
 // Connects the controller to the two services and the clock. Each poll, the starts and the stops
 // have a task of their own, so a call that hangs holds up none of the others.
+import sockets
 import tasks
 import ./bin_service { BinService }
 import ./controller { Controller, Event, Order, Rules }
@@ -16,20 +17,39 @@ shared port Fans = Controller {
   due_stops,
   confirm_stop,
   service_clock,
+  shutdown_stops,
+  maybe_running,
 }
 
 pub data Worker { weather: Weather, bins: BinService, rules: Rules, poll_interval: Duration }
 
-// Runs the fans until it's canceled.
-pub fn Worker.run(self) {
+// Runs the fans until a signal asks it to stop, and then switches them off. Returns whether they're
+// known to be off.
+pub fn Worker.run(self) -> Bool {
+  // There's time for an order that's on its way to run out, and then for four tries at each stop.
+  shutdown_time = @rules.timeout * 5 + 5s
+
   with Fans = Controller.new(@rules, Clock.monotonic()) {
-    _ = tasks.all(
-      () => repeat(@poll_interval, () => @poll_weather()),
-      () => repeat(@poll_interval, () => @poll_bins()),
-      () => repeat(tick, () => @start_next()),
-      () => repeat(tick, () => @stop_due()),
-    )
+    (are_fans_off, _) = sockets.until_signal([:term, :int, :hup], shutdown_time + 5s, () => {
+      @run_until_canceled()
+      log("shutting down")
+      tasks.uncanceled(shutdown_time, () => @switch_all_off())
+      running = Fans.maybe_running()
+      log_last_state(running)
+      running == []
+    })
+
+    are_fans_off
   }
+}
+
+fn Worker.run_until_canceled(self) {
+  _ = tasks.all(
+    () => repeat(@poll_interval, () => log_events(@poll_weather())),
+    () => repeat(@poll_interval, () => log_events(@poll_bins())),
+    () => repeat(tick, () => @start_next()),
+    () => repeat(tick, () => @carry_out_all(Fans.due_stops(Clock.monotonic()))),
+  )
 }
 
 fn repeat(pause: Duration, step: fn()) {
@@ -40,14 +60,22 @@ fn repeat(pause: Duration, step: fn()) {
 // ## Polls
 // After a poll that fails, the earlier readings stand until they expire.
 
-fn Worker.poll_weather(self) {
-  air = @weather.poll() catch e { return log_failed_poll("can't get the weather: {e}") }
-  log_events(Fans.hear_weather(air, Clock.monotonic()))
+fn Worker.poll_weather(self) -> List<Event> {
+  air = @weather.poll() catch e {
+    log_failed_poll("can't get the weather: {e}")
+    return []
+  }
+
+  Fans.hear_weather(air, Clock.monotonic())
 }
 
-fn Worker.poll_bins(self) {
-  report = @bins.poll() catch e { return log_failed_poll("can't get the bins: {e}") }
-  log_events(Fans.hear_bins(report))
+fn Worker.poll_bins(self) -> List<Event> {
+  report = @bins.poll() catch e {
+    log_failed_poll("can't get the bins: {e}")
+    return []
+  }
+
+  Fans.hear_bins(report)
 }
 
 // ## Orders
@@ -57,8 +85,7 @@ fn Worker.start_next(self) {
   if Fans.next_start(Clock.monotonic()) is some(order) { @carry_out(order) }
 }
 
-fn Worker.stop_due(self) {
-  orders = Fans.due_stops(Clock.monotonic())
+fn Worker.carry_out_all(self, orders: [Order]) {
   tasks.each_index(orders.size, at => @carry_out(orders[at]))
 }
 
@@ -69,12 +96,28 @@ fn Worker.carry_out(self, order: Order) {
     return log("fan {order.bin}: {kind} not confirmed: {e}")
   }
 
+  if order.action is not :start { Fans.confirm_stop(order) }
   match order.action {
     :start => log("fan {order.bin}: started")
-    :stop(objection) => {
-      Fans.confirm_stop(order)
-      log("fan {order.bin}: stopped, as {objection.message}")
-    }
+    :stop(objection) => log("fan {order.bin}: stopped, as {objection.message}")
+    :shut_down => log("fan {order.bin}: stopped for the shutdown")
+  }
+}
+
+// ## Shutdown
+
+fn Worker.switch_all_off(self) {
+  _ = tasks.race(
+    () => @poll_until_all_off(),
+    () => repeat(tick, () => @carry_out_all(Fans.shutdown_stops(Clock.monotonic()))),
+  )
+}
+
+// A poll finds any fan that has come on since the last, and any whose stop lost its reply.
+fn Worker.poll_until_all_off(self) {
+  loop {
+    _ = @poll_bins()  // The queue no longer matters, so its events aren't logged.
+    if Fans.maybe_running() == [] or tasks.sleep(1s) is not :woke { return }
   }
 }
 
@@ -98,4 +141,10 @@ fn log_events(events: [Event]) {
 
     log("fan {event.bin}: {change}")
   }
+}
+
+fn log_last_state(maybe_running: List<Text>?) {
+  ids = maybe_running else return log("fans may still be running: the bin service never answered")
+  if ids.is_empty() { log("all fans are off") }
+  for id in ids { log("fan {id}: may still be running") }
 }
