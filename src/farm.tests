@@ -1,5 +1,5 @@
-// A fake of both services, as README.md describes them. It checks the rules for motors whenever a
-// fan is switched, so every test that uses it checks them too.
+// A fake of both services, as README.md describes them. It fails any test in which two starts are
+// too close, and lists the fans that were stopped before their minimum run.
 import json { Json }
 import server/scenarios { FakeResponse, PeerRequest, Peers }
 
@@ -17,8 +17,10 @@ pub shared type Farm {
   pub humidity: F64 = 50.0,  // The air is at 10 °C.
   pub weather_age_seconds: Int = 0,
   pub grain_age_seconds: Int = 0,
+  pub jammed: Text? = none,  // a bin whose orders hang, and do nothing
   pub is_shutting_down: Bool = false,
   pub starts: List<Text> = [],
+  pub short_runs: List<Text> = [],
   pub last_start: MonotonicTime = MonotonicTime.distant_past(),
 }
 
@@ -34,6 +36,7 @@ pub Farm is Peers {
       ("bins", ["GET", "bins"]) => FakeResponse { body: json.encode(@listing()) }
       ("bins", ["POST", "switch"]) => {
         order = json.try_decode<Switch>(request.body) else panic("the order can't be read")
+        if order.bin == @jammed { return FakeResponse { status: 500, delay_ms: 60_000 } }
         FakeResponse { status: @switch(order) }
       }
       else => panic("neither service has this route")
@@ -79,7 +82,7 @@ fn Farm.switch(edit self, order: Switch) -> Int {
       bin.running_since = now
     }
     (some(since), false) => {
-      expect now - since >= min_run or @is_shutting_down
+      if now - since < min_run and not @is_shutting_down { @short_runs.push(order.bin) }
       bin.running_since = none
     }
     else => {}

@@ -40,10 +40,10 @@ fn configure(options: Options) -> Worker {
 
 fn main() -> u8 {
   options = cli.read<Options>("aerate") catch e { return cli.report(e) }
-  configured = configure(options) catch e { return io.report(2, "aerate: {e}") }
 
   // The worker logs each failed call itself.
   with Http = client.new_pool(quiet: true) {
-    if configured.run() { 0 } else { 1 }
+    are_fans_off = (configure(options).run()) catch e { return io.report(2, "aerate: {e}") }
+    if are_fans_off { 0 } else { 1 }
   }
 }

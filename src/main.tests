@@ -1,7 +1,9 @@
 // These tests run the real main against the fake farm, on a simulated network and clock.
+import sim
 import unix
 import server/scenarios {
-  Behavior, HostProcess, Peers, peer_address, set_peer, set_peer_behavior, start_command, wait,
+  Behavior, HostProcess, Peers, checkpoint, move_clock, peer_address, run_command,
+  set_peer_deadline, set_peer, set_peer_behavior, start_command, wait,
 }
 import ./farm { Farm }
 
@@ -12,7 +14,15 @@ const limits = "--max-humidity 70 --min-cooling 5"
 
 fn on_the_farm(story: fn()) {
   variables: [Str] = ["WEATHER_URL={peer_address("weather")}", "BINS_URL={peer_address("bins")}"]
-  scenarios.run(main, autostart: false, settings: variables, story)
+  scenarios.run(main, autostart: false, settings: variables, () => {
+    since = checkpoint()
+    story()
+
+    // Only a shutdown may cut a run short. `simulate` sends signals that the farm isn't told of.
+    for id in Peers.short_runs {
+      expect since.was_logged("fan {id}: stopped for the shutdown")
+    }
+  })
 }
 
 // With a timeout of 2 s, the starts come at about 12 s, 24 s and so on.
@@ -48,6 +58,177 @@ test "the fans that qualify start one at a time, and run their minimum when the 
       "fan south: stopped, as the air is too humid",
       "fan north: stopped, as the air is too humid",
     ]
+  })
+}
+
+// ## Readings
+
+test "a queued start is canceled when the air turns, and queued again when it dries" {
+  on_the_farm(() => {
+    process = start_worker()
+    wait(13s)
+    Peers.humidity = 90.0
+    wait(30s)
+    expect Peers.starts == ["south"]
+    expect log_of(process).has("fan north: start canceled, as the air is too humid")
+
+    Peers.humidity = 50.0
+    wait(4s)
+    expect Peers.starts == ["south", "north"]
+  })
+}
+
+test "a queued start is canceled when a service goes quiet and its reading expires" {
+  (service, reading) = each(("weather", "weather"), ("bins", "grain"))
+  trouble = each(scenarios.PeerResponse.down, :stall)
+  on_the_farm(() => {
+    // These readings have 20 s left, which is enough for one start.
+    if service == "weather" { Peers.weather_age_seconds = 10 } else { Peers.grain_age_seconds = 10 }
+    process = start_worker()
+    wait(1s)
+    set_peer(service, trouble)
+    wait(1m)
+    expect not Peers.starts.has("north")
+    expect log_of(process).has("fan north: start canceled, as the {reading} reading has expired")
+  })
+}
+
+test "a poll that hangs is tried again, and doesn't hold up the other service's" {
+  on_the_farm(() => {
+    set_peer("weather", :stall)
+    since = checkpoint()
+    process = start_worker()
+    wait(8s)
+    expect since.outgoing_calls("GET /current").size == 3
+    expect since.outgoing_calls("GET /bins").size == 3
+    expect log_of(process).count(line => line.starts_with("can't get the weather")) == 1
+
+    set_peer("weather", :ok)
+    wait(20s)
+    expect Peers.starts == ["south", "north"]
+  })
+}
+
+test "setting the date shortens no delay" {
+  on_the_farm(() => {
+    _ = start_worker()
+    wait(13s)
+    move_clock(each(24h, -24h))
+    wait(9s)
+    expect Peers.starts == ["south"]
+    wait(3s)
+    expect Peers.running() == ["north", "south"]
+  })
+}
+
+// ## Orders that go wrong
+// Like every test on the farm, these also fail if two starts are too close or a run is too short.
+
+test "a start whose reply is lost still delays the next, and gets its minimum run" {
+  switch = each(
+    Behavior { path: "/switch", delay: 1m },
+    Behavior { path: "/switch", response: :late(1900ms) },
+  )
+  on_the_farm(() => {
+    set_peer_behavior("bins", switch)
+    process = start_worker()
+    wait(27s)
+    expect Peers.starts == ["south", "north"]
+    expect log_of(process).any(line => line.starts_with("fan south: start not confirmed"))
+
+    Peers.humidity = 90.0
+    wait(70s)
+    expect Peers.running().is_empty()
+  })
+}
+
+test "a start that's held up past its deadline is refused, and tried again in its turn" {
+  on_the_farm(() => {
+    set_peer_behavior("bins", Behavior { path: "/switch", response: :late(11s) })
+    _ = start_worker()
+    wait(13s)
+    set_peer_behavior("bins", Behavior { path: "/switch" })
+    wait(25s)
+    expect Peers.starts == ["north", "south"]
+  })
+}
+
+test "a fan whose switch hangs doesn't keep the others from starting or stopping" {
+  on_the_farm(() => {
+    Peers.jammed = "south"
+    _ = start_worker()
+    wait(30s)
+    expect Peers.starts == ["north"]
+
+    Peers.switch_on_by_hand("south")
+    Peers.humidity = 90.0
+    wait(80s)
+    expect Peers.running() == ["south"]
+
+    Peers.bins["south"].temperature = 5.0
+    Peers.humidity = 50.0
+    wait(5s)
+    expect Peers.running() == ["north", "south"]
+  })
+}
+
+test "a worker that's killed as it starts a fan can be started again at once" {
+  on_the_farm(() => {
+    set_peer_behavior("bins", Behavior { path: "/switch", response: :slow(1900ms) })
+    killed = start_worker()
+    wait(12100ms)
+    killed.signal(:kill)
+    _ = start_worker()
+    wait(20s)
+    expect Peers.starts == ["south", "north"]
+
+    Peers.humidity = 90.0
+    wait(80s)
+    expect Peers.running().is_empty()
+  })
+}
+
+test "whatever fails, the motors are safe, and the fans follow the weather once it's over" {
+  set_time_limit(120s)
+  on_the_farm(() => {
+    var process = start_worker()
+    simulate(() => {
+      wait(26s)
+      Peers.humidity = 90.0
+      wait(64s)
+    })
+
+    if process.exit_code() is not none { process = start_worker() }
+    wait(80s)
+    expect Peers.running().is_empty()
+    Peers.humidity = 50.0
+    wait(40s)
+    expect Peers.running() == ["north", "south"]
+    expect stop(process, 16s) == 0 and Peers.running().is_empty()
+  })
+}
+
+test "with flaky services and changing weather, a clean exit means that the fans are off" {
+  set_time_limit(120s)
+  on_the_farm(() => {
+    set_peer_deadline("bins", 15s)
+    set_peer("bins", :flaky(30))
+    set_peer("weather", :flaky(30))
+    process = start_worker()
+    code = simulate(only: [], () => {
+      for humidity in [50.0, 90.0, 50.0] {
+        Peers.humidity = humidity
+        wait(10s + 1s * Sim.below(60))
+      }
+
+      stop(process, 16s)
+    })
+
+    wait(20s)
+    expect (code == 0 and Peers.running().is_empty())
+      or (code == 1
+        and Peers.running().all(id => log_of(process).has("fan {id}: may still be running")))
+    expect not Peers.starts.has("shed")
   })
 }
 

@@ -1,6 +1,7 @@
 // Connects the controller to the two services and the clock. Each poll, the starts and the stops
 // have a task of their own, so a call that hangs holds up none of the others.
-import sockets
+import error
+import sockets { Signals }
 import tasks
 import ./bin_service { BinService }
 import ./controller { Controller, Event, Order, Rules }
@@ -29,18 +30,22 @@ pub fn Worker.run(self) -> Bool {
   // There's time for an order that's on its way to run out, and then for four tries at each stop.
   shutdown_time = @rules.timeout * 5 + 5s
 
-  with Fans = Controller.new(@rules, Clock.monotonic()) {
-    (are_fans_off, _) = sockets.until_signal([:term, :int, :hup], shutdown_time + 5s, () => {
-      @run_until_canceled()
-      log("shutting down")
-      tasks.uncanceled(shutdown_time, () => @switch_all_off())
-      running = Fans.maybe_running()
-      log_last_state(running)
-      running == []
-    })
+  // sockets.until_signal would carry on if this failed, and a signal would then leave the fans on.
+  :held(level, _) = Signals.catch([:term, :int, :hup], false, (shutdown_time + 5s).ms())
+    else fail error.other("signals can't be caught, so it couldn't stop cleanly")
 
-    are_fans_off
+  with Fans = Controller.new(@rules, Clock.monotonic()) {
+    tasks.cancel_when(() => @run_until_canceled(), () => wait_for_signal(level))
+    log("shutting down")
+    _ = tasks.within(shutdown_time, () => @switch_all_off())
+    running = Fans.maybe_running()
+    log_last_state(running)
+    running == []
   }
+}
+
+fn wait_for_signal(level: Int) {
+  while Signals.received(level, 1h.ms()) is :quiet {}
 }
 
 fn Worker.run_until_canceled(self) {
