@@ -18,6 +18,7 @@ pub type Fan = off | queued(since: MonotonicTime) | on
 pub data Bin {
   grain: Grain? = none,
   fan: Fan = :off,
+  objection: Objection? = none,                              // as of the last review
   started_by: MonotonicTime = MonotonicTime.distant_past(),  // the latest that it may have started
 
   // The deadline of its last order. It gets no other until then, so orders can't overtake.
@@ -38,7 +39,7 @@ pub data BinStatus { grain: Grain?, is_fan_on: Bool }
 
 // Something for the farmer's log.
 pub data Event { bin: Text, change: Change }
-pub type Change = queued | canceled(Objection) | found_on | found_off
+pub type Change = idle(Objection) | queued | canceled(Objection) | found_on | found_off
 
 pub type Controller {
   pub readonly rules: Rules,
@@ -71,7 +72,8 @@ pub fn Controller.service_clock(self) -> ServiceClock? { @clock }
 // ## The queue
 
 fn Bin.review(edit self, limits: Limits, air: Air?, now: MonotonicTime) -> Change? {
-  match (@fan, limits.objection(air, @grain, now)) {
+  earlier = replace(edit @objection, limits.objection(air, @grain, now))
+  match (@fan, @objection) {
     (:off, none) => {
       @fan = :queued(now)
       :queued
@@ -80,6 +82,9 @@ fn Bin.review(edit self, limits: Limits, air: Air?, now: MonotonicTime) -> Chang
       @fan = :off
       :canceled(objection)
     }
+
+    // Having no weather yet is normal at first, and a poll that fails is logged as such.
+    (:off, some(objection)) if objection != earlier and objection != :no_weather => :idle(objection)
     else => none
   }
 }

@@ -44,7 +44,7 @@ fn event(bin: Str, change: Change) -> Event { Event { bin, change } }
 test "a fan joins the queue once, when both of its readings qualify" {
   var fans = new_controller()
   expect fans.poll(0s, [("north", 20), ("south", 12)]).is_empty()
-  expect fans.weather(1s) == [event("north", :queued)]
+  expect fans.weather(1s) == [event("north", :queued), event("south", :idle(:too_warm))]
   expect fans.poll(2s, [("north", 20), ("south", 12)]).is_empty()
   expect fans.bins["north"].fan == :queued(at(1s))
 }
@@ -54,6 +54,15 @@ fn with_north_queued() -> Controller {
   _ = fans.weather(0s)
   _ = fans.poll(0s, [("north", 20)])
   fans
+}
+
+test "the farmer is told why a fan is idle, each time that the reason changes" {
+  var fans = new_controller()
+  _ = fans.weather(0s)
+  expect fans.poll(0s, [("north", 12)]) == [event("north", :idle(:too_warm))]
+  expect fans.weather(1m).is_empty()
+  expect fans.weather(2m, humidity: 90) == [event("north", :idle(:too_humid))]
+  expect fans.review(at(5m)) == [event("north", :idle(:stale_grain))]
 }
 
 test "a queued start is canceled when it stops qualifying" {

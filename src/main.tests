@@ -53,8 +53,10 @@ test "the fans that qualify start one at a time, and run their minimum when the 
     expect log_of(process) == [
       "fan north: queued",
       "fan south: queued",
+      "fan shed: idle, as the air isn't cool enough",
       "fan south: started",
       "fan north: started",
+      "fan shed: idle, as the air is too humid",
       "fan south: stopped, as the air is too humid",
       "fan north: stopped, as the air is too humid",
     ]

@@ -138,6 +138,7 @@ fn log_failed_poll(line: LogLine) {
 fn log_events(events: [Event]) {
   for event in events {
     change: LogLine = match event.change {
+      :idle(objection) => "idle, as {objection.message}"
       :queued => "queued"
       :canceled(objection) => "start canceled, as {objection.message}"
       :found_on => "found running"
