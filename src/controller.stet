@@ -138,6 +138,12 @@ fn Bin.hear(edit self, id: Str, report: Report) -> Change? {
 }
 
 pub fn Controller.hear_bins(edit self, report: Report) -> List<Event> {
+  // After a sleep, the weather is too old to trust. Nothing starts before this report reveals that,
+  // since an order that's timed by the earlier report has already run out.
+  if @clock is some(earlier) and report.clock.has_jumped_since(earlier) and edit @air is some(air) {
+    air.expires = min(air.expires, report.clock.received)
+  }
+
   var events = @review(report.clock.received)
   @clock = report.clock
   for id, _ in report.bins { _ = @bins.get_or_insert(id, Bin {}) }

@@ -19,6 +19,7 @@ pub shared type Farm {
   pub grain_age_seconds: Int = 0,
   pub jammed: Text? = none,  // a bin whose orders hang, and do nothing
   pub is_shutting_down: Bool = false,
+  pub time_missed: Duration = 0s,  // how long the worker's computer has been asleep
   pub starts: List<Text> = [],
   pub short_runs: List<Text> = [],
   pub last_start: MonotonicTime = MonotonicTime.distant_past(),
@@ -54,7 +55,9 @@ pub fn Farm.switch_on_by_hand(edit self, id: Str) {
 }
 
 // The service's clock is decades behind the worker's.
-fn Farm.clock(self) -> Moment { Moment.epoch() + 1us * Clock.monotonic_micros() }
+fn Farm.clock(self) -> Moment {
+  Moment.epoch() + 1us * Clock.monotonic_micros() + @time_missed
+}
 
 fn Farm.current(self) -> Current {
   Current { temperature: 10.0, humidity: @humidity, age_seconds: @weather_age_seconds }

@@ -123,6 +123,22 @@ test "setting the date shortens no delay" {
   })
 }
 
+test "nothing is started on readings from before the computer went to sleep" {
+  bedtime = each(5s, 11s)  // The first start is due after the next poll, or before it.
+  on_the_farm(() => {
+    _ = start_worker()
+    wait(bedtime)
+    Peers.time_missed = 8h
+    set_peer("weather", :down)
+    wait(40s)
+    expect Peers.starts.is_empty()
+
+    set_peer("weather", :ok)
+    wait(20s)
+    expect Peers.running() == ["north", "south"]
+  })
+}
+
 // ## Orders that go wrong
 // Like every test on the farm, these also fail if two starts are too close or a run is too short.
 

@@ -13,3 +13,12 @@ pub fn ServiceClock.reached_by(self, deadline: MonotonicTime) -> Moment {
 
   @shown + (deadline - @received)
 }
+
+// This allows for drift, and for a clock that only shows whole seconds.
+const tolerance = 5s
+
+// Whether more time has passed for the service than for us. The monotonic clock stands still while
+// this computer is asleep, so readings from before are then older than they look.
+pub fn ServiceClock.has_jumped_since(self, earlier: ServiceClock) -> Bool {
+  @shown - earlier.shown > (@received - earlier.asked) + tolerance
+}
