@@ -2,8 +2,8 @@
 import sim
 import unix
 import server/scenarios {
-  Behavior, HostProcess, Peers, checkpoint, move_clock, peer_address, run_command,
-  set_peer_deadline, set_peer, set_peer_behavior, start_command, wait,
+  Behavior, HostProcess, Peers, checkpoint, move_clock, peer_address, run_command, set_peer,
+  set_peer_behavior, set_peer_deadline, start_command, wait,
 }
 import ./farm { Farm }
 
@@ -309,5 +309,54 @@ test "a shutdown doesn't say that the fans are off if the service has never answ
     wait(1s)
     expect stop(process, 16s) == 1
     expect log_of(process).last() == "fans may still be running: the bin service never answered"
+  })
+}
+
+// ## Options and settings
+
+test "a bad option is refused before any service is called" {
+  (arguments, culprit) = each(
+    ("--min-cooling 5", "--max-humidity"),
+    ("--max-humidity 70", "--min-cooling"),
+    ("--max-humidity 101 --min-cooling 5", "--max-humidity"),
+    ("--max-humidity 70 --min-cooling 0", "--min-cooling"),
+    ("--max-humidity 70 --min-cooling 5 --start-delay 0s", "--start-delay"),
+    ("--max-humidity 70 --min-cooling 5 --timeout 0s", "--timeout"),
+    ("--max-humidity 70 --min-cooling 5 --poll 15m", "--poll has to be less than --max-age"),
+  )
+  on_the_farm(() => {
+    since = checkpoint()
+    run = run_command(arguments)
+    expect run.exit_code == 2 and run.stderr.contains(culprit)
+    expect since.outgoing_calls("GET").is_empty()
+  })
+}
+
+test "both addresses are needed" {
+  (given, missing) = each(("WEATHER_URL", "BINS_URL"), ("BINS_URL", "WEATHER_URL"))
+  scenarios.run(main, autostart: false, () => {
+    run = run_command("{given}=https://farm.example {limits}")
+    expect run.exit_code == 2 and run.stderr == "aerate: {missing} isn't set\n"
+  })
+}
+
+test "the token goes to the bin service and nowhere else" {
+  on_the_farm(() => {
+    since = checkpoint()
+    _ = start_command("BINS_TOKEN=placeholder-token {limits}")
+    wait(36s)
+    expect since.outgoing_calls("POST /switch")[0].header("authorization")
+      == "Bearer placeholder-token"
+    expect since.places_reached("placeholder-token") == [:peer("bins")]
+  })
+}
+
+test "a very long time is safe for any option" {
+  option =
+    each("--start-delay", "--min-run", "--max-age", "--timeout", "--max-age 200000000h --poll")
+  on_the_farm(() => {
+    process = start_command("{limits} {option} 100000000h")
+    wait(41s)
+    expect stop(process, 10s) == 0 and Peers.running().is_empty()
   })
 }
