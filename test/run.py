@@ -1,0 +1,71 @@
+#!/usr/bin/env python3
+# Runs the built worker against farm.py, with real sockets, time and signals.
+import contextlib
+import os
+import signal
+import subprocess
+import sys
+import time
+
+sys.dont_write_bytecode = True
+from farm import Farm
+
+port = int(os.environ["PORT"])
+
+
+@contextlib.contextmanager
+def worker(farm, options):
+    url = f"http://127.0.0.1:{farm.server_port}"
+    command = [os.environ["PROGRAM"], "--max-humidity", "70", "--min-cooling", "5", *options.split()]
+    with open("worker.log", "w") as log:
+        process = subprocess.Popen(command, env={**os.environ, "WEATHER_URL": url, "BINS_URL": url}, stderr=log)
+    try:
+        yield process
+    finally:
+        process.kill()
+        process.wait()
+
+
+def logged():
+    with open("worker.log") as log:
+        return log.read()
+
+
+def wait_until(condition):
+    deadline = time.monotonic() + 40
+    while not condition():
+        assert time.monotonic() < deadline, logged()[-2000:]
+        time.sleep(0.05)
+
+
+def a_day_on_the_farm():
+    farm = Farm(port, {"north": 18.5, "south": 24, "shed": 11})
+    farm.replies_to_lose = 1
+    with worker(farm, "--start-delay 1s --min-run 3s --poll 200ms --timeout 1s") as process:
+        wait_until(lambda: farm.running == {"north", "south"})
+        farm.humidity = 95
+        wait_until(lambda: not farm.running)
+        starts = {name: at for at, name, on in farm.switches if on}
+        stops = {name: at for at, name, on in farm.switches if not on}
+        assert list(starts) == ["south", "north"] and starts["north"] - starts["south"] >= 1, starts
+        assert all(stops[name] - starts[name] >= 3 for name in starts), farm.switches
+        assert "fan south: start not confirmed" in logged(), logged()
+
+        farm.humidity = 55
+        wait_until(lambda: farm.running)
+        process.send_signal(signal.SIGTERM)
+        assert process.wait(30) == 0 and not farm.running, logged()
+
+
+def far_more_bins_than_any_farm_has():
+    farm = Farm(port + 1, {f"bin-{n}": 20 + n / 100 for n in range(5000)})
+    farm.running = {f"bin-{n}" for n in range(500)}
+    with worker(farm, "--start-delay 1s --poll 1s --timeout 3s") as process:
+        wait_until(lambda: farm.switches)
+        assert farm.switches[0][1:] == ("bin-4999", True), farm.switches
+        process.send_signal(signal.SIGTERM)
+        assert process.wait(30) == 0 and not farm.running, logged()[-2000:]
+
+
+a_day_on_the_farm()
+far_more_bins_than_any_farm_has()
