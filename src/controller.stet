@@ -120,16 +120,15 @@ fn Bin.hear(edit self, id: Str, report: Report) -> Change? {
   @grain = report.bins.get(id)?.grain
   status = try report.bins.get(id)
 
-  // A report that was asked for while an order was on its way may be from before that order.
-  if report.clock.asked <= @settled_at { return none }
-
+  // A report that was asked for while an order was on its way may be from before that order. But
+  // only a start can make "off" out of date, so a stop that's being retried doesn't hide it.
   match (@fan, status.is_fan_on) {
-    (:off | :queued(_), true) => {
+    (:off | :queued(_), true) if report.clock.asked > @settled_at => {
       @fan = :on
       @started_by = max(@started_by, report.clock.received)
       :found_on
     }
-    (:on, false) => {
+    (:on, false) if report.clock.asked > @started_by => {
       @fan = :off
       :found_off
     }

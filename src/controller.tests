@@ -206,6 +206,13 @@ test "a slow report from before a start's deadline doesn't show that it failed" 
   expect fans.bins["north"].fan == :on
 }
 
+test "a slow report from before a stop doesn't show that the fan was started again" {
+  var fans = with_north_running()
+  fans.confirm_stop(fans.due_stops(at(300s))[0])
+  _ = fans.poll(306s, [("north", 20)], running: ["north"], took: 7s)
+  expect fans.bins["north"].fan == :off
+}
+
 test "a running fan whose bin is no longer reported is stopped after its minimum run" {
   var fans = with_north_running()
   expect fans.poll(70s, []).is_empty()

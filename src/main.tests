@@ -291,6 +291,15 @@ test "a shutdown also switches off a fan that has come on since the last poll" {
   })
 }
 
+test "a poll confirms a stop whose replies are all lost" {
+  on_the_farm(() => {
+    process = start_worker()
+    wait(20s)
+    set_peer_behavior("bins", Behavior { path: "/switch", delay: 1m })
+    expect stop(process, 2s) == 0 and Peers.running().is_empty()
+  })
+}
+
 test "a shutdown names the fans that it couldn't switch off" {
   trouble = each(scenarios.PeerResponse.down, :stall, :status(500))
   on_the_farm(() => {
@@ -357,6 +366,7 @@ test "a very long time is safe for any option" {
   on_the_farm(() => {
     process = start_command("{limits} {option} 100000000h")
     wait(41s)
+    Peers.switch_on_by_hand("shed")
     expect stop(process, 10s) == 0 and Peers.running().is_empty()
   })
 }

@@ -1,5 +1,6 @@
 // Connects the controller to the two services and the clock. Each poll, the starts and the stops
-// have a task of their own, so a call that hangs holds up none of the others.
+// have a task of their own, so a call that hangs only holds up others of its kind, until it times
+// out.
 import error
 import sockets { Signals }
 import tasks
