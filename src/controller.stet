@@ -95,6 +95,8 @@ pub fn Controller.review(edit self, now: MonotonicTime) -> List<Event> {
     bin.fan is :on or (bin.fan is :queued(_)) == qualifies(@rules.limits, @air, bin.grain, now)
   }
 
+  claim every id, was in old @bins { (@bins[id].fan == :on) == (was.fan == :on) }
+
   var events = List<Event>()
   for id, edit bin in @bins {
     if bin.review(@rules.limits, @air, now) is some(change) {
@@ -206,6 +208,8 @@ pub fn Controller.next_start(edit self, now: MonotonicTime) -> Order? {
       and @bins[order.bin].started_by >= order.deadline
   }
 
+  claim @air == old @air
+
   // **No needless wait.** Once the delay is over, a queued fan that qualifies means a start.
   claim if result is none and now >= old @started_by + @rules.start_delay {
     every _, bin in old @bins {
@@ -244,6 +248,8 @@ fn Bin.stop_action(self, rules: Rules, air: Air?, now: MonotonicTime) -> Action?
 // Returns the stops to send now. Each fan counts as on until its stop is confirmed, and is ordered
 // again if the deadline passes first.
 pub fn Controller.due_stops(edit self, now: MonotonicTime) -> List<Order> {
+  claim @air == old @air
+
   // **A full run.** No fan is stopped early, and none is left out that's due.
   claim every order in result {
     order.action is not :start
