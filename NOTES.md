@@ -4,6 +4,7 @@
 - **Does the minimum run time hold at shutdown?** The spec protects a fan from "changing conditions", and leaves shutdown to the builder. A shutdown switches every fan off at once, since a fan that nobody watches can blow wet air into the grain.
 - **What if a running fan's readings go stale?** The spec only speaks of queued starts. Stale readings count as changed conditions, so the fan is switched off once it has had its minimum run.
 - **Whose is a fan that the worker didn't start?** The worker can't tell one that was started by hand from one that an earlier run left on. It takes over both, so it may switch off a fan that the farmer started.
+- **Is there only one worker?** It's taken that there is, for each bin service. A start by anyone else only delays the worker's next once a poll has shown it.
 
 ## Rules that must always hold
 1. The worker never starts a fan within the start delay of the one before, even if a reply is lost, a request arrives late or the worker is restarted.
@@ -12,3 +13,13 @@
 4. Changing conditions never switch a fan off before it has had its minimum run time.
 5. A fan that should run gets its turn, and one that shouldn't is switched off, whatever is wrong with another bin.
 6. When I stop the worker, it switches the fans off, or tells me that some may still be running.
+
+## Other rules
+- Readings are rounded to hundredths. One that's exactly at a limit qualifies, and one that's exactly `--max-age` old has expired.
+- A temperature outside -100 to 100 °C, a humidity outside 0 to 100% or a negative age is a broken sensor. That fails a weather poll, and leaves just the one bin without a reading.
+- After a failed poll, the earlier readings stand until they expire. No failure of a service ends the worker.
+- A bin that a report leaves out has no reading. If its fan was running, the worker goes on trying to stop it.
+- The same limits start and stop a fan, so only the minimum run keeps it from cycling.
+- Fans that join the queue together with equally warm grain go in the order that they were first reported.
+- Stops aren't spaced. One that isn't confirmed is sent again every `--timeout`.
+- If the bin service's clock gains more than 5 s on the worker's between two polls, the computer is taken to have slept, and the weather reading expires.
