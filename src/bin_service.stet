@@ -21,6 +21,13 @@ data ListedBin is Json { temperature: F64?, age_seconds: Int?, fan_on: Bool }
 
 // A broken sensor leaves its own bin without a reading, and doesn't spoil the rest of the report.
 fn ListedBin.grain(self, asked: MonotonicTime, max_age: Duration) -> Grain? {
+  claim if result is some(grain) {
+    @temperature is some(number)
+      and grain.temperature == polling.quantity(number)
+      and @age_seconds is some(age)
+      and polling.lasts_until(grain.expires, asked, age, max_age)
+  }
+
   Grain {
     temperature: try Celsius.of(try polling.quantity(try @temperature)),
     expires: try polling.expiry(asked, try @age_seconds, max_age),

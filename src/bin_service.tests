@@ -2,9 +2,10 @@ import time
 
 fn service() -> BinService { at("https://bins.example", 5s, max_age: 10m) }
 
+fn listing(bins: Str) -> Text { "\{\"clock\":\"2001-01-01T00:00:00Z\",\"bins\":{bins}\}" }
+
 fn poll_answered_by(bins: Str) -> Report {
-  body = "\{\"clock\":\"2001-01-01T00:00:00Z\",\"bins\":{bins}\}"
-  with Http = web.FakeHttp { replies: [web.reply(200, body)] } { service().poll() }
+  with Http = web.FakeHttp { replies: [web.reply(200, listing(bins))] } { service().poll() }
 }
 
 test "a broken sensor only costs its own bin a reading" {
@@ -23,6 +24,17 @@ test "a broken sensor only costs its own bin a reading" {
   expect report.bins["north"]
     == BinStatus { grain: Grain { temperature: 18.5, expires: asked + 9m }, is_fan_on: false }
   expect report.bins["south"] == BinStatus { grain: none, is_fan_on: true }
+}
+
+test "a poll that's tried again doesn't make its readings any younger" {
+  asked = Clock.monotonic()
+  body = listing(`{"north":{"temperature":18.5,"age_seconds":60,"fan_on":false}}`)
+  with Http = web.FakeHttp { replies: [web.reply(503), web.reply(200, body)] } {
+    report = service().poll()
+    expect report.bins["north"].grain?.expires == asked + 9m
+    expect report.clock.asked == asked and report.clock.received == Clock.monotonic()
+    expect report.clock.received > asked
+  }
 }
 
 test "a report is refused unless it says plainly whether each fan is on" {

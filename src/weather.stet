@@ -14,6 +14,12 @@ pub fn at(url: Url, timeout: Duration, max_age: Duration) -> Weather {
 data Current is Json { temperature: F64, humidity: F64, age_seconds: Int }
 
 fn Current.air(self, asked: MonotonicTime, max_age: Duration) -> Air? {
+  claim if result is some(air) {
+    air.temperature == polling.quantity(@temperature)
+      and air.humidity == polling.quantity(@humidity)
+      and polling.lasts_until(air.expires, asked, @age_seconds, max_age)
+  }
+
   Air {
     temperature: try Celsius.of(try polling.quantity(@temperature)),
     humidity: try Percent.of(try polling.quantity(@humidity)),
