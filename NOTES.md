@@ -16,7 +16,7 @@
 
 ## Other rules
 - Readings are rounded to hundredths. One that's exactly at a limit qualifies, and one that's exactly `--max-age` old has expired.
-- A temperature outside -100 to 100 °C, a humidity outside 0 to 100% or a negative age is a broken sensor. That fails a weather poll, and leaves just the one bin without a reading.
+- A temperature outside -100 to 100 °C, a humidity outside 0 to 100%, an age that's negative or isn't whole, or anything else that isn't a number is a broken sensor. That fails a weather poll, and leaves just the one bin without a reading.
 - After a failed poll, the earlier readings stand until they expire. No failure of a service ends the worker.
 - A bin that a report leaves out has no reading. If its fan was running, the worker goes on trying to stop it.
 - The same limits start and stop a fan, so only the minimum run keeps it from cycling.

@@ -16,35 +16,53 @@ pub fn at(url: Url, timeout: Duration, max_age: Duration) -> BinService {
   BinService { api, max_age }
 }
 
-data Listing is Json { clock: Moment, bins: Map<Text, ListedBin> }
-data ListedBin is Json { temperature: F64?, age_seconds: Int?, fan_on: Bool }
+// The two parts of a bin's entry. Each is read by itself, so a broken sensor only costs its own bin
+// a reading.
+data Sensor is Json { temperature: F64, age_seconds: Int }
+data FanState is Json { fan_on: Bool }
 
-// A broken sensor leaves its own bin without a reading, and doesn't spoil the rest of the report.
-fn ListedBin.grain(self, asked: MonotonicTime, max_age: Duration) -> Grain? {
+fn Sensor.grain(self, asked: MonotonicTime, max_age: Duration) -> Grain? {
   claim if result is some(grain) {
-    @temperature is some(number)
-      and grain.temperature == polling.quantity(number)
-      and @age_seconds is some(age)
-      and polling.lasts_until(grain.expires, asked, age, max_age)
+    grain.temperature == polling.quantity(@temperature)
+      and polling.lasts_until(grain.expires, asked, @age_seconds, max_age)
   }
 
   Grain {
-    temperature: try Celsius.of(try polling.quantity(try @temperature)),
-    expires: try polling.expiry(asked, try @age_seconds, max_age),
+    temperature: try Celsius.of(try polling.quantity(@temperature)),
+    expires: try polling.expiry(asked, @age_seconds, max_age),
   }
 }
 
-pub fn BinService.poll(self) -> Report {
-  asked = Clock.monotonic()
-  listing = @api.get_json<Listing>("/bins")
-  clock = ServiceClock { shown: listing.clock, asked, received: Clock.monotonic() }
+fn read_bin(entry: json.Node, asked: MonotonicTime, max_age: Duration) -> BinStatus {
+  is_fan_on = entry.decode<FanState>().fan_on
+  sensor = entry.decode<Sensor>() catch _ { return BinStatus { grain: none, is_fan_on } }
+  BinStatus { grain: sensor.grain(asked, max_age), is_fan_on }
+}
 
-  var bins = Map<Text, BinStatus>()
-  for id, bin in listing.bins {
-    bins[id] = BinStatus { grain: bin.grain(asked, @max_age), is_fan_on: bin.fan_on }
+// A dead sensor can put NaN or stray bytes in its entry, and strict JSON has neither.
+fn parse_listing(response: web.Response) -> json.Doc {
+  json.parse(json.make_strict(response.lossy_text(), :null))
+}
+
+pub fn BinService.poll(self) -> Report {
+  call = web.Request {
+    headers: [("accept", "application/json")],
+    decompress: true,
+    allow_close_delimited: true,  // A listing that's cut short doesn't parse.
   }
 
-  Report { bins, clock }
+  asked = Clock.monotonic()
+  response = @api.request("/bins", call)
+  received = Clock.monotonic()
+  listing = parse_listing(response)
+
+  var bins = Map<Text, BinStatus>()
+  for entry in listing.at("bins").entries() {
+    bins[entry.name] = read_bin(entry.value, asked, @max_age)
+  }
+
+  shown = listing.at("clock").decode<Moment>()
+  Report { bins, clock: ServiceClock { shown, asked, received } }
 }
 
 data Switch is Json { bin: Text, on: Bool, before: Moment }

@@ -15,6 +15,14 @@ test "a broken sensor only costs its own bin a reading" {
     `"temperature":-127,"age_seconds":0`,
     `"temperature":20,"age_seconds":-1`,
     `"temperature":20`,
+    `"temperature":"ERR","age_seconds":0`,
+    `"temperature":"NaN","age_seconds":0`,
+    `"temperature":NaN,"age_seconds":0`,
+    `"temperature":1e999,"age_seconds":0`,
+    `"temperature":[20],"age_seconds":0`,
+    `"temperature":20,"age_seconds":1.5`,
+    `"temperature":20,"age_seconds":"0"`,
+    `"temperature":20,"age_seconds":99999999999999999999`,
   )
   report = poll_answered_by(
     `{"north":{"temperature":18.5,"age_seconds":60,"fan_on":false},"south":{`
@@ -23,6 +31,17 @@ test "a broken sensor only costs its own bin a reading" {
   )
   expect report.bins["north"]
     == BinStatus { grain: Grain { temperature: 18.5, expires: asked + 9m }, is_fan_on: false }
+  expect report.bins["south"] == BinStatus { grain: none, is_fan_on: true }
+}
+
+test "a sensor that sends stray bytes only costs its own bin a reading" {
+  body = listing(
+    `{"north":{"temperature":18.5,"age_seconds":60.0,"fan_on":false},`
+      + `"south":{"temperature":"?","age_seconds":0,"fan_on":true}}`
+  )
+  response = web.Response { status: 200, body: body.bytes.replace("?", [0xff]) }
+  report = with Http = web.FakeHttp { replies: [:response(response)] } { service().poll() }
+  expect report.bins["north"].grain?.temperature == 18.5
   expect report.bins["south"] == BinStatus { grain: none, is_fan_on: true }
 }
 
@@ -39,7 +58,18 @@ test "a poll that's tried again doesn't make its readings any younger" {
 
 test "a report is refused unless it says plainly whether each fan is on" {
   bins = each(`{"north":{}}`, `{"north":{"fan_on":true},"north":{"fan_on":false}}`, "null")
-  expect poll_answered_by(bins) fails error.Error { .. }
+  expect poll_answered_by(bins) fails json.Error { .. }
+}
+
+test "a report is refused if it has no clock, or is cut short" {
+  body = each(
+    `{"bins":{}}`,
+    `{"clock":"noon","bins":{}}`,
+    `{"clock":"2001-01-01T00:00:00Z","bins":{"north":{"fan_on":false}`,
+  )
+  with Http = web.FakeHttp { replies: [web.reply(200, body)] } {
+    expect service().poll() fails json.Error { .. }
+  }
 }
 
 fn start_north() {
