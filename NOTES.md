@@ -19,6 +19,7 @@
 - A temperature outside -100 to 100 °C, a humidity outside 0 to 100%, an age that's negative or isn't whole, or anything else that isn't a number is a broken sensor. That fails a weather poll, and leaves just the one bin without a reading.
 - After a failed poll, the earlier readings stand until they expire. No failure of a service ends the worker.
 - A bin that a report leaves out has no reading. If its fan was running, the worker goes on trying to stop it.
+- A bin whose `fan_on` isn't plainly true or false, or that's listed twice, has no reading, so its fan isn't started. The fan may be running, so it's ordered off a minimum run after that was first seen, and again a minimum run after each stop, or at a shutdown. It doesn't delay another fan's start.
 - The same limits start and stop a fan, so only the minimum run keeps it from cycling.
 - Fans that join the queue together with equally warm grain go in the order that they were first reported.
 - Stops aren't spaced. One that isn't confirmed is sent again every `--timeout`.

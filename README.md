@@ -41,7 +41,7 @@ Temperatures are in °C, and `age_seconds` is how long ago a reading was measure
 | Bins | `GET /bins` | `{"clock": "2027-01-06T09:00:00Z", "bins": {"north": {"temperature": 18.5, "age_seconds": 12, "fan_on": false}}}` |
 | Bins | `POST /switch` with `{"bin": "north", "on": true, "before": "2027-01-06T09:00:05.000Z"}` | 200 or 204 once the fan is in that state, even if it already was. 409 if it's too late, and 404 for an unknown bin |
 
-A bin whose sensor is broken has a null `temperature`. `clock` is the bin service's own time, which needn't be right but mustn't go backward. **The service must not switch a fan once its clock has reached `before`.** That's what keeps a delayed request from starting two motors together.
+A bin whose sensor is broken has a null `temperature`. Whatever is wrong with one bin's entry, the others are still used, as long as the answer as a whole is JSON. `clock` is the bin service's own time, which needn't be right but mustn't go backward. **The service must not switch a fan once its clock has reached `before`.** That's what keeps a delayed request from starting two motors together.
 
 ## What's proved
 

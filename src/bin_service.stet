@@ -33,15 +33,20 @@ fn Sensor.grain(self, asked: MonotonicTime, max_age: Duration) -> Grain? {
   }
 }
 
+// A fan that can't be watched isn't run, so its bin is given no reading.
+const unreadable = BinStatus { grain: none, is_fan_on: none }
+
 fn read_bin(entry: json.Node, asked: MonotonicTime, max_age: Duration) -> BinStatus {
-  is_fan_on = entry.decode<FanState>().fan_on
+  is_fan_on = entry.decode<FanState>().fan_on catch _ { return unreadable }
   sensor = entry.decode<Sensor>() catch _ { return BinStatus { grain: none, is_fan_on } }
   BinStatus { grain: sensor.grain(asked, max_age), is_fan_on }
 }
 
-// A dead sensor can put NaN or stray bytes in its entry, and strict JSON has neither.
+// A dead sensor can put NaN or stray bytes in its entry, and strict JSON has neither. Nor does it
+// let a bin be listed twice.
 fn parse_listing(response: web.Response) -> json.Doc {
-  json.parse(json.make_strict(response.lossy_text(), :null))
+  options = json.Options { allow_duplicates: true, keep_deeper_raw: true }
+  json.parse_with(json.make_strict(response.lossy_text(), :null), options)
 }
 
 pub fn BinService.poll(self) -> Report {
@@ -58,7 +63,8 @@ pub fn BinService.poll(self) -> Report {
 
   var bins = Map<Text, BinStatus>()
   for entry in listing.at("bins").entries() {
-    bins[entry.name] = read_bin(entry.value, asked, @max_age)
+    is_repeat = bins.has(entry.name)
+    bins[entry.name] = if is_repeat { unreadable } else { read_bin(entry.value, asked, @max_age) }
   }
 
   shown = listing.at("clock").decode<Moment>()

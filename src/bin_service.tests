@@ -56,15 +56,29 @@ test "a poll that's tried again doesn't make its readings any younger" {
   }
 }
 
-test "a report is refused unless it says plainly whether each fan is on" {
-  bins = each(`{"north":{}}`, `{"north":{"fan_on":true},"north":{"fan_on":false}}`, "null")
-  expect poll_answered_by(bins) fails json.Error { .. }
+test "an entry that doesn't say plainly whether its fan is on only spoils its own bin" {
+  south = each(
+    `{"temperature":20,"age_seconds":0,"fan_on":null}`,
+    `{"temperature":20,"age_seconds":0,"fan_on":"off"}`,
+    `{"temperature":20,"age_seconds":0,"fan_on":0}`,
+    `{"fan_on":true,"fan_on":false}`,
+    `{"fan_on":true},"south":{"fan_on":false}`,
+    `{}`,
+    `null`,
+    `"ERR"`,
+  )
+  report = poll_answered_by(
+    `{"south":` + south + `,"north":{"temperature":18.5,"age_seconds":60,"fan_on":false}}`
+  )
+  expect report.bins["north"].grain?.temperature == 18.5 and report.bins["north"].is_fan_on == false
+  expect report.bins["south"] == BinStatus { grain: none, is_fan_on: none }
 }
 
-test "a report is refused if it has no clock, or is cut short" {
+test "a report is refused if it has no clock or no bins, or is cut short" {
   body = each(
     `{"bins":{}}`,
     `{"clock":"noon","bins":{}}`,
+    `{"clock":"2001-01-01T00:00:00Z","bins":null}`,
     `{"clock":"2001-01-01T00:00:00Z","bins":{"north":{"fan_on":false}`,
   )
   with Http = web.FakeHttp { replies: [web.reply(200, body)] } {

@@ -12,8 +12,12 @@ pub type Period = Duration where it > 0s, "has to be more than zero"
 // `timeout` is how long the bin service has to carry out an order.
 pub data Rules { limits: Limits, start_delay: Period, min_run: Period, timeout: Period }
 
-// A fan counts as on unless it's known to be off.
-pub type Fan = off | queued(since: MonotonicTime) | on
+// A fan counts as on from when its start is ordered until it's known to be off. It's unknown if it
+// was off, and then a report couldn't say. Such a fan is switched off like a running one, but it
+// doesn't count as a start, or one broken bin could hold up the queue for good.
+pub type Fan = off | queued(since: MonotonicTime) | on | unknown(since: MonotonicTime)
+
+spec fn may_run(bin: Bin) -> Bool { bin.fan is :on | :unknown(_) }
 
 pub data Bin {
   grain: Grain? = none,
@@ -28,6 +32,15 @@ pub data Bin {
 pub data Order { bin: Text, action: Action, deadline: MonotonicTime }
 pub type Action = start | stop(Objection) | shut_down
 
+// When its minimum run began, or none if the fan is known to be off.
+fn Bin.running_since(self) -> MonotonicTime? {
+  match @fan {
+    :off | :queued(_) => none
+    :on => @started_by
+    :unknown(since) => max(since, @started_by)
+  }
+}
+
 fn Bin.order(edit self, id: Str, action: Action, deadline: MonotonicTime) -> Order {
   @settled_at = deadline
   Order { bin: id, action, deadline }
@@ -35,11 +48,11 @@ fn Bin.order(edit self, id: Str, action: Action, deadline: MonotonicTime) -> Ord
 
 // The bin service's answer to a poll.
 pub data Report { bins: Map<Text, BinStatus>, clock: ServiceClock }
-pub data BinStatus { grain: Grain?, is_fan_on: Bool }
+pub data BinStatus { grain: Grain?, is_fan_on: Bool? }
 
 // Something for the farmer's log.
 pub data Event { bin: Text, change: Change }
-pub type Change = idle(Objection) | queued | canceled(Objection) | found_on | found_off
+pub type Change = idle(Objection) | queued | canceled(Objection) | found_on | found_off | unreadable
 
 pub type Controller {
   pub readonly rules: Rules,
@@ -92,7 +105,7 @@ fn Bin.review(edit self, limits: Limits, air: Air?, now: MonotonicTime) -> Chang
 // Queues the fans that qualify, and cancels the starts that no longer do.
 pub fn Controller.review(edit self, now: MonotonicTime) -> List<Event> {
   claim every _, bin in @bins {
-    bin.fan is :on or (bin.fan is :queued(_)) == qualifies(@rules.limits, @air, bin.grain, now)
+    may_run(bin) or (bin.fan is :queued(_)) == qualifies(@rules.limits, @air, bin.grain, now)
   }
 
   claim every id, was in old @bins { (@bins[id].fan == :on) == (was.fan == :on) }
@@ -125,14 +138,18 @@ fn Bin.hear(edit self, id: Str, report: Report) -> Change? {
   // A report that was asked for while an order was on its way may be from before that order. But
   // only a start can make "off" out of date, so a stop that's being retried doesn't hide it.
   match (@fan, status.is_fan_on) {
-    (:off | :queued(_), true) if report.clock.asked > @settled_at => {
+    (:off | :queued(_) | :unknown(_), some(true)) if report.clock.asked > @settled_at => {
       @fan = :on
       @started_by = max(@started_by, report.clock.received)
       :found_on
     }
-    (:on, false) if report.clock.asked > @started_by => {
+    (:on | :unknown(_), some(false)) if report.clock.asked > @started_by => {
       @fan = :off
       :found_off
+    }
+    (:off | :queued(_), none) if report.clock.asked > @settled_at => {
+      @fan = :unknown(report.clock.received)
+      :unreadable
     }
     else => none
   }
@@ -233,15 +250,16 @@ pub fn Controller.next_start(edit self, now: MonotonicTime) -> Order? {
 
 // The rule for switching off, for claims.
 spec fn should_stop(rules: Rules, air: Air?, bin: Bin, now: MonotonicTime) -> Bool {
-  bin.fan == :on
+  may_run(bin)
     and now >= bin.settled_at
     and now >= bin.started_by + rules.min_run
+    and not (bin.fan is :unknown(since) and now < since + rules.min_run)
     and not qualifies(rules.limits, air, bin.grain, now)
 }
 
 fn Bin.stop_action(self, rules: Rules, air: Air?, now: MonotonicTime) -> Action? {
-  if @fan is not :on or now < @settled_at { return none }
-  if now < @started_by + rules.min_run { return none }
+  since = try @running_since()
+  if now < @settled_at or now < since + rules.min_run { return none }
   :stop(try rules.limits.objection(air, @grain, now))
 }
 
@@ -276,7 +294,7 @@ pub fn Controller.due_stops(edit self, now: MonotonicTime) -> List<Order> {
 // Records that the service carried out a stop. That's old news if the fan has had an order since.
 pub fn Controller.confirm_stop(edit self, order: Order) {
   edit bin = @bins.get(order.bin) else panic("a bin is never forgotten")
-  if bin.fan is :on and bin.settled_at == order.deadline { bin.fan = :off }
+  if bin.running_since() is not none and bin.settled_at == order.deadline { bin.fan = :off }
 }
 
 // ## Shutdown
@@ -289,12 +307,12 @@ pub fn Controller.shutdown_stops(edit self, now: MonotonicTime) -> List<Order> {
   }
 
   claim every id, bin in old @bins {
-    if bin.fan == :on and now >= bin.settled_at { result.any(order => order.bin == id) }
+    if may_run(bin) and now >= bin.settled_at { result.any(order => order.bin == id) }
   }
 
   var orders = List<Order>()
   for id, edit bin in @bins {
-    if bin.fan is :on and now >= bin.settled_at {
+    if bin.running_since() is not none and now >= bin.settled_at {
       orders.push(bin.order(id, :shut_down, deadline: now + @rules.timeout))
     }
   }
@@ -305,5 +323,5 @@ pub fn Controller.shutdown_stops(edit self, now: MonotonicTime) -> List<Order> {
 // The bins whose fans may be running, or none if the service has never said what bins it has.
 pub fn Controller.maybe_running(self) -> List<Text>? {
   if @clock is none { return none }
-  @bins.keys().filter(id => @bins[id].fan is :on)
+  @bins.keys().filter(id => @bins[id].running_since() is not none)
 }

@@ -26,12 +26,15 @@ fn Controller.poll(
   bins: [(Str, Celsius)],
   running: [Str] = [],
   took: Duration = 0s,
+  unreadable: [Str] = [],
 ) -> List<Event> {
   var statuses = Map<Text, BinStatus>()
   for (id, temperature) in bins {
     grain = Grain { temperature, expires: at(time + max_age) }
     statuses[id] = BinStatus { grain, is_fan_on: running.has(id) }
   }
+
+  for id in unreadable { statuses[id] = BinStatus { grain: none, is_fan_on: none } }
 
   clock = ServiceClock { shown: Moment.epoch() + time, asked: at(time - took), received: at(time) }
   @hear_bins(Report { bins: statuses, clock })
@@ -218,6 +221,32 @@ test "a running fan whose bin is no longer reported is stopped after its minimum
   expect fans.poll(70s, []).is_empty()
   expect fans.due_stops(at(184s)).is_empty()
   expect fans.due_stops(at(185s))[0].action == :stop(:no_grain)
+}
+
+test "a fan that can't be read delays no start, and is stopped after a minimum run" {
+  var fans = with_north_queued()
+  expect fans.poll(1m, [("north", 20)], unreadable: ["south"]) == [event("south", :unreadable)]
+  expect fans.next_start(at(1m))?.bin == "north"
+  expect fans.poll(2m, [("north", 20)], running: ["north"], unreadable: ["south"]).is_empty()
+  expect fans.maybe_running() == ["north", "south"]
+  expect fans.due_stops(at(179s)).is_empty()
+  fans.confirm_stop(fans.due_stops(at(180s))[0])
+  expect fans.maybe_running() == ["north"]
+}
+
+test "a fan that can be read again is taken as it's found" {
+  var fans = with_north_queued()
+  _ = fans.poll(1s, [], unreadable: ["north", "south"])
+  expect fans.poll(1m, [("north", 20), ("south", 20)], running: ["south"])
+    == [event("north", :found_off), event("south", :found_on), event("north", :queued)]
+  expect fans.next_start(at(89s)) is none
+}
+
+test "a running fan that can't be read still counts as on, from when it started" {
+  var fans = with_north_running()
+  expect fans.poll(2m, [], unreadable: ["north"]).is_empty()
+  expect fans.due_stops(at(184s)).is_empty()
+  expect fans.due_stops(at(185s))[0].bin == "north"
 }
 
 // ## Shutdown

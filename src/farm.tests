@@ -6,7 +6,11 @@ import server/scenarios { FakeResponse, PeerRequest, Peers }
 pub const start_delay = 10s
 pub const min_run = 1m
 
-pub data FarmBin { temperature: F64, running_since: MonotonicTime? = none }
+pub data FarmBin {
+  temperature: F64,
+  running_since: MonotonicTime? = none,
+  garbled: (Text, Text)? = none,  // a field of its entry, and the JSON that's sent in its place
+}
 
 pub shared type Farm {
   pub bins: Map<Text, FarmBin> = Map.of_pairs([
@@ -26,8 +30,7 @@ pub shared type Farm {
 }
 
 data Current is Json { temperature: F64, humidity: F64, age_seconds: Int }
-data Listing is Json { clock: Moment, bins: Map<Text, ListedBin> }
-data ListedBin is Json { temperature: F64, age_seconds: Int, fan_on: Bool }
+data Listing is Json { clock: Moment, bins: Map<Text, json.Tree> }
 data Switch is Json { bin: Text, on: Bool, before: Moment }
 
 pub Farm is Peers {
@@ -63,11 +66,21 @@ fn Farm.current(self) -> Current {
   Current { temperature: 10.0, humidity: @humidity, age_seconds: @weather_age_seconds }
 }
 
+fn parsed(text: Str) -> json.Tree { json.Tree.read_json(text) else panic("that isn't JSON") }
+
+// A field that's written twice keeps its first value.
 fn Farm.listing(self) -> Listing {
-  var bins = Map<Text, ListedBin>()
+  var bins = Map<Text, json.Tree>()
   for id, bin in @bins {
-    fan_on = bin.running_since is not none
-    bins[id] = ListedBin { temperature: bin.temperature, age_seconds: @grain_age_seconds, fan_on }
+    var entry = json.object()
+    if bin.garbled is some((field, value)) { entry = entry.put(field, parsed(value)) }
+    bins[id] = parsed(
+      entry
+        .put("temperature", bin.temperature)
+        .put("age_seconds", @grain_age_seconds)
+        .put("fan_on", bin.running_since is not none)
+        .finish()
+    )
   }
 
   Listing { clock: @clock(), bins }

@@ -139,6 +139,40 @@ test "nothing is started on readings from before the computer went to sleep" {
   })
 }
 
+// ## A broken bin
+
+fn each_garbled_field() -> (Text, Text) {
+  each(("temperature", `"ERR"`), ("age_seconds", "1.5"), ("fan_on", "null"))
+}
+
+test "a bin with a garbled entry doesn't keep another's fan from starting, running or stopping" {
+  garbled = each_garbled_field()
+  on_the_farm(() => {
+    Peers.bins["south"].garbled = garbled
+    _ = start_worker()
+    wait(15s)
+    expect Peers.starts == ["north"]
+    wait(3m)
+    expect Peers.starts == ["north"] and Peers.running() == ["north"]
+
+    Peers.humidity = 90.0
+    wait(4s)
+    expect Peers.running().is_empty()
+  })
+}
+
+test "a fan whose entry is garbled gets its minimum run and is stopped, whoever started it" {
+  garbled = each_garbled_field()
+  on_the_farm(() => {
+    _ = start_worker()
+    wait(30s)
+    Peers.switch_on_by_hand("shed")
+    for id in ["south", "shed"] { Peers.bins[id].garbled = garbled }
+    wait(70s)
+    expect Peers.running() == ["north"]
+  })
+}
+
 // ## Orders that go wrong
 // Like every test on the farm, these also fail if two starts are too close or a run is too short.
 
@@ -288,6 +322,24 @@ test "a shutdown also switches off a fan that has come on since the last poll" {
     wait(1s)
     Peers.switch_on_by_hand("shed")
     expect stop(process, 3s) == 0 and Peers.running().is_empty()
+  })
+}
+
+test "a shutdown switches off a fan that can't be read, or says that it may be running" {
+  timeout = each(200ms, 2s)
+  is_jammed = each(false, true)
+  on_the_farm(() => {
+    Peers.bins["shed"].garbled = ("fan_on", "null")
+    Peers.switch_on_by_hand("shed")
+    if is_jammed { Peers.jammed = "shed" }
+    process = start_command("{limits} --timeout {timeout}")
+    wait(5s)
+    if is_jammed {
+      expect stop(process, 16s) == 1
+      expect log_of(process).last() == "fan shed: may still be running"
+    } else {
+      expect stop(process, 2s) == 0 and Peers.running().is_empty()
+    }
   })
 }
 

@@ -124,6 +124,9 @@ fn Worker.poll_until_all_off(self) {
   loop {
     _ = @poll_bins()  // The queue no longer matters, so its events aren't logged.
     if Fans.maybe_running() == [] or tasks.sleep(1s) is not :woke { return }
+
+    // Another poll would put a fan that can't be read back in doubt, though its stop was confirmed.
+    if Fans.maybe_running() == [] { return }
   }
 }
 
@@ -144,6 +147,7 @@ fn log_events(events: [Event]) {
       :canceled(objection) => "start canceled, as {objection.message}"
       :found_on => "found running"
       :found_off => "found off"
+      :unreadable => "the bin service can't say whether it's running"
     }
 
     log("fan {event.bin}: {change}")
