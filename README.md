@@ -25,7 +25,7 @@ Two fans start within ten seconds, and Ctrl-C stops them. It logs what it does, 
 ## What it does
 
 - **The queue.** The fan that has waited longest goes first, and of those that joined together, the one with the warmest grain. A start is canceled if its readings expire or stop qualifying. A fan that's canceled, or that a poll shows didn't start, joins again at the back.
-- **Starts.** The bin service has `--timeout` to carry out an order, and refuses it after that. The start delay and the minimum run count from that deadline, whatever the reply was, so starts are normally 35 s apart by default. The first start waits as long, in case an earlier run had just ordered one.
+- **Starts.** An order has `--timeout` to arrive. Its deadline is later than that by as long as the last poll of the bins took, up to another `--timeout`, and the bin service refuses it after that. The start delay and the minimum run count from the deadline, whatever the reply was, so on a quick link starts are about 35 s apart by default. The first start waits for the delay and two timeouts, which is 40 s, in case an earlier run had just ordered one.
 - **Stops.** After its minimum run, a fan is switched off if its readings expire or stop qualifying. A fan that's found running is treated as if it had just started.
 - **Shutdown.** SIGTERM, SIGHUP or Ctrl-C switches every fan off, even one that hasn't had its minimum run. The worker keeps trying for five timeouts and 5 s, which is 30 s by default. A second Ctrl-C ends it at once.
 
@@ -38,10 +38,10 @@ Temperatures are in °C, and `age_seconds` is how long ago a reading was measure
 | Service | Request | Response |
 |-|-|-|
 | Weather | `GET /current` | `{"temperature": 8.5, "humidity": 55, "age_seconds": 40}` |
-| Bins | `GET /bins` | `{"clock": "2027-01-06T09:00:00Z", "bins": {"north": {"temperature": 18.5, "age_seconds": 12, "fan_on": false}}}` |
+| Bins | `GET /bins` | `{"clock": "2027-01-06T09:00:00.000Z", "bins": {"north": {"temperature": 18.5, "age_seconds": 12, "fan_on": false}}}` |
 | Bins | `POST /switch` with `{"bin": "north", "on": true, "before": "2027-01-06T09:00:05.000Z"}` | 200 or 204 once the fan is in that state, even if it already was. 409 if it's too late, and 404 for an unknown bin |
 
-A bin whose sensor is broken has a null `temperature`. Whatever is wrong with one bin's entry, the others are still used, as long as the answer as a whole is JSON. `clock` is the bin service's own time, which needn't be right but mustn't go backward. **The service must not switch a fan once its clock has reached `before`.** That's what keeps a delayed request from starting two motors together.
+A bin whose sensor is broken has a null `temperature`. Whatever is wrong with one bin's entry, the others are still used, as long as the answer as a whole is JSON. `clock` is the bin service's own time, which needn't be right but mustn't go backward. Give it to the millisecond: a clock in whole seconds takes up to a second from an order's time, which a short `--timeout` can't spare. **The service must not switch a fan once its clock has reached `before`.** That's what keeps a delayed request from starting two motors together.
 
 ## What's proved
 

@@ -5,11 +5,11 @@
 // ordered to start is taken to have started as late as that, whatever the reply was. So a lost
 // reply or a late request can't shorten a delay.
 import ./conditions { Air, Celsius, Grain, Limits, Objection, qualifies }
-import ./service_clock { ServiceClock }
+import ./service_clock { ServiceClock, leaves_time }
 
 pub type Period = Duration where it > 0s, "has to be more than zero"
 
-// `timeout` is how long the bin service has to carry out an order.
+// `timeout` is the time limit for a request, so it's how long an order may take to arrive.
 pub data Rules { limits: Limits, start_delay: Period, min_run: Period, timeout: Period }
 
 // A fan counts as on from when its start is ordered until it's known to be off. It's unknown if it
@@ -72,15 +72,26 @@ pub type Controller {
   }
 
 // An earlier run may have ordered a start just before it ended, so the first start waits as if one
-// had been ordered now.
+// had been ordered now, with the longest deadline that an order can have.
 pub fn Controller.new(rules: Rules, now: MonotonicTime) -> Controller {
-  claim result.started_by == now + rules.timeout
+  claim result.started_by == now + rules.timeout * 2
 
-  Controller { rules, started_by: now + rules.timeout }
+  Controller { rules, started_by: now + rules.timeout * 2 }
 }
 
 // The bin service's clock, as of its latest report.
 pub fn Controller.service_clock(self) -> ServiceClock? { @clock }
+
+// The deadline for an order that's sent now. A slow report leaves the service's clock in doubt, and
+// the order is given that much longer, so that it has a whole timeout by that clock too.
+fn Controller.deadline(self, now: MonotonicTime) -> MonotonicTime {
+  claim now + @rules.timeout <= result <= now + @rules.timeout * 2
+  claim if @clock is some(clock) {
+    leaves_time(clock, result, now + @rules.timeout, @rules.timeout)
+  }
+
+  now + (@rules.timeout + (@clock?.margin(@rules.timeout) else 0s))
+}
 
 // ## The queue
 
@@ -225,6 +236,13 @@ pub fn Controller.next_start(edit self, now: MonotonicTime) -> Order? {
       and @bins[order.bin].started_by >= order.deadline
   }
 
+  // **Time to arrive.** Only its readings' expiry cuts an order short.
+  claim if result is some(order) {
+    @air is some(air)
+      and @bins[order.bin].grain is some(grain)
+      and order.deadline == min(@deadline(now), min(air.expires, grain.expires))
+  }
+
   claim @air == old @air
 
   // **No needless wait.** Once the delay is over, a queued fan that qualifies means a start.
@@ -238,7 +256,7 @@ pub fn Controller.next_start(edit self, now: MonotonicTime) -> Order? {
 
   if now < @started_by + @rules.start_delay { return none }
   first = try @first_in_queue(now)
-  deadline = min(now + @rules.timeout, first.expires)
+  deadline = min(@deadline(now), first.expires)
   @started_by = deadline
   edit bin = @bins[first.bin]
   bin.fan = :on
@@ -273,19 +291,20 @@ pub fn Controller.due_stops(edit self, now: MonotonicTime) -> List<Order> {
     order.action is not :start
       and (old @bins).get(order.bin) is some(bin)
       and should_stop(@rules, @air, bin, now)
-      and order.deadline == now + @rules.timeout
+      and order.deadline == @deadline(now)
   }
 
   claim every id, bin in old @bins {
     if should_stop(@rules, @air, bin, now) {
-      result.any(order => order.bin == id) and @bins[id].settled_at == now + @rules.timeout
+      result.any(order => order.bin == id) and @bins[id].settled_at == @deadline(now)
     }
   }
 
+  deadline = @deadline(now)
   var orders = List<Order>()
   for id, edit bin in @bins {
     action = bin.stop_action(@rules, @air, now) else continue
-    orders.push(bin.order(id, action, deadline: now + @rules.timeout))
+    orders.push(bin.order(id, action, deadline))
   }
 
   orders
@@ -303,17 +322,21 @@ pub fn Controller.confirm_stop(edit self, order: Order) {
 // to wait, or that start could undo its stop.
 pub fn Controller.shutdown_stops(edit self, now: MonotonicTime) -> List<Order> {
   claim every order in result {
-    order.action == :shut_down and (old @bins).get(order.bin) is some(bin) and now >= bin.settled_at
+    order.action == :shut_down
+      and (old @bins).get(order.bin) is some(bin)
+      and now >= bin.settled_at
+      and order.deadline == @deadline(now)
   }
 
   claim every id, bin in old @bins {
     if may_run(bin) and now >= bin.settled_at { result.any(order => order.bin == id) }
   }
 
+  deadline = @deadline(now)
   var orders = List<Order>()
   for id, edit bin in @bins {
     if bin.running_since() is not none and now >= bin.settled_at {
-      orders.push(bin.order(id, :shut_down, deadline: now + @rules.timeout))
+      orders.push(bin.order(id, :shut_down, deadline))
     }
   }
 

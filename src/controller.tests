@@ -100,8 +100,8 @@ test "a queued start is canceled when its bin is no longer reported" {
 
 test "the first start waits in case an earlier run has just ordered one" {
   var fans = with_north_queued()
-  expect fans.next_start(at(35s - 1ms)) is none
-  expect fans.next_start(at(35s)) == Order { bin: "north", action: :start, deadline: at(40s) }
+  expect fans.next_start(at(40s - 1ms)) is none
+  expect fans.next_start(at(40s)) == Order { bin: "north", action: :start, deadline: at(45s) }
   expect fans.next_start(at(2m)) is none
 }
 
@@ -111,6 +111,14 @@ test "the delay counts from the deadline of the start before" {
   expect fans.next_start(at(1m))?.deadline == at(65s)
   expect fans.next_start(at(95s - 1ms)) is none
   expect fans.next_start(at(95s))?.bin == "south"
+}
+
+test "an order is given longer after a slow report, by up to a timeout" {
+  (took, deadline) = each((3s, 68s), (5s, 70s), (12s, 70s))
+  var fans = with_north_queued()
+  _ = fans.poll(20s, [("north", 20)], took: took)
+  expect fans.next_start(at(1m))?.deadline == at(deadline)
+  expect fans.shutdown_stops(at(2m))[0].deadline == at(deadline + 1m)
 }
 
 test "the longest wait goes first, then the warmest grain, then the first reported" {

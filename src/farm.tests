@@ -21,7 +21,8 @@ pub shared type Farm {
   pub humidity: F64 = 50.0,  // The air is at 10 °C.
   pub weather_age_seconds: Int = 0,
   pub grain_age_seconds: Int = 0,
-  pub jammed: Text? = none,  // a bin whose orders hang, and do nothing
+  pub report_delay: Duration = 0s,  // how long a report takes to come back, once it's made
+  pub jammed: Text? = none,         // a bin whose orders hang, and do nothing
   pub is_shutting_down: Bool = false,
   pub time_missed: Duration = 0s,  // how long the worker's computer has been asleep
   pub starts: List<Text> = [],
@@ -37,7 +38,10 @@ pub Farm is Peers {
   fn respond(edit self, request: PeerRequest) -> FakeResponse {
     match (request.peer[..], request.route[..]) {
       ("weather", ["GET", "current"]) => FakeResponse { body: json.encode(@current()) }
-      ("bins", ["GET", "bins"]) => FakeResponse { body: json.encode(@listing()) }
+      ("bins", ["GET", "bins"]) => FakeResponse {
+        body: json.encode(@listing()),
+        delay_ms: @report_delay.ms(),
+      }
       ("bins", ["POST", "switch"]) => {
         order = json.try_decode<Switch>(request.body) else panic("the order can't be read")
         if order.bin == @jammed { return FakeResponse { status: 500, delay_ms: 60_000 } }

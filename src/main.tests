@@ -25,10 +25,10 @@ fn on_the_farm(story: fn()) {
   })
 }
 
-// With a timeout of 2 s, the starts come at about 12 s, 24 s and so on.
-fn start_worker() -> HostProcess {
+// With a timeout of 2 s, the starts come at about 14 s, 26 s and so on.
+fn start_worker(timeout: Duration = 2s) -> HostProcess {
   start_command(
-    "{limits} --start-delay {farm.start_delay} --min-run {farm.min_run} --max-age 30s --poll 3s --timeout 2s"
+    "{limits} --start-delay {farm.start_delay} --min-run {farm.min_run} --max-age 30s --poll 3s --timeout {timeout}"
   )
 }
 
@@ -40,7 +40,7 @@ fn log_of(process: HostProcess) -> List<Text> {
 test "the fans that qualify start one at a time, and run their minimum when the weather turns" {
   on_the_farm(() => {
     process = start_worker()
-    wait(13s)
+    wait(15s)
     expect Peers.starts == ["south"]
     wait(12s)
     expect Peers.starts == ["south", "north"]
@@ -68,7 +68,7 @@ test "the fans that qualify start one at a time, and run their minimum when the 
 test "a queued start is canceled when the air turns, and queued again when it dries" {
   on_the_farm(() => {
     process = start_worker()
-    wait(13s)
+    wait(15s)
     Peers.humidity = 90.0
     wait(30s)
     expect Peers.starts == ["south"]
@@ -114,7 +114,7 @@ test "a poll that hangs is tried again, and doesn't hold up the other service's"
 test "setting the date shortens no delay" {
   on_the_farm(() => {
     _ = start_worker()
-    wait(13s)
+    wait(15s)
     move_clock(each(24h, -24h))
     wait(9s)
     expect Peers.starts == ["south"]
@@ -124,7 +124,7 @@ test "setting the date shortens no delay" {
 }
 
 test "nothing is started on readings from before the computer went to sleep" {
-  bedtime = each(5s, 11s)  // The first start is due after the next poll, or before it.
+  bedtime = each(5s, 13s)  // The first start is due after the next poll, or before it.
   on_the_farm(() => {
     _ = start_worker()
     wait(bedtime)
@@ -184,7 +184,7 @@ test "a start whose reply is lost still delays the next, and gets its minimum ru
   on_the_farm(() => {
     set_peer_behavior("bins", switch)
     process = start_worker()
-    wait(27s)
+    wait(29s)
     expect Peers.starts == ["south", "north"]
     expect log_of(process).any(line => line.starts_with("fan south: start not confirmed"))
 
@@ -198,10 +198,37 @@ test "a start that's held up past its deadline is refused, and tried again in it
   on_the_farm(() => {
     set_peer_behavior("bins", Behavior { path: "/switch", response: :late(11s) })
     _ = start_worker()
-    wait(13s)
+    wait(15s)
     set_peer_behavior("bins", Behavior { path: "/switch" })
     wait(25s)
     expect Peers.starts == ["north", "south"]
+  })
+}
+
+test "a slow link starts and stops the fans, as long as each request is inside its time limit" {
+  (report_delay, order_delay) = each((600ms, 300ms), (790ms, 790ms))
+  is_way_there_slow = each(false, true)  // The clock is read early in a poll, or late.
+  on_the_farm(() => {
+    set_peer_behavior("bins", Behavior { path: "/switch", response: :slow(order_delay) })
+    if is_way_there_slow {
+      set_peer_behavior("bins", Behavior { path: "/bins", response: :slow(report_delay) })
+    } else {
+      Peers.report_delay = report_delay
+    }
+
+    process = start_worker(timeout: 800ms)
+    wait(30s)
+    expect Peers.starts == ["south", "north"]
+
+    Peers.humidity = 90.0
+    wait(60s)
+    expect Peers.running().is_empty()
+
+    Peers.humidity = 50.0
+    wait(8s)
+    expect Peers.running() == ["south"]
+    expect stop(process, 9s) == 0 and Peers.running().is_empty()
+    expect not log_of(process).any(line => line.contains("not confirmed"))
   })
 }
 
@@ -228,7 +255,7 @@ test "a worker that's killed as it starts a fan can be started again at once" {
   on_the_farm(() => {
     set_peer_behavior("bins", Behavior { path: "/switch", response: :slow(1900ms) })
     killed = start_worker()
-    wait(12100ms)
+    wait(14100ms)
     killed.signal(:kill)
     _ = start_worker()
     wait(20s)
@@ -240,12 +267,32 @@ test "a worker that's killed as it starts a fan can be started again at once" {
   })
 }
 
+test "a restart also waits out the longer deadline of a start on a slow link" {
+  on_the_farm(() => {
+    set_peer_behavior("bins", Behavior { path: "/bins", response: :slow(1900ms) })
+    set_peer_behavior("bins", Behavior { path: "/switch", response: :slow(3700ms) })
+    killed = start_worker()
+    wait(14100ms)
+    killed.signal(:kill)
+
+    // Only the first report gets through, and it's from before the start arrives.
+    set_peer_behavior("bins", Behavior { path: "/bins" })
+    set_peer_behavior("bins", Behavior { path: "/switch" })
+    Peers.bins["north"].temperature = 30.0
+    _ = start_worker()
+    wait(1s)
+    set_peer_behavior("bins", Behavior { path: "/bins", response: :status(500) })
+    wait(15s)
+    expect Peers.starts == ["south", "north"]
+  })
+}
+
 test "whatever fails, the motors are safe, and the fans follow the weather once it's over" {
   set_time_limit(120s)
   on_the_farm(() => {
     var process = start_worker()
     simulate(() => {
-      wait(26s)
+      wait(28s)
       Peers.humidity = 90.0
       wait(64s)
     })
@@ -309,7 +356,7 @@ test "a start that arrives after the signal is undone" {
   on_the_farm(() => {
     set_peer_behavior("bins", Behavior { path: "/switch", response: :slow(1500ms) })
     process = start_worker()
-    wait(12500ms)
+    wait(14500ms)
     expect Peers.starts.is_empty()
     expect stop(process, 10s) == 0
     expect Peers.starts == ["south"] and Peers.running().is_empty()
@@ -405,7 +452,7 @@ test "the token goes to the bin service and nowhere else" {
   on_the_farm(() => {
     since = checkpoint()
     _ = start_command("BINS_TOKEN=placeholder-token {limits}")
-    wait(36s)
+    wait(41s)
     expect since.outgoing_calls("POST /switch")[0].header("authorization")
       == "Bearer placeholder-token"
     expect since.places_reached("placeholder-token") == [:peer("bins")]
@@ -417,7 +464,7 @@ test "a very long time is safe for any option" {
     each("--start-delay", "--min-run", "--max-age", "--timeout", "--max-age 200000000h --poll")
   on_the_farm(() => {
     process = start_command("{limits} {option} 100000000h")
-    wait(41s)
+    wait(46s)
     Peers.switch_on_by_hand("shed")
     expect stop(process, 10s) == 0 and Peers.running().is_empty()
   })

@@ -2,6 +2,7 @@
 
 // The service's clock showed `shown` at some moment between `asked` and `received`.
 pub data ServiceClock { shown: Moment, asked: MonotonicTime, received: MonotonicTime }
+  where asked <= received
 
 // Returns a time that the service's clock will have reached by `deadline`. If the reading was slow
 // to arrive, that's too early, which is the safe way to be wrong.
@@ -13,6 +14,26 @@ pub fn ServiceClock.reached_by(self, deadline: MonotonicTime) -> Moment {
 
   @shown + (deadline - @received)
 }
+
+// The rule for claims: an order with this deadline is accepted if it arrives before `arrival`,
+// whenever the clock was read by a request that took no more than `timeout`. Times so far off that
+// they're clamped are left out.
+pub spec fn leaves_time(
+  clock: ServiceClock,
+  deadline: MonotonicTime,
+  arrival: MonotonicTime,
+  timeout: Duration,
+) -> Bool {
+  deadline == MonotonicTime.distant_future() or every read_at: MonotonicTime {
+    if clock.asked <= read_at <= clock.received and clock.received - read_at <= timeout {
+      clock.shown + (arrival - read_at) <= clock.reached_by(deadline)
+    }
+  }
+}
+
+// The most by which `reached_by` can be early, and so cut an order's time short. If a poll was
+// tried several times, the clock was read by the last try, which took no more than `timeout`.
+pub fn ServiceClock.margin(self, timeout: Duration) -> Duration { min(@received - @asked, timeout) }
 
 // This allows for drift, and for a clock that only shows whole seconds.
 const tolerance = 5s

@@ -28,7 +28,8 @@ pub data Worker { weather: Weather, bins: BinService, rules: Rules, poll_interva
 // Runs the fans until a signal asks it to stop, and then switches them off. Returns whether they're
 // known to be off.
 pub fn Worker.run(self) -> Bool {
-  // There's time for an order that's on its way to run out, and then for four tries at each stop.
+  // There's time for an order that's on its way to run out, and then for four tries at each stop,
+  // or two if the link is as slow as it may be.
   shutdown_time = @rules.timeout * 5 + 5s
 
   // sockets.until_signal would carry on if this failed, and a signal would then leave the fans on.
