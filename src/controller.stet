@@ -113,13 +113,23 @@ fn Bin.review(edit self, limits: Limits, air: Air?, now: MonotonicTime) -> Chang
   }
 }
 
+// Whether a bin is as it was, apart from joining or leaving the queue.
+spec fn is_only_reviewed(was: Bin, bin: Bin) -> Bool {
+  bin.grain == was.grain
+    and bin.started_by == was.started_by
+    and bin.settled_at == was.settled_at
+    and if may_run(was) { bin.fan == was.fan } else { not may_run(bin) }
+}
+
 // Queues the fans that qualify, and cancels the starts that no longer do.
 pub fn Controller.review(edit self, now: MonotonicTime) -> List<Event> {
   claim every _, bin in @bins {
     may_run(bin) or (bin.fan is :queued(_)) == qualifies(@rules.limits, @air, bin.grain, now)
   }
 
-  claim every id, was in old @bins { (@bins[id].fan == :on) == (was.fan == :on) }
+  claim every id, was in old @bins { is_only_reviewed(was, @bins[id]) }
+  claim every id, _ in @bins { (old @bins).has(id) }
+  claim @air == old @air and @clock == old @clock and @started_by == old @started_by
 
   var events = List<Event>()
   for id, edit bin in @bins {
@@ -136,13 +146,64 @@ pub fn Controller.review(edit self, now: MonotonicTime) -> List<Event> {
 // reading had already expired loses its place.
 
 pub fn Controller.hear_weather(edit self, air: Air, now: MonotonicTime) -> List<Event> {
+  claim @air == air and @started_by == old @started_by
+  claim every id, was in old @bins { is_only_reviewed(was, @bins[id]) }
+
   events = @review(now)
   @air = air
   events + @review(now)
 }
 
+spec fn shows(report: Report, id: Str, is_fan_on: Bool?) -> Bool {
+  report.bins.get(id) is some(status) and status.is_fan_on == is_fan_on
+}
+
+spec fn known(bins: Map<Text, Bin>, id: Str) -> Bin { bins.get(id) else Bin {} }
+
+spec fn finds_no_start(bins: Map<Text, Bin>, report: Report) -> Bool {
+  every id, status in report.bins { status.is_fan_on != true or known(bins, id).fan == :on }
+}
+
+// The rules for what a report does to one bin, for claims. None depends on any other bin.
+spec fn heeds(was: Bin, bin: Bin, id: Str, report: Report) -> Bool {
+  clock = report.clock
+
+  // A fan that may be running counts as off just if the report says so, and was asked for when its
+  // start could no longer arrive.
+  is_never_written_off = if may_run(was) {
+    may_run(bin) != (shows(report, id, false) and clock.asked > was.started_by)
+  }
+
+  // Unless an order was on its way, a fan that's shown running counts as on, and one that can't be
+  // read counts as perhaps running.
+  is_never_overlooked = if clock.asked > was.settled_at {
+    (if shows(report, id, true) { bin.fan == :on })
+      and (if shows(report, id, none) { may_run(bin) })
+  }
+
+  // A fan that's newly found gets a whole minimum run, and no other's is begun again.
+  is_timed_right = if bin.fan == :on and was.fan != :on {
+    shows(report, id, true) and bin.started_by == max(was.started_by, clock.received)
+  } else if bin.fan is :unknown(since) and bin.fan != was.fan {
+    shows(report, id, none)
+      and not may_run(was)
+      and since == clock.received
+      and bin.started_by == was.started_by
+  } else {
+    bin.started_by == was.started_by
+  }
+
+  is_never_written_off
+    and is_never_overlooked
+    and is_timed_right
+    and bin.grain == report.bins.get(id)?.grain
+    and bin.settled_at == was.settled_at
+}
+
 // A bin that the report leaves out has no reading, and its fan may still be running.
 fn Bin.hear(edit self, id: Str, report: Report) -> Change? {
+  claim heeds(old self, self, id, report)
+
   @grain = report.bins.get(id)?.grain
   status = try report.bins.get(id)
 
@@ -166,7 +227,57 @@ fn Bin.hear(edit self, id: Str, report: Report) -> Change? {
   }
 }
 
+// Adds the bins that haven't been reported before.
+fn Controller.add_bins(edit self, report: Report) {
+  claim every id, _ in report.bins { @bins.has(id) }
+  claim every id, _ in old @bins { @bins.has(id) }
+  claim every id, bin in @bins { bin == known(old @bins, id) }
+  claim @air == old @air and @clock == old @clock
+  claim @started_by == old @started_by and @rules == old @rules
+
+  for id, _ in report.bins { _ = @bins.get_or_insert(id, Bin {}) }
+}
+
+fn Controller.update_bins(edit self, report: Report) -> List<Event> {
+  claim every id, _ in old @bins { @bins.has(id) }
+  claim every id, bin in @bins {
+    (old @bins).get(id) is some(was) and heeds(was, bin, id, report)
+  }
+
+  claim @started_by >= old @started_by
+  claim if finds_no_start(old @bins, report) { @started_by == old @started_by }
+  claim @air == old @air and @clock == old @clock and @rules == old @rules
+
+  var events = List<Event>()
+  for id, edit bin in @bins {
+    invariant every other, was in old @bins {
+      if _rest.has(other) { @bins[other] == was } else { heeds(was, @bins[other], other, report) }
+    }
+
+    change = bin.hear(id, report) else continue
+    @started_by = max(@started_by, bin.started_by)
+    events.push(Event { bin: id, change })
+  }
+
+  events
+}
+
 pub fn Controller.hear_bins(edit self, report: Report) -> List<Event> {
+  claim every id, _ in report.bins { @bins.has(id) }
+  claim every id, bin in @bins { heeds(known(old @bins, id), bin, id, report) }
+  claim @clock == report.clock
+
+  // **No needless wait.** Only a fan that's newly found running puts off the next start.
+  claim if finds_no_start(old @bins, report) { @started_by == old @started_by }
+
+  // A report never changes the weather, except to expire it after a sleep.
+  claim @air == old @air
+    or (old @clock is some(earlier)
+      and report.clock.has_jumped_since(earlier)
+      and old @air is some(air)
+      and @air == Air { ..air, expires: report.clock.received }
+      and report.clock.received < air.expires)
+
   // After a sleep, the weather is too old to trust. Nothing starts before this report reveals that,
   // since an order that's timed by the earlier report has already run out.
   if @clock is some(earlier) and report.clock.has_jumped_since(earlier) and edit @air is some(air) {
@@ -175,13 +286,8 @@ pub fn Controller.hear_bins(edit self, report: Report) -> List<Event> {
 
   var events = @review(report.clock.received)
   @clock = report.clock
-  for id, _ in report.bins { _ = @bins.get_or_insert(id, Bin {}) }
-  for id, edit bin in @bins {
-    change = bin.hear(id, report) else continue
-    @started_by = max(@started_by, bin.started_by)
-    events.push(Event { bin: id, change })
-  }
-
+  @add_bins(report)
+  events += @update_bins(report)
   events + @review(report.clock.received)
 }
 
@@ -310,10 +416,29 @@ pub fn Controller.due_stops(edit self, now: MonotonicTime) -> List<Order> {
   orders
 }
 
-// Records that the service carried out a stop. That's old news if the fan has had an order since.
+// Records that the service carried out a stop. That's old news if the fan has had an order since,
+// or has been found running since.
 pub fn Controller.confirm_stop(edit self, order: Order) {
+  // **Never written off.** The fan only counts as off if it can't have started since that stop.
+  claim if may_run((old @bins)[order.bin]) and not may_run(@bins[order.bin]) {
+    order.action is not :start
+      and @bins[order.bin].settled_at == order.deadline
+      and @bins[order.bin].started_by < order.deadline
+  }
+
+  claim if order.action is not :start and (old @bins).get(order.bin) is some(was) {
+    if was.started_by < order.deadline == was.settled_at { not may_run(@bins[order.bin]) }
+  }
+
+  // Nothing else changes.
+  claim @air == old @air and @started_by == old @started_by
+  claim every id, was in old @bins {
+    @bins[id] == was or (id == order.bin and may_run(was) and @bins[id] == Bin { ..was, fan: :off })
+  }
+
   edit bin = @bins.get(order.bin) else panic("a bin is never forgotten")
-  if bin.running_since() is not none and bin.settled_at == order.deadline { bin.fan = :off }
+  is_news = bin.settled_at == order.deadline and bin.started_by < order.deadline
+  if order.action is not :start and is_news and bin.running_since() is not none { bin.fan = :off }
 }
 
 // ## Shutdown
@@ -345,6 +470,11 @@ pub fn Controller.shutdown_stops(edit self, now: MonotonicTime) -> List<Order> {
 
 // The bins whose fans may be running, or none if the service has never said what bins it has.
 pub fn Controller.maybe_running(self) -> List<Text>? {
+  claim (result is none) == (@clock is none)
+  claim if result is some(ids) {
+    every id, bin in @bins { ids.has(id) == may_run(bin) }
+  }
+
   if @clock is none { return none }
   @bins.keys().filter(id => @bins[id].running_since() is not none)
 }

@@ -224,6 +224,15 @@ test "a slow report from before a stop doesn't show that the fan was started aga
   expect fans.bins["north"].fan == :off
 }
 
+test "a stop that's confirmed late doesn't hide that the fan has been found running since" {
+  var fans = with_north_running()
+  stop = fans.due_stops(at(300s))[0]
+  expect fans.poll(301s, [("north", 20)]).has(event("north", :found_off))
+  expect fans.poll(306s, [("north", 20)], running: ["north"]).has(event("north", :found_on))
+  fans.confirm_stop(stop)
+  expect fans.maybe_running() == ["north"]
+}
+
 test "a running fan whose bin is no longer reported is stopped after its minimum run" {
   var fans = with_north_running()
   expect fans.poll(70s, []).is_empty()
