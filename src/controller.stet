@@ -270,6 +270,11 @@ pub fn Controller.hear_bins(edit self, report: Report) -> List<Event> {
   // **No needless wait.** Only a fan that's newly found running puts off the next start.
   claim if finds_no_start(old @bins, report) { @started_by == old @started_by }
 
+  // After a sleep, the weather has expired.
+  claim if old @clock is some(earlier) and report.clock.has_jumped_since(earlier) {
+    if @air is some(air) { air.expires <= report.clock.received }
+  }
+
   // A report never changes the weather, except to expire it after a sleep.
   claim @air == old @air
     or (old @clock is some(earlier)
@@ -317,6 +322,18 @@ fn Controller.first_in_queue(self, now: MonotonicTime) -> Candidate? {
   candidates.min_by(each => (each.since, -each.temperature.units))
 }
 
+// The rules of the queue, for claims.
+spec fn is_ready(rules: Rules, air: Air?, bin: Bin, now: MonotonicTime) -> Bool {
+  bin.fan is :queued(_) and now >= bin.settled_at and qualifies(rules.limits, air, bin.grain, now)
+}
+
+spec fn is_ahead(one: Bin, other: Bin) -> Bool {
+  (one.fan, other.fan, one.grain, other.grain)
+      is (:queued(since), :queued(other_since), some(grain), some(other_grain))
+    and (since < other_since
+      or (since == other_since and grain.temperature > other_grain.temperature))
+}
+
 // Returns the start to send now, if there is one. From here on, its fan counts as on.
 pub fn Controller.next_start(edit self, now: MonotonicTime) -> Order? {
   // **One at a time.** A start comes a full delay after the deadline of every earlier one.
@@ -349,15 +366,27 @@ pub fn Controller.next_start(edit self, now: MonotonicTime) -> Order? {
       and order.deadline == min(@deadline(now), min(air.expires, grain.expires))
   }
 
-  claim @air == old @air
+  // **Its turn.** No fan that's ready has waited longer, or as long with warmer grain.
+  claim if result is some(order) {
+    every _, other in old @bins {
+      if is_ready(@rules, @air, other, now) { not is_ahead(other, (old @bins)[order.bin]) }
+    }
+  }
+
+  // Nothing else changes.
+  claim @air == old @air and @started_by == (result?.deadline else old @started_by)
+  claim every id, was in old @bins {
+    @bins[id]
+      == if result is some(order) and order.bin == id {
+        Bin { ..was, fan: :on, started_by: order.deadline, settled_at: order.deadline }
+      } else {
+        was
+      }
+  }
 
   // **No needless wait.** Once the delay is over, a queued fan that qualifies means a start.
   claim if result is none and now >= old @started_by + @rules.start_delay {
-    every _, bin in old @bins {
-      not (bin.fan is :queued(_)
-        and now >= bin.settled_at
-        and qualifies(@rules.limits, @air, bin.grain, now))
-    }
+    every _, bin in old @bins { not is_ready(@rules, @air, bin, now) }
   }
 
   if now < @started_by + @rules.start_delay { return none }
@@ -406,6 +435,17 @@ pub fn Controller.due_stops(edit self, now: MonotonicTime) -> List<Order> {
     }
   }
 
+  // A fan still counts as it did, and gets no other order until this one's deadline.
+  claim @started_by == old @started_by
+  claim every id, was in old @bins {
+    @bins[id]
+      == if should_stop(@rules, @air, was, now) {
+        Bin { ..was, settled_at: @deadline(now) }
+      } else {
+        was
+      }
+  }
+
   deadline = @deadline(now)
   var orders = List<Order>()
   for id, edit bin in @bins {
@@ -449,12 +489,24 @@ pub fn Controller.shutdown_stops(edit self, now: MonotonicTime) -> List<Order> {
   claim every order in result {
     order.action == :shut_down
       and (old @bins).get(order.bin) is some(bin)
+      and may_run(bin)
       and now >= bin.settled_at
       and order.deadline == @deadline(now)
   }
 
   claim every id, bin in old @bins {
     if may_run(bin) and now >= bin.settled_at { result.any(order => order.bin == id) }
+  }
+
+  // A fan still counts as it did, and gets no other order until this one's deadline.
+  claim @started_by == old @started_by
+  claim every id, was in old @bins {
+    @bins[id]
+      == if may_run(was) and now >= was.settled_at {
+        Bin { ..was, settled_at: @deadline(now) }
+      } else {
+        was
+      }
   }
 
   deadline = @deadline(now)
