@@ -27,7 +27,7 @@ Two fans start within ten seconds, and Ctrl-C stops them. It logs what it does, 
 - **The queue.** The fan that has waited longest goes first, and of those that joined together, the one with the warmest grain. A start is canceled if its readings expire or stop qualifying. A fan that's canceled, or that a poll shows didn't start, joins again at the back.
 - **Starts.** An order has `--timeout` to arrive. Its deadline is later than that by as long as the last poll of the bins took, up to another `--timeout`, and the bin service refuses it after that. The start delay and the minimum run count from the deadline, whatever the reply was, so on a quick link starts are about 35 s apart by default. The first start waits for the delay and two timeouts, which is 40 s, in case an earlier run had just ordered one.
 - **Stops.** After its minimum run, a fan is switched off if its readings expire or stop qualifying. A fan that's found running is treated as if it had just started.
-- **Shutdown.** SIGTERM, SIGHUP or Ctrl-C switches every fan off, even one that hasn't had its minimum run. The worker keeps trying for five timeouts and 5 s, which is 30 s by default. A second Ctrl-C ends it at once.
+- **Shutdown.** SIGTERM, SIGHUP or Ctrl-C switches every fan off, even one that hasn't had its minimum run. It only says that they're off once a fresh poll has answered. One in the worker's first two timeouts doesn't count, as an earlier run's start may still be on its way. The worker keeps trying for five timeouts and 5 s, which is 30 s by default. A second Ctrl-C ends it at once.
 
 It exits with 0 if the fans are off, with 1 if some may still be running, which it logs, and with 2 if it couldn't begin.
 

@@ -60,11 +60,13 @@ pub type Controller {
   pub readonly bins: Map<Text, Bin> = Map(),
   pub readonly started_by: MonotonicTime,  // the latest that any fan may have started
   clock: ServiceClock? = none,
+  settled_at: MonotonicTime,  // the latest that an earlier run's order may arrive
 }
   claim every _, bin in @bins { bin.started_by <= @started_by }
 
   // No start is ever forgotten.
   claim every method { @started_by >= old @started_by and @rules == old @rules }
+  claim every method { @settled_at == old @settled_at }
   claim every method {
     every id, was in old @bins {
       @bins.get(id) is some(bin) and bin.started_by >= was.started_by
@@ -74,9 +76,10 @@ pub type Controller {
 // An earlier run may have ordered a start just before it ended, so the first start waits as if one
 // had been ordered now, with the longest deadline that an order can have.
 pub fn Controller.new(rules: Rules, now: MonotonicTime) -> Controller {
-  claim result.started_by == now + rules.timeout * 2
+  claim result.started_by == result.settled_at == now + rules.timeout * 2
 
-  Controller { rules, started_by: now + rules.timeout * 2 }
+  settled_at = now + rules.timeout * 2
+  Controller { rules, started_by: settled_at, settled_at }
 }
 
 // The bin service's clock, as of its latest report.
@@ -233,7 +236,7 @@ fn Controller.add_bins(edit self, report: Report) {
   claim every id, _ in old @bins { @bins.has(id) }
   claim every id, bin in @bins { bin == known(old @bins, id) }
   claim @air == old @air and @clock == old @clock
-  claim @started_by == old @started_by and @rules == old @rules
+  claim @started_by == old @started_by and @rules == old @rules and @settled_at == old @settled_at
 
   for id, _ in report.bins { _ = @bins.get_or_insert(id, Bin {}) }
 }
@@ -246,7 +249,8 @@ fn Controller.update_bins(edit self, report: Report) -> List<Event> {
 
   claim @started_by >= old @started_by
   claim if finds_no_start(old @bins, report) { @started_by == old @started_by }
-  claim @air == old @air and @clock == old @clock and @rules == old @rules
+  claim @air == old @air and @clock == old @clock
+  claim @rules == old @rules and @settled_at == old @settled_at
 
   var events = List<Event>()
   for id, edit bin in @bins {
@@ -529,4 +533,21 @@ pub fn Controller.maybe_running(self) -> List<Text>? {
 
   if @clock is none { return none }
   @bins.keys().filter(id => @bins[id].running_since() is not none)
+}
+
+// Whether the last report would have shown a fan that came on before `time`, or that an earlier run
+// had ordered on.
+pub fn Controller.has_report_since(self, time: MonotonicTime) -> Bool {
+  @clock is some(clock) and clock.asked >= time and clock.asked > @settled_at
+}
+
+// Whether a shutdown that began at `began` is done.
+pub fn Controller.are_all_off(self, began: MonotonicTime) -> Bool {
+  claim result
+    == (@clock is some(clock)
+      and clock.asked >= began
+      and clock.asked > @settled_at
+      and every _, bin in @bins { not may_run(bin) })
+
+  @has_report_since(began) and @bins.all((_, bin) => bin.running_since() is none)
 }

@@ -366,7 +366,7 @@ test "a start that arrives after the signal is undone" {
 test "a shutdown also switches off a fan that has come on since the last poll" {
   on_the_farm(() => {
     process = start_worker()
-    wait(1s)
+    wait(7s)
     Peers.switch_on_by_hand("shed")
     expect stop(process, 3s) == 0 and Peers.running().is_empty()
   })
@@ -420,6 +420,33 @@ test "a shutdown doesn't say that the fans are off if the service has never answ
   })
 }
 
+test "a shutdown doesn't say that the fans are off on the strength of an old report" {
+  on_the_farm(() => {
+    Peers.humidity = 90.0
+    process = start_worker()
+    wait(20s)
+    set_peer("bins", :down)
+    Peers.switch_on_by_hand("shed")
+    expect stop(process, 16s) == 1
+    expect log_of(process).last()
+      == "fans may still be running: the bin service hasn't reported lately"
+  })
+}
+
+test "a shutdown just after a restart undoes a start that the earlier run had sent" {
+  on_the_farm(() => {
+    set_peer_behavior("bins", Behavior { path: "/switch", response: :slow(1900ms) })
+    killed = start_worker()
+    wait(14100ms)
+    killed.signal(:kill)
+    process = start_worker()
+    wait(500ms)
+    expect stop(process, 16s) == 0
+    wait(5s)
+    expect Peers.starts == ["south"] and Peers.running().is_empty()
+  })
+}
+
 // ## Options and settings
 
 test "a bad option is refused before any service is called" {
@@ -466,6 +493,9 @@ test "a very long time is safe for any option" {
     process = start_command("{limits} {option} 100000000h")
     wait(46s)
     Peers.switch_on_by_hand("shed")
-    expect stop(process, 10s) == 0 and Peers.running().is_empty()
+
+    // With such a timeout, it goes on watching for a start from an earlier run.
+    exit_code: Int? = if option == "--timeout" { none } else { 0 }
+    expect stop(process, 10s) == exit_code and Peers.running().is_empty()
   })
 }

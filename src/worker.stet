@@ -21,6 +21,8 @@ shared port Fans = Controller {
   service_clock,
   shutdown_stops,
   maybe_running,
+  has_report_since,
+  are_all_off,
 }
 
 pub data Worker { weather: Weather, bins: BinService, rules: Rules, poll_interval: Duration }
@@ -39,10 +41,9 @@ pub fn Worker.run(self) -> Bool {
   with Fans = Controller.new(@rules, Clock.monotonic()) {
     tasks.cancel_when(() => @run_until_canceled(), () => wait_for_signal(level))
     log("shutting down")
-    _ = tasks.within(shutdown_time, () => @switch_all_off())
-    running = Fans.maybe_running()
-    log_last_state(running)
-    running == []
+    began = Clock.monotonic()
+    _ = tasks.within(shutdown_time, () => @switch_all_off(began))
+    report_last_state(began)
   }
 }
 
@@ -113,21 +114,21 @@ fn Worker.carry_out(self, order: Order) {
 
 // ## Shutdown
 
-fn Worker.switch_all_off(self) {
+fn Worker.switch_all_off(self, began: MonotonicTime) {
   _ = tasks.race(
-    () => @poll_until_all_off(),
+    () => @poll_until_all_off(began),
     () => repeat(tick, () => @carry_out_all(Fans.shutdown_stops(Clock.monotonic()))),
   )
 }
 
 // A poll finds any fan that has come on since the last, and any whose stop lost its reply.
-fn Worker.poll_until_all_off(self) {
+fn Worker.poll_until_all_off(self, began: MonotonicTime) {
   loop {
     _ = @poll_bins()  // The queue no longer matters, so its events aren't logged.
-    if Fans.maybe_running() == [] or tasks.sleep(1s) is not :woke { return }
+    if Fans.are_all_off(began) or tasks.sleep(1s) is not :woke { return }
 
     // Another poll would put a fan that can't be read back in doubt, though its stop was confirmed.
-    if Fans.maybe_running() == [] { return }
+    if Fans.are_all_off(began) { return }
   }
 }
 
@@ -155,8 +156,22 @@ fn log_events(events: [Event]) {
   }
 }
 
-fn log_last_state(maybe_running: List<Text>?) {
-  ids = maybe_running else return log("fans may still be running: the bin service never answered")
-  if ids.is_empty() { log("all fans are off") }
+// Logs how a shutdown ended, and returns whether the fans are known to be off.
+fn report_last_state(began: MonotonicTime) -> Bool {
+  if Fans.are_all_off(began) {
+    log("all fans are off")
+    return true
+  }
+
+  ids = Fans.maybe_running() else {
+    log("fans may still be running: the bin service never answered")
+    return false
+  }
+
+  if not Fans.has_report_since(began) {
+    log("fans may still be running: the bin service hasn't reported lately")
+  }
+
   for id in ids { log("fan {id}: may still be running") }
+  false
 }
