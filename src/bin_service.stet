@@ -76,6 +76,20 @@ data Switch is Json { bin: Text, on: Bool, before: Moment }
 // Sends an order once. If this fails, the order may have been carried out, or may yet be until its
 // deadline.
 pub fn BinService.send(self, order: Order, clock: ServiceClock) {
+  // It only succeeds if the service says that the fan has been switched.
+  claim if succeeds {
+    last web.Client.request returned response and response.status is 200 | 204
+  }
+
+  // What's sent reads back as this order, and runs out no later.
+  claim before web.Client.request(_, _, call) {
+    call.body is :json(body)
+      and json.try_decode<Switch>(body) is some(switch)
+      and switch.bin == order.bin
+      and switch.on == (order.action == :start)
+      and switch.before <= clock.reached_by(order.deadline)
+  }
+
   switch = Switch {
     bin: order.bin,
     on: order.action is :start,

@@ -30,6 +30,12 @@ pub data Worker { weather: Weather, bins: BinService, rules: Rules, poll_interva
 // Runs the fans until a signal asks it to stop, and then switches them off. Returns whether they're
 // known to be off.
 pub fn Worker.run(self) -> Bool {
+  claim if succeeds and result { last report_last_state returned true }
+
+  // Every order goes through `carry_out`.
+  claim never uses BinService.send except [Worker.carry_out]
+  claim never uses Fans.confirm_stop except [Worker.carry_out]
+
   // There's time for an order that's on its way to run out, and then for four tries at each stop,
   // or two if the link is as slow as it may be.
   shutdown_time = @rules.timeout * 5 + 5s
@@ -52,6 +58,9 @@ fn wait_for_signal(level: Int) {
 }
 
 fn Worker.run_until_canceled(self) {
+  // Only a shutdown can cut a run short.
+  claim Fans.shutdown_stops never called
+
   _ = tasks.all(
     () => repeat(@poll_interval, () => log_events(@poll_weather())),
     () => repeat(@poll_interval, () => log_events(@poll_bins())),
@@ -89,6 +98,8 @@ fn Worker.poll_bins(self) -> List<Event> {
 // ## Orders
 
 fn Worker.start_next(self) {
+  claim before Worker.carry_out(_, order) { last Fans.next_start returned some(order) }
+
   log_events(Fans.review(Clock.monotonic()))
   if Fans.next_start(Clock.monotonic()) is some(order) { @carry_out(order) }
 }
@@ -98,6 +109,11 @@ fn Worker.carry_out_all(self, orders: [Order]) {
 }
 
 fn Worker.carry_out(self, order: Order) {
+  // An order is sent once, as it is, and only counts as carried out if the service said so.
+  claim BinService.send.calls.size == 1
+  claim before BinService.send(_, sent, _) { sent == order }
+  claim before Fans.confirm_stop(confirmed) { BinService.send(order: confirmed) returned _ }
+
   clock = Fans.service_clock() else panic("a bin is only known from a report")
   @bins.send(order, clock) catch e {
     kind: LogLine = if order.action is :start { "start" } else { "stop" }
@@ -115,6 +131,8 @@ fn Worker.carry_out(self, order: Order) {
 // ## Shutdown
 
 fn Worker.switch_all_off(self, began: MonotonicTime) {
+  claim Fans.next_start never called
+
   _ = tasks.race(
     () => @poll_until_all_off(began),
     () => repeat(tick, () => @carry_out_all(Fans.shutdown_stops(Clock.monotonic()))),
@@ -158,6 +176,8 @@ fn log_events(events: [Event]) {
 
 // Logs how a shutdown ended, and returns whether the fans are known to be off.
 fn report_last_state(began: MonotonicTime) -> Bool {
+  claim if result { last Fans.are_all_off(began) returned true }
+
   if Fans.are_all_off(began) {
     log("all fans are off")
     return true
