@@ -1,15 +1,20 @@
 // A fake of both services, as README.md describes them. It fails any test in which two starts are
-// too close, and lists the fans that were stopped before their minimum run.
+// too close, or a fan starts without fresh readings that allow it. It lists the fans that were
+// stopped before their minimum run.
 import json { Json }
 import server/scenarios { FakeResponse, PeerRequest, Peers }
 
 pub const start_delay = 10s
 pub const min_run = 1m
+const max_humidity = 70.0
+const min_cooling = 5.0
+const air_temperature = 10.0
 
 pub data FarmBin {
   temperature: F64,
   running_since: MonotonicTime? = none,
   garbled: (Text, Text)? = none,  // a field of its entry, and the JSON that's sent in its place
+  warm_until: Moment = Moment.epoch(),  // when its last warm enough reading expires
 }
 
 pub shared type Farm {
@@ -18,7 +23,9 @@ pub shared type Farm {
     ("south", FarmBin { temperature: 25.0 }),
     ("shed", FarmBin { temperature: 12.0 }),
   ]),
-  pub humidity: F64 = 50.0,  // The air is at 10 °C.
+  pub max_age: Duration = 30s,             // the worker's option
+  pub dry_until: Moment = Moment.epoch(),  // when the last dry enough reading expires
+  pub humidity: F64 = 50.0,
   pub weather_age_seconds: Int = 0,
   pub grain_age_seconds: Int = 0,
   pub report_delay: Duration = 0s,  // how long a report takes to come back, once it's made
@@ -66,16 +73,23 @@ fn Farm.clock(self) -> Moment {
   Moment.epoch() + 1us * Clock.monotonic_micros() + @time_missed
 }
 
-fn Farm.current(self) -> Current {
-  Current { temperature: 10.0, humidity: @humidity, age_seconds: @weather_age_seconds }
+fn Farm.expiry(self, age_seconds: Int) -> Moment { @clock() + (@max_age - 1s * age_seconds) }
+
+fn Farm.current(edit self) -> Current {
+  if @humidity <= max_humidity { @dry_until = @expiry(@weather_age_seconds) }
+  Current { temperature: air_temperature, humidity: @humidity, age_seconds: @weather_age_seconds }
 }
 
 fn parsed(text: Str) -> json.Tree { json.Tree.read_json(text) else panic("that isn't JSON") }
 
 // A field that's written twice keeps its first value.
-fn Farm.listing(self) -> Listing {
+fn Farm.listing(edit self) -> Listing {
+  expires = @expiry(@grain_age_seconds)
   var bins = Map<Text, json.Tree>()
-  for id, bin in @bins {
+  for id, edit bin in @bins {
+    is_warm = bin.temperature >= air_temperature + min_cooling
+    if is_warm and bin.garbled is none { bin.warm_until = expires }
+
     var entry = json.object()
     if bin.garbled is some((field, value)) { entry = entry.put(field, parsed(value)) }
     bins[id] = parsed(
@@ -91,12 +105,14 @@ fn Farm.listing(self) -> Listing {
 }
 
 fn Farm.switch(edit self, order: Switch) -> Int {
-  if @clock() >= order.before { return 409 }
+  shown = @clock()
+  if shown >= order.before { return 409 }
   now = Clock.monotonic()
   edit bin = @bins.get(order.bin) else return 404
   match (bin.running_since, order.on) {
     (none, true) => {
       expect now - @last_start >= start_delay
+      expect shown < @dry_until and shown < bin.warm_until
       @last_start = now
       @starts.push(order.bin)
       bin.running_since = now

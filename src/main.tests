@@ -28,7 +28,7 @@ fn on_the_farm(story: fn()) {
 // With a timeout of 2 s, the starts come at about 14 s, 26 s and so on.
 fn start_worker(timeout: Duration = 2s) -> HostProcess {
   start_command(
-    "{limits} --start-delay {farm.start_delay} --min-run {farm.min_run} --max-age 30s --poll 3s --timeout {timeout}"
+    "{limits} --start-delay {farm.start_delay} --min-run {farm.min_run} --max-age {Peers.max_age} --poll 3s --timeout {timeout}"
   )
 }
 
@@ -92,6 +92,22 @@ test "a queued start is canceled when a service goes quiet and its reading expir
     wait(1m)
     expect not Peers.starts.has("north")
     expect log_of(process).has("fan north: start canceled, as the {reading} reading has expired")
+  })
+}
+
+test "a start that's held up until its reading has expired is refused" {
+  service = each("weather", "bins")
+  on_the_farm(() => {
+    // These readings run out at 15 s, between the first start's order and its arrival.
+    if service == "weather" { Peers.weather_age_seconds = 15 } else { Peers.grain_age_seconds = 15 }
+    set_peer_behavior("bins", Behavior { path: "/switch", response: :slow(1500ms) })
+    process = start_worker()
+    wait(1s)
+    path = if service == "weather" { "/current" } else { "/bins" }
+    set_peer_behavior(service, Behavior { path, response: :status(500) })
+    wait(20s)
+    expect Peers.starts.is_empty()
+    expect log_of(process).has("fan south: start not confirmed: the peer refused it: 409")
   })
 }
 
@@ -170,6 +186,40 @@ test "a fan whose entry is garbled gets its minimum run and is stopped, whoever 
     for id in ["south", "shed"] { Peers.bins[id].garbled = garbled }
     wait(70s)
     expect Peers.running() == ["north"]
+  })
+}
+
+type Trouble = bad_temperature | bad_age | bad_fan_state | jammed | jammed_on | taken_away
+type Milliseconds = Int where 0 <= it < 1990  // inside the timeout
+
+test "whatever is wrong with one bin and however slow the link, the others follow the weather" (
+  trouble: Trouble,
+  report_delay: Milliseconds,
+  order_delay: Milliseconds,
+) {
+  set_time_limit(120s)
+  on_the_farm(() => {
+    Peers.report_delay = 1ms * report_delay
+    set_peer_behavior("bins", Behavior { path: "/switch", response: :slow(1ms * order_delay) })
+    Peers.bins["shed"].temperature = 30.0  // It's first in the queue.
+    _ = start_worker()
+    wait(5s)
+    match trouble {
+      :bad_temperature => Peers.bins["shed"].garbled = ("temperature", `"ERR"`)
+      :bad_age => Peers.bins["shed"].garbled = ("age_seconds", "1.5")
+      :bad_fan_state => Peers.bins["shed"].garbled = ("fan_on", "null")
+      :jammed | :jammed_on => Peers.jammed = "shed"
+      :taken_away => _ = Peers.bins.swap_remove("shed")
+    }
+
+    if trouble is :jammed_on { Peers.switch_on_by_hand("shed") }
+    stuck: List<Text> = if trouble is :jammed_on { ["shed"] } else { [] }
+    wait(45s)
+    expect Peers.running() == ["north", "south"] + stuck
+
+    Peers.humidity = 90.0
+    wait(70s)
+    expect Peers.running() == stuck
   })
 }
 
@@ -467,6 +517,36 @@ test "a bad option is refused before any service is called" {
   })
 }
 
+test "the defaults are the ones in README.md" {
+  on_the_farm(() => {
+    Peers.max_age = 15m
+    since = checkpoint()
+    _ = start_command(limits)
+    wait(39s)
+    expect Peers.starts.is_empty()
+    wait(2s)
+    expect Peers.starts == ["south"]
+    wait(33s)
+    expect Peers.starts == ["south"]
+    wait(2s)
+    expect Peers.starts == ["south", "north"]
+    expect since.outgoing_calls("GET /current").size == 2
+
+    // The last weather reading is from 16 m, and expires at 31 m. That's after south's minimum run,
+    // and 20 s before the end of north's.
+    wait(15m)
+    set_peer("weather", :down)
+    wait(14m + 42s)
+    expect Peers.running() == ["north", "south"]
+    wait(4s)
+    expect Peers.running() == ["north"]
+    wait(16s)
+    expect Peers.running() == ["north"]
+    wait(4s)
+    expect Peers.running().is_empty()
+  })
+}
+
 test "both addresses are needed" {
   (given, missing) = each(("WEATHER_URL", "BINS_URL"), ("BINS_URL", "WEATHER_URL"))
   scenarios.run(main, autostart: false, () => {
@@ -477,6 +557,7 @@ test "both addresses are needed" {
 
 test "the token goes to the bin service and nowhere else" {
   on_the_farm(() => {
+    Peers.max_age = 15m
     since = checkpoint()
     _ = start_command("BINS_TOKEN=placeholder-token {limits}")
     wait(41s)
@@ -490,6 +571,7 @@ test "a very long time is safe for any option" {
   option =
     each("--start-delay", "--min-run", "--max-age", "--timeout", "--max-age 200000000h --poll")
   on_the_farm(() => {
+    Peers.max_age = 15m
     process = start_command("{limits} {option} 100000000h")
     wait(46s)
     Peers.switch_on_by_hand("shed")
