@@ -26,6 +26,9 @@ class Farm(http.server.ThreadingHTTPServer):
         self.running = set()
         self.switches = []  # (time, bin, on) for each fan that changed
         self.replies_to_lose = 0
+        self.garbled = {}  # for a bin, the fields that are sent in place of its own
+        self.report_delay = 0  # seconds on the way back
+        self.order_delay = 0  # seconds on the way there
         self.lock = threading.Lock()
         threading.Thread(target=self.serve_forever, daemon=True).start()
 
@@ -34,6 +37,8 @@ class Farm(http.server.ThreadingHTTPServer):
             name: {"temperature": temperature, "age_seconds": 1, "fan_on": name in self.running}
             for name, temperature in self.temperatures.items()
         }
+        for name, fields in self.garbled.items():
+            bins[name].update(fields)
         return {"clock": clock().isoformat(), "bins": bins}
 
     def switch(self, order):
@@ -54,11 +59,14 @@ class Handler(http.server.BaseHTTPRequestHandler):
         with farm.lock:
             weather = {"temperature": 8.5, "humidity": farm.humidity, "age_seconds": 1}
             answer = farm.listing() if self.path == "/bins" else weather
+        if self.path == "/bins":
+            time.sleep(farm.report_delay)
         self.reply(200, json.dumps(answer).encode())
 
     def do_POST(self):
         farm = self.server
         order = json.loads(self.rfile.read(int(self.headers["Content-Length"])))
+        time.sleep(farm.order_delay)
         with farm.lock:
             status = farm.switch(order)
             if farm.replies_to_lose:

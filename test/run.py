@@ -67,5 +67,23 @@ def far_more_bins_than_any_farm_has():
         assert process.wait(30) == 0 and not farm.running, logged()[-2000:]
 
 
+def broken_bins_on_a_slow_link():
+    farm = Farm(port + 2, {"north": 18.5, "east": 24, "south": 24, "west": 24, "shed": 24})
+    farm.garbled = {
+        "east": {"temperature": "ERR"},
+        "south": {"temperature": float("nan")},
+        "west": {"age_seconds": 1.5},
+        "shed": {"fan_on": None},
+    }
+    farm.running = {"shed"}
+    farm.report_delay, farm.order_delay = 1.2, 1.0
+    with worker(farm, "--start-delay 1s --poll 1s --timeout 2s") as process:
+        wait_until(lambda: farm.switches)
+        assert farm.running == {"north", "shed"}, farm.switches
+        process.send_signal(signal.SIGTERM)
+        assert process.wait(30) == 0 and not farm.running, logged()
+
+
 a_day_on_the_farm()
 far_more_bins_than_any_farm_has()
+broken_bins_on_a_slow_link()
