@@ -5,6 +5,9 @@
 - **What if a running fan's readings go stale?** The spec only speaks of queued starts. Stale readings count as changed conditions, so the fan is switched off once it has had its minimum run.
 - **Whose is a fan that the worker didn't start?** The worker can't tell one that was started by hand from one that an earlier run left on. It takes over both, so it may switch off a fan that the farmer started.
 - **Is there only one worker?** It's taken that there is, for each bin service. A start by anyone else only delays the worker's next once a poll has shown it.
+- **Should a fan run if the service can't say whether it's on?** It's taken that it shouldn't. It's ordered off once each minimum run, so one that the farmer starts meanwhile may be stopped sooner than that.
+- **What if one fan keeps coming on by itself?** Rules 1 and 5 then pull apart, and rule 1 wins. Each time that it's found running delays the next start, so a fan that does that more often than the start delay holds up the queue.
+- **May a restart shorten `--timeout`?** The worker saves nothing, so it takes it that the earlier run's was no longer than its own. To shorten it after a kill, first wait for two of the old timeouts.
 
 ## Rules that must always hold
 1. The worker never starts a fan within the start delay of the one before, even if a reply is lost, a request arrives late or the worker is restarted.
@@ -23,4 +26,4 @@
 - The same limits start and stop a fan, so only the minimum run keeps it from cycling.
 - Fans that join the queue together with equally warm grain go in the order that they were first reported.
 - Stops aren't spaced. One that isn't confirmed is sent again once its deadline has passed.
-- If the bin service's clock gains more than 5 s on the worker's between two polls, the computer is taken to have slept, and the weather reading expires.
+- If the bin service's clock gains more than 5 s on the worker's between two polls, the computer is taken to have slept, and the weather reading expires. A sleep before that service's first answer isn't noticed.

@@ -45,13 +45,35 @@ A bin whose sensor is broken has a null `temperature`. Whatever is wrong with on
 
 ## What's proved
 
-These are proved of the code that decides, for any readings and times that it's given:
+These are proved of the code that decides, for any readings and times that it's given.
 
-- A start is ordered at least the start delay after the deadline of every earlier start.
+**Starts**
+- A start is ordered at least the start delay after the deadline of every earlier start, and after any report that found a fan running. The first waits for the delay and two timeouts, and no order's deadline is more than two timeouts away.
 - A start is only ordered for a queued fan whose readings are fresh and within both limits, and never with air that would warm the grain. Its deadline is no later than its readings' expiry.
-- Once the delay is over, a start is ordered if any queued fan qualifies and has no order on its way.
-- After a review of the queue, a fan that isn't running is queued exactly if it qualifies.
-- Apart from a shutdown, a stop is ordered only for a fan that no longer qualifies, at least the minimum run after its start's deadline. One is ordered for every such running fan that has no order on its way.
-- An order's `before` comes no later than its deadline, provided that the two clocks run at the same rate.
+- Once the delay is over, a start is ordered if any queued fan qualifies and has no order on its way. No other such fan has waited longer, or as long with warmer grain.
+- After a review of the queue, a fan that's known to be off is queued exactly if it qualifies.
 
-The rest is only tested: the order of the queue, reading the services' answers and working out when a reading expires, finding fans on or off, sending the orders, retries, restarts and shutdown. The tests run the whole program against fake services with lost replies, late requests, outages and kills, and run the built program against a real server with 5,000 bins.
+**Stops**
+- Apart from a shutdown, a stop is ordered only for a fan that no longer qualifies, at least the minimum run after its start's deadline, or after it was found running or unreadable. One is ordered for every such fan that has no order on its way.
+- At a shutdown, one is ordered for every fan that may be running and has no order on its way.
+
+**Whether a fan is on**
+- A fan that may be running comes to count as off in just two ways. A report says so that was asked for after its start's deadline, or its latest order was a stop that the service confirmed, and it hasn't been found running since that stop's deadline.
+- Unless it had an order on its way, a fan that a report shows running counts as on, and one that it can't say of counts as perhaps running.
+- Once a report has been read, each bin gets the reading that it gives that bin. Only a fan that's newly shown running puts off the next start.
+- A shutdown only succeeds if every fan counts as off, and there's been a report that was asked for after the shutdown began and after the worker's first two timeouts.
+
+**Readings and orders**
+- A reading that's accepted is good until it's `--max-age` old and no longer, counting the age that it came with and the time since it was asked for.
+- An order's `before` comes no later than its deadline. An order that arrives in less than `--timeout` is in time by the last report's clock, unless it's a start whose readings expire before its deadline would otherwise come. Both suppose that the two clocks run at the same rate, and the second that the report came back within `--timeout` of being made.
+- An order's request names its bin, says on only for a start, and has no later `before` than that. Only a 200 or a 204 confirms a stop.
+
+## What's only tested
+
+- Reading the services' answers: the JSON, keeping one bin's faults from the others, rounding, and which readings count as broken.
+- That the worker gives the deciding code the right options, times and clock, asks it often enough, and sends all the stops that it orders. So it's only tested that a fan really gets its turn, and that a shutdown ends.
+- The last tie in the queue, noticing that the computer has slept, retries, signals, restarts, the log and the exit code.
+
+The tests run the whole program against fake services with lost replies, late requests, slow links, garbled bins, outages and kills. In every such run, the fake checks that starts are spaced, that each had fresh readings that allowed it, and that only a shutdown cut a run short. A script runs the built program against a real server, with up to 5,000 bins.
+
+Nothing here can check that the real bin service honors `before`, or tells the truth about its fans.
