@@ -202,6 +202,15 @@ test "a fan that someone else started delays the next start, and gets its minimu
   expect fans.due_stops(at(180s))[0].bin == "south"
 }
 
+test "a fan that came back on just after its stop delays the next start" {
+  var fans = with_north_running()
+  _ = fans.poll(190s, [("north", 12)], running: ["north"])
+  fans.confirm_stop(fans.due_stops(at(190s))[0])
+  _ = fans.poll(193s, [("north", 12), ("south", 20)], running: ["north"])
+  expect fans.next_start(at(222s)) is none
+  expect fans.next_start(at(223s))?.bin == "south"
+}
+
 test "a fan that didn't start goes to the back of the queue" {
   var fans = with_north_running()
   _ = fans.poll(62s, [("north", 30), ("south", 20)])

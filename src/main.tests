@@ -422,6 +422,20 @@ test "a shutdown also switches off a fan that has come on since the last poll" {
   })
 }
 
+test "a shutdown switches off a fan that came back on just after its stop" {
+  on_the_farm(() => {
+    process = start_worker()
+    wait(15s)
+    Peers.humidity = 90.0
+    wait(61500ms)
+    expect Peers.running().is_empty()
+
+    Peers.switch_on_by_hand("south")
+    expect stop(process, 5s) == 0
+    expect Peers.running().is_empty()
+  })
+}
+
 test "a shutdown switches off a fan that can't be read, or says that it may be running" {
   timeout = each(200ms, 2s)
   is_jammed = each(false, true)
