@@ -89,7 +89,7 @@ test "a report is refused if it has no clock or no bins, or is cut short" {
 fn start_north() {
   now = Clock.monotonic()
   shown = time.parse("2001-01-01T00:00:00Z") else panic("that's a time")
-  order = Order { bin: "north", action: :start, deadline: now + 5s }
+  order = Order { bin: "north", action: :start, issued: now, deadline: now + 5s }
   service().send(order, ServiceClock { shown, asked: now - 22s, received: now - 20s })
 }
 

@@ -24,12 +24,13 @@ pub data Bin {
   fan: Fan = :off,
   objection: Objection? = none,                              // as of the last review
   started_by: MonotonicTime = MonotonicTime.distant_past(),  // the latest that it may have started
+  stopped_by: MonotonicTime = MonotonicTime.distant_past(),  // when a stop was last confirmed
 
   // The deadline of its last order. It gets no other until then, so orders can't overtake.
   settled_at: MonotonicTime = MonotonicTime.distant_past(),
 }
 
-pub data Order { bin: Text, action: Action, deadline: MonotonicTime }
+pub data Order { bin: Text, action: Action, issued: MonotonicTime, deadline: MonotonicTime }
 pub type Action = start | stop(Objection) | shut_down
 
 // When its minimum run began, or none if the fan is known to be off.
@@ -41,9 +42,15 @@ fn Bin.running_since(self) -> MonotonicTime? {
   }
 }
 
-fn Bin.order(edit self, id: Str, action: Action, deadline: MonotonicTime) -> Order {
+fn Bin.order(
+  edit self,
+  id: Str,
+  action: Action,
+  now: MonotonicTime,
+  deadline: MonotonicTime,
+) -> Order {
   @settled_at = deadline
-  Order { bin: id, action, deadline }
+  Order { bin: id, action, issued: now, deadline }
 }
 
 // The bin service's answer to a poll.
@@ -120,6 +127,7 @@ fn Bin.review(edit self, limits: Limits, air: Air?, now: MonotonicTime) -> Chang
 spec fn is_only_reviewed(was: Bin, bin: Bin) -> Bool {
   bin.grain == was.grain
     and bin.started_by == was.started_by
+    and bin.stopped_by == was.stopped_by
     and bin.settled_at == was.settled_at
     and if may_run(was) { bin.fan == was.fan } else { not may_run(bin) }
 }
@@ -177,12 +185,11 @@ spec fn heeds(was: Bin, bin: Bin, id: Str, report: Report) -> Bool {
     may_run(bin) != (shows(report, id, false) and clock.asked > was.started_by)
   }
 
-  // Unless an order was on its way, a fan that's shown running counts as on, and one that can't be
-  // read counts as perhaps running.
-  is_never_overlooked = if clock.asked > was.settled_at {
-    (if shows(report, id, true) { bin.fan == :on })
-      and (if shows(report, id, none) { may_run(bin) })
-  }
+  // A fan that's shown running counts as on, unless a stop has been confirmed since the report was
+  // asked for. One that can't be read counts as perhaps running, unless an order was on its way.
+  is_never_overlooked = (if shows(report, id, true) and clock.asked >= was.stopped_by {
+    bin.fan == :on
+  }) and (if shows(report, id, none) and clock.asked > was.settled_at { may_run(bin) })
 
   // A fan that's newly found gets a whole minimum run, and no other's is begun again.
   is_timed_right = if bin.fan == :on and was.fan != :on {
@@ -200,6 +207,7 @@ spec fn heeds(was: Bin, bin: Bin, id: Str, report: Report) -> Bool {
     and is_never_overlooked
     and is_timed_right
     and bin.grain == report.bins.get(id)?.grain
+    and bin.stopped_by == was.stopped_by
     and bin.settled_at == was.settled_at
 }
 
@@ -400,7 +408,7 @@ pub fn Controller.next_start(edit self, now: MonotonicTime) -> Order? {
   edit bin = @bins[first.bin]
   bin.fan = :on
   bin.started_by = deadline
-  bin.order(first.bin, :start, deadline)
+  bin.order(first.bin, :start, now, deadline)
 }
 
 // ## Stops
@@ -430,6 +438,7 @@ pub fn Controller.due_stops(edit self, now: MonotonicTime) -> List<Order> {
     order.action is not :start
       and (old @bins).get(order.bin) is some(bin)
       and should_stop(@rules, @air, bin, now)
+      and order.issued == now
       and order.deadline == @deadline(now)
   }
 
@@ -454,7 +463,7 @@ pub fn Controller.due_stops(edit self, now: MonotonicTime) -> List<Order> {
   var orders = List<Order>()
   for id, edit bin in @bins {
     action = bin.stop_action(@rules, @air, now) else continue
-    orders.push(bin.order(id, action, deadline))
+    orders.push(bin.order(id, action, now, deadline))
   }
 
   orders
@@ -462,27 +471,35 @@ pub fn Controller.due_stops(edit self, now: MonotonicTime) -> List<Order> {
 
 // Records that the service carried out a stop. That's old news if the fan has had an order since,
 // or has been found running since.
-pub fn Controller.confirm_stop(edit self, order: Order) {
+pub fn Controller.confirm_stop(edit self, order: Order, now: MonotonicTime) {
   // **Never written off.** The fan only counts as off if it can't have started since that stop.
   claim if may_run((old @bins)[order.bin]) and not may_run(@bins[order.bin]) {
     order.action is not :start
       and @bins[order.bin].settled_at == order.deadline
-      and @bins[order.bin].started_by < order.deadline
+      and @bins[order.bin].started_by <= order.issued
   }
 
   claim if order.action is not :start and (old @bins).get(order.bin) is some(was) {
-    if was.started_by < order.deadline == was.settled_at { not may_run(@bins[order.bin]) }
+    if was.started_by <= order.issued and was.settled_at == order.deadline {
+      not may_run(@bins[order.bin])
+    }
   }
 
   // Nothing else changes.
   claim @air == old @air and @started_by == old @started_by
   claim every id, was in old @bins {
-    @bins[id] == was or (id == order.bin and may_run(was) and @bins[id] == Bin { ..was, fan: :off })
+    @bins[id] == was
+      or (id == order.bin
+        and may_run(was)
+        and @bins[id] == Bin { ..was, fan: :off, stopped_by: now })
   }
 
   edit bin = @bins.get(order.bin) else panic("a bin is never forgotten")
   is_news = bin.settled_at == order.deadline and bin.started_by < order.deadline
-  if order.action is not :start and is_news and bin.running_since() is not none { bin.fan = :off }
+  if order.action is not :start and is_news and bin.running_since() is not none {
+    bin.fan = :off
+    bin.stopped_by = now
+  }
 }
 
 // ## Shutdown
@@ -495,6 +512,7 @@ pub fn Controller.shutdown_stops(edit self, now: MonotonicTime) -> List<Order> {
       and (old @bins).get(order.bin) is some(bin)
       and may_run(bin)
       and now >= bin.settled_at
+      and order.issued == now
       and order.deadline == @deadline(now)
   }
 
@@ -517,7 +535,7 @@ pub fn Controller.shutdown_stops(edit self, now: MonotonicTime) -> List<Order> {
   var orders = List<Order>()
   for id, edit bin in @bins {
     if bin.running_since() is not none and now >= bin.settled_at {
-      orders.push(bin.order(id, :shut_down, deadline))
+      orders.push(bin.order(id, :shut_down, now, deadline))
     }
   }
 

@@ -101,7 +101,8 @@ test "a queued start is canceled when its bin is no longer reported" {
 test "the first start waits in case an earlier run has just ordered one" {
   var fans = with_north_queued()
   expect fans.next_start(at(40s - 1ms)) is none
-  expect fans.next_start(at(40s)) == Order { bin: "north", action: :start, deadline: at(45s) }
+  expect fans.next_start(at(40s))
+    == Order { bin: "north", action: :start, issued: at(40s), deadline: at(45s) }
   expect fans.next_start(at(2m)) is none
 }
 
@@ -153,7 +154,7 @@ test "a fan gets its minimum run, counted from its start's deadline" {
   _ = fans.weather(61s, humidity: 90)
   expect fans.due_stops(at(185s - 1ms)).is_empty()
   expect fans.due_stops(at(185s))
-    == [Order { bin: "north", action: :stop(:too_humid), deadline: at(190s) }]
+    == [Order { bin: "north", action: :stop(:too_humid), issued: at(185s), deadline: at(190s) }]
 }
 
 test "a fan runs through a shower that's over before its minimum run is" {
@@ -173,7 +174,7 @@ test "a stop is ordered again at each deadline, until it's confirmed" {
   var fans = with_north_running()
   expect fans.due_stops(at(300s)).size == 1
   expect fans.due_stops(at(304s)).is_empty()
-  fans.confirm_stop(fans.due_stops(at(305s))[0])
+  fans.confirm_stop(fans.due_stops(at(305s))[0], at(305s))
   expect fans.due_stops(at(310s)).is_empty()
 }
 
@@ -181,12 +182,12 @@ test "a fan isn't started again while a stop may still arrive" {
   var fans = with_north_running()
   _ = fans.weather(190s, humidity: 90)
   stop = fans.due_stops(at(190s))[0]
-  fans.confirm_stop(stop)
+  fans.confirm_stop(stop, at(190s))
   expect fans.weather(191s) == [event("north", :queued)]
   expect fans.next_start(at(194s)) is none
   expect fans.next_start(at(195s))?.bin == "north"
 
-  fans.confirm_stop(stop)
+  fans.confirm_stop(stop, at(195s))
   expect fans.bins["north"].fan == :on
 }
 
@@ -205,7 +206,7 @@ test "a fan that someone else started delays the next start, and gets its minimu
 test "a fan that came back on just after its stop delays the next start" {
   var fans = with_north_running()
   _ = fans.poll(190s, [("north", 12)], running: ["north"])
-  fans.confirm_stop(fans.due_stops(at(190s))[0])
+  fans.confirm_stop(fans.due_stops(at(190s))[0], at(190s))
   _ = fans.poll(193s, [("north", 12), ("south", 20)], running: ["north"])
   expect fans.next_start(at(222s)) is none
   expect fans.next_start(at(223s))?.bin == "south"
@@ -228,17 +229,18 @@ test "a slow report from before a start's deadline doesn't show that it failed" 
 
 test "a slow report from before a stop doesn't show that the fan was started again" {
   var fans = with_north_running()
-  fans.confirm_stop(fans.due_stops(at(300s))[0])
+  fans.confirm_stop(fans.due_stops(at(300s))[0], at(300s))
   _ = fans.poll(306s, [("north", 20)], running: ["north"], took: 7s)
   expect fans.bins["north"].fan == :off
 }
 
 test "a stop that's confirmed late doesn't hide that the fan has been found running since" {
+  found = each(302s, 306s)  // before the stop's deadline, or after it
   var fans = with_north_running()
   stop = fans.due_stops(at(300s))[0]
   expect fans.poll(301s, [("north", 20)]).has(event("north", :found_off))
-  expect fans.poll(306s, [("north", 20)], running: ["north"]).has(event("north", :found_on))
-  fans.confirm_stop(stop)
+  expect fans.poll(found, [("north", 20)], running: ["north"]).has(event("north", :found_on))
+  fans.confirm_stop(stop, at(found))
   expect fans.maybe_running() == ["north"]
 }
 
@@ -256,7 +258,7 @@ test "a fan that can't be read delays no start, and is stopped after a minimum r
   expect fans.poll(2m, [("north", 20)], running: ["north"], unreadable: ["south"]).is_empty()
   expect fans.maybe_running() == ["north", "south"]
   expect fans.due_stops(at(179s)).is_empty()
-  fans.confirm_stop(fans.due_stops(at(180s))[0])
+  fans.confirm_stop(fans.due_stops(at(180s))[0], at(180s))
   expect fans.maybe_running() == ["north"]
 }
 
@@ -281,8 +283,8 @@ test "a shutdown stops a fan as soon as its start can't arrive" {
   var fans = with_north_running()
   expect fans.shutdown_stops(at(64s)).is_empty()
   stops = fans.shutdown_stops(at(65s))
-  expect stops == [Order { bin: "north", action: :shut_down, deadline: at(70s) }]
+  expect stops == [Order { bin: "north", action: :shut_down, issued: at(65s), deadline: at(70s) }]
   expect fans.maybe_running() == ["north"]
-  fans.confirm_stop(stops[0])
+  fans.confirm_stop(stops[0], at(65s))
   expect fans.maybe_running() == []
 }

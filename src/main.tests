@@ -436,6 +436,27 @@ test "a shutdown switches off a fan that came back on just after its stop" {
   })
 }
 
+test "however soon a fan comes back on after its stop, a shutdown switches it off" (
+  reply_delay: Milliseconds?,  // none if the reply is lost
+  time_off: Milliseconds,
+  time_on: Milliseconds,
+) {
+  set_time_limit(120s)
+  on_the_farm(() => {
+    process = start_worker()
+    wait(15s)
+    Peers.humidity = 90.0
+    set_peer_behavior("bins", Behavior { path: "/switch", delay: 1ms * (reply_delay else 60_000) })
+    wait(60s)
+    while not Peers.running().is_empty() { wait(50ms) }
+
+    wait(1ms * time_off)
+    Peers.switch_on_by_hand("south")
+    wait(1ms * time_on)
+    expect stop(process, 16s) == 0 and Peers.running().is_empty()
+  })
+}
+
 test "a shutdown switches off a fan that can't be read, or says that it may be running" {
   timeout = each(200ms, 2s)
   is_jammed = each(false, true)

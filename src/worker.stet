@@ -112,7 +112,7 @@ fn Worker.carry_out(self, order: Order) {
   // An order is sent once, as it is, and only counts as carried out if the service said so.
   claim BinService.send.calls.size == 1
   claim before BinService.send(_, sent, _) { sent == order }
-  claim before Fans.confirm_stop(confirmed) { BinService.send(order: confirmed) returned _ }
+  claim before Fans.confirm_stop(confirmed, _) { BinService.send(order: confirmed) returned _ }
 
   clock = Fans.service_clock() else panic("a bin is only known from a report")
   @bins.send(order, clock) catch e {
@@ -120,7 +120,7 @@ fn Worker.carry_out(self, order: Order) {
     return log("fan {order.bin}: {kind} not confirmed: {e}")
   }
 
-  if order.action is not :start { Fans.confirm_stop(order) }
+  if order.action is not :start { Fans.confirm_stop(order, Clock.monotonic()) }
   match order.action {
     :start => log("fan {order.bin}: started")
     :stop(objection) => log("fan {order.bin}: stopped, as {objection.message}")
