@@ -58,8 +58,8 @@ These are proved of the code that decides, for any readings and times that it's 
 - At a shutdown, one is ordered for every fan that may be running and has no order on its way.
 
 **Whether a fan is on**
-- A fan that may be running comes to count as off in just two ways. A report says so that was asked for after its start's deadline, or its latest order was a stop that the service confirmed, and it hasn't been found running since that stop's deadline.
-- Unless it had an order on its way, a fan that a report shows running counts as on, and one that it can't say of counts as perhaps running.
+- A fan that may be running comes to count as off in just two ways. A report says so that was asked for after its start's deadline, or its latest order was a stop that the service confirmed, and it hasn't been newly found running since that stop was ordered.
+- A fan that a report shows running counts as on, unless its stop was confirmed after the report was asked for. One that the report can't say of counts as perhaps running, unless it had an order on its way.
 - Once a report has been read, each bin gets the reading that it gives that bin. Only a fan that's newly shown running puts off the next start.
 - A shutdown only succeeds if every fan counts as off, and there's been a report that was asked for after the shutdown began and after the worker's first two timeouts.
 

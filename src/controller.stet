@@ -218,10 +218,10 @@ fn Bin.hear(edit self, id: Str, report: Report) -> Change? {
   @grain = report.bins.get(id)?.grain
   status = try report.bins.get(id)
 
-  // A report that was asked for while an order was on its way may be from before that order. But
-  // only a start can make "off" out of date, so a stop that's being retried doesn't hide it.
+  // Only a confirmed stop can make "on" out of date, and only a start can do that to "off". A
+  // report that can't say is no news while an order may be on its way.
   match (@fan, status.is_fan_on) {
-    (:off | :queued(_) | :unknown(_), some(true)) if report.clock.asked > @settled_at => {
+    (:off | :queued(_) | :unknown(_), some(true)) if report.clock.asked >= @stopped_by => {
       @fan = :on
       @started_by = max(@started_by, report.clock.received)
       :found_on
@@ -469,8 +469,8 @@ pub fn Controller.due_stops(edit self, now: MonotonicTime) -> List<Order> {
   orders
 }
 
-// Records that the service carried out a stop. That's old news if the fan has had an order since,
-// or has been found running since.
+// Records that the service has just confirmed a stop. That's old news if the fan has had another
+// order, or has been found running, since the stop was issued.
 pub fn Controller.confirm_stop(edit self, order: Order, now: MonotonicTime) {
   // **Never written off.** The fan only counts as off if it can't have started since that stop.
   claim if may_run((old @bins)[order.bin]) and not may_run(@bins[order.bin]) {
@@ -495,7 +495,7 @@ pub fn Controller.confirm_stop(edit self, order: Order, now: MonotonicTime) {
   }
 
   edit bin = @bins.get(order.bin) else panic("a bin is never forgotten")
-  is_news = bin.settled_at == order.deadline and bin.started_by < order.deadline
+  is_news = bin.settled_at == order.deadline and bin.started_by <= order.issued
   if order.action is not :start and is_news and bin.running_since() is not none {
     bin.fan = :off
     bin.stopped_by = now
