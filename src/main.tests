@@ -9,6 +9,7 @@ import ./farm { Farm }
 
 with scenarios
 with Peers = Farm {}
+with unix.Process = unix.FakeProcess.new()
 
 const limits = "--max-humidity 70 --min-cooling 5"
 
@@ -136,6 +137,37 @@ test "setting the date shortens no delay" {
     expect Peers.starts == ["south"]
     wait(3s)
     expect Peers.running() == ["north", "south"]
+  })
+}
+
+// The monotonic clock stands still meanwhile, so no time passes in the test.
+fn put_computer_to_sleep(time: Duration) {
+  Peers.time_missed += time
+  unix.Process.time_asleep += time
+}
+
+test "a sleep before the bin service's first answer expires the weather" {
+  on_the_farm(() => {
+    set_peer("bins", :down)
+    _ = start_worker()
+    wait(5s)
+    put_computer_to_sleep(8h)
+    set_peer("weather", :down)
+    set_peer("bins", :ok)
+    wait(40s)
+    expect Peers.starts.is_empty()
+  })
+}
+
+test "a weather reading that was on its way during a sleep has expired" {
+  on_the_farm(() => {
+    set_peer_behavior("weather", Behavior { delay: 1900ms })
+    _ = start_worker()
+    wait(5s)  // The second reading is made at 4.9 s and arrives at 6.8 s, after a report at 6 s.
+    put_computer_to_sleep(8h)
+    set_peer_behavior("weather", Behavior { response: :status(500) })
+    wait(40s)
+    expect Peers.starts.is_empty()
   })
 }
 
