@@ -171,6 +171,37 @@ test "a weather reading that was on its way during a sleep has expired" {
   })
 }
 
+type Service = weather | bins
+type Bedtime = Int where 0 <= it < 14_000  // in milliseconds, and before the first start
+
+test "whenever the computer sleeps, and whatever the services are doing, its readings age" (
+  bedtime: Bedtime,
+  weather_delay: Milliseconds,
+  report_delay: Milliseconds,
+  are_bins_down_at_first: Bool,
+  quiet: Service,
+) {
+  set_time_limit(120s)
+  on_the_farm(() => {
+    set_peer_behavior("weather", Behavior { delay: 1ms * weather_delay })
+    Peers.report_delay = 1ms * report_delay
+    if are_bins_down_at_first { set_peer("bins", :down) }
+    _ = start_worker()
+    wait(1ms * bedtime)
+
+    // One service gives no reading after the sleep, though an answer may be on its way.
+    set_peer(quiet.name, :status(500))
+    put_computer_to_sleep(8h)
+    if quiet is :weather { set_peer("bins", :ok) }
+    wait(30s)
+    expect Peers.starts.is_empty()
+
+    set_peer(quiet.name, :ok)
+    wait(40s)
+    expect Peers.running() == ["north", "south"]
+  })
+}
+
 test "nothing is started on readings from before the computer went to sleep" {
   bedtime = each(5s, 13s)  // The first start is due after the next poll, or before it.
   on_the_farm(() => {
