@@ -26,4 +26,4 @@
 - The same limits start and stop a fan, so only the minimum run keeps it from cycling.
 - Fans that join the queue together with equally warm grain go in the order that they were first reported.
 - Stops aren't spaced. One that isn't confirmed is sent again once its deadline has passed.
-- If the bin service's clock gains more than 5 s on the worker's between two polls, the computer is taken to have slept, and the weather reading expires. A sleep before that service's first answer isn't noticed.
+- Time that the computer spends asleep counts like any other. If the bin service's clock still gains more than 5 s on the worker's between two polls, as when a virtual machine is paused, the weather reading expires.

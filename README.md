@@ -72,7 +72,7 @@ These are proved of the code that decides, for any readings and times that it's 
 
 - Reading the services' answers: the JSON, keeping one bin's faults from the others, rounding, and which readings count as broken.
 - That the worker gives the deciding code the right options, times and clock, asks it often enough, and sends all the stops that it orders. So it's only tested that a fan really gets its turn, and that a shutdown ends.
-- The last tie in the queue, noticing that the computer has slept, retries, signals, restarts, the log and the exit code.
+- The last tie in the queue, counting the time that the computer was asleep or paused, retries, signals, restarts, the log and the exit code.
 
 The tests run the whole program against fake services with lost replies, late requests, slow links, garbled bins, outages and kills. In every such run, the fake checks that starts are spaced, that each had fresh readings that allowed it, and that only a shutdown cut a run short. A script runs the built program against a real server, with up to 5,000 bins.
 

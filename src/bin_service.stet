@@ -7,6 +7,7 @@ import ./conditions { Celsius, Grain }
 import ./controller { BinStatus, Order, Report }
 import ./polling
 import ./service_clock { ServiceClock }
+import ./uptime
 
 pub type BinService { api: web.Client, max_age: Duration }
 
@@ -56,9 +57,9 @@ pub fn BinService.poll(self) -> Report {
     allow_close_delimited: true,  // A listing that's cut short doesn't parse.
   }
 
-  asked = Clock.monotonic()
+  asked = uptime.now()
   response = @api.request("/bins", call)
-  received = Clock.monotonic()
+  received = uptime.now()
   listing = parse_listing(response)
 
   var bins = Map<Text, BinStatus>()

@@ -1,4 +1,7 @@
 import time
+import unix
+
+with unix.Process = unix.FakeProcess.new()
 
 fn service() -> BinService { at("https://bins.example", 5s, max_age: 10m) }
 
@@ -9,7 +12,7 @@ fn poll_answered_by(bins: Str) -> Report {
 }
 
 test "a broken sensor only costs its own bin a reading" {
-  asked = Clock.monotonic()
+  asked = uptime.now()
   broken = each(
     `"temperature":null,"age_seconds":null`,
     `"temperature":-127,"age_seconds":0`,
@@ -46,12 +49,12 @@ test "a sensor that sends stray bytes only costs its own bin a reading" {
 }
 
 test "a poll that's tried again doesn't make its readings any younger" {
-  asked = Clock.monotonic()
+  asked = uptime.now()
   body = listing(`{"north":{"temperature":18.5,"age_seconds":60,"fan_on":false}}`)
   with Http = web.FakeHttp { replies: [web.reply(503), web.reply(200, body)] } {
     report = service().poll()
     expect report.bins["north"].grain?.expires == asked + 9m
-    expect report.clock.asked == asked and report.clock.received == Clock.monotonic()
+    expect report.clock.asked == asked and report.clock.received == uptime.now()
     expect report.clock.received > asked
   }
 }
@@ -87,7 +90,7 @@ test "a report is refused if it has no clock or no bins, or is cut short" {
 }
 
 fn start_north() {
-  now = Clock.monotonic()
+  now = uptime.now()
   shown = time.parse("2001-01-01T00:00:00Z") else panic("that's a time")
   order = Order { bin: "north", action: :start, issued: now, deadline: now + 5s }
   service().send(order, ServiceClock { shown, asked: now - 22s, received: now - 20s })

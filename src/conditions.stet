@@ -7,7 +7,7 @@ pub type Celsius = Quantity where -100 <= it <= 100
 pub type Percent = Quantity where 0 <= it <= 100
 pub type Cooling = Quantity where 0 < it <= 200
 
-// Times are on the monotonic clock, so setting the date can't make a reading fresh again.
+// Times are by `uptime.now`, so setting the date can't make a reading fresh again.
 pub data Air { temperature: Celsius, humidity: Percent, expires: MonotonicTime }
 pub data Grain { temperature: Celsius, expires: MonotonicTime }
 

@@ -282,12 +282,12 @@ pub fn Controller.hear_bins(edit self, report: Report) -> List<Event> {
   // **No needless wait.** Only a fan that's newly found running puts off the next start.
   claim if finds_no_start(old @bins, report) { @started_by == old @started_by }
 
-  // After a sleep, the weather has expired.
+  // If our clock has missed some time, the weather has expired.
   claim if old @clock is some(earlier) and report.clock.has_jumped_since(earlier) {
     if @air is some(air) { air.expires <= report.clock.received }
   }
 
-  // A report never changes the weather, except to expire it after a sleep.
+  // A report never changes the weather, except to expire it for that reason.
   claim @air == old @air
     or (old @clock is some(earlier)
       and report.clock.has_jumped_since(earlier)
@@ -295,8 +295,8 @@ pub fn Controller.hear_bins(edit self, report: Report) -> List<Event> {
       and @air == Air { ..air, expires: report.clock.received }
       and report.clock.received < air.expires)
 
-  // After a sleep, the weather is too old to trust. Nothing starts before this report reveals that,
-  // since an order that's timed by the earlier report has already run out.
+  // Nothing starts before this report reveals the missing time, since an order that's timed by the
+  // earlier report has already run out.
   if @clock is some(earlier) and report.clock.has_jumped_since(earlier) and edit @air is some(air) {
     air.expires = min(air.expires, report.clock.received)
   }

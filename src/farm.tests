@@ -31,7 +31,7 @@ pub shared type Farm {
   pub report_delay: Duration = 0s,  // how long a report takes to come back, once it's made
   pub jammed: Text? = none,         // a bin whose orders hang, and do nothing
   pub is_shutting_down: Bool = false,
-  pub time_missed: Duration = 0s,  // how long the worker's computer has been asleep
+  pub time_missed: Duration = 0s,  // how long the worker's computer was asleep or paused
   pub starts: List<Text> = [],
   pub short_runs: List<Text> = [],
   pub last_start: MonotonicTime = MonotonicTime.distant_past(),

@@ -202,11 +202,11 @@ test "whenever the computer sleeps, and whatever the services are doing, its rea
   })
 }
 
-test "nothing is started on readings from before the computer went to sleep" {
-  bedtime = each(5s, 13s)  // The first start is due after the next poll, or before it.
+test "nothing is started on readings from before a pause that only the bin service's clock shows" {
+  paused_at = each(5s, 13s)  // The first start is due after the next poll, or before it.
   on_the_farm(() => {
     _ = start_worker()
-    wait(bedtime)
+    wait(paused_at)
     Peers.time_missed = 8h
     set_peer("weather", :down)
     wait(40s)

@@ -38,8 +38,9 @@ pub fn ServiceClock.margin(self, timeout: Duration) -> Duration { min(@received 
 // This allows for drift, and for a clock that only shows whole seconds.
 const tolerance = 5s
 
-// Whether more time has passed for the service than for us. The monotonic clock stands still while
-// this computer is asleep, so readings from before are then older than they look.
+// Whether more time has passed for the service than for us. Our clock counts a sleep, but may
+// stand still while a virtual machine is paused. Readings from before are then older than they
+// look.
 pub fn ServiceClock.has_jumped_since(self, earlier: ServiceClock) -> Bool {
   @shown - earlier.shown > (@received - earlier.asked) + tolerance
 }

@@ -4,6 +4,7 @@ import json { Json }
 import web
 import ./conditions { Air, Celsius, Percent }
 import ./polling
+import ./uptime
 
 pub type Weather { api: web.Client, max_age: Duration }
 
@@ -28,7 +29,7 @@ fn Current.air(self, asked: MonotonicTime, max_age: Duration) -> Air? {
 }
 
 pub fn Weather.poll(self) -> Air {
-  asked = Clock.monotonic()
+  asked = uptime.now()
   @api.get_json<Current>("/current").air(asked, @max_age)
     else fail error.other("its reading is out of range")
 }

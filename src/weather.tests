@@ -1,3 +1,7 @@
+import unix
+
+with unix.Process = unix.FakeProcess.new()
+
 fn poll_answered_by(replies: List<web.SendResult>) -> Air {
   with Http = web.FakeHttp { replies } { at("https://weather.example", 5s, max_age: 10m).poll() }
 }
@@ -7,13 +11,13 @@ fn reading(temperature: Str = "4.5", humidity: Str = "62", age: Str = "0") -> we
 }
 
 test "a reading is rounded to hundredths, and expires by its age" {
-  asked = Clock.monotonic()
+  asked = uptime.now()
   expect poll_answered_by([reading(temperature: "-3.2999999", age: "60")])
     == Air { temperature: -3.3, humidity: 62, expires: asked + 9m }
 }
 
 test "a poll is tried three times, and that doesn't make its reading any younger" {
-  asked = Clock.monotonic()
+  asked = uptime.now()
   expect poll_answered_by([:timed_out, web.reply(500), reading()]).expires == asked + 10m
   expect poll_answered_by([
     :timed_out,
@@ -24,7 +28,7 @@ test "a poll is tried three times, and that doesn't make its reading any younger
 }
 
 test "a reading of the greatest age has long expired" {
-  expect poll_answered_by([reading(age: "{Int.max_value()}")]).expires < Clock.monotonic()
+  expect poll_answered_by([reading(age: "{Int.max_value()}")]).expires < uptime.now()
 }
 
 test "an impossible reading is refused" {

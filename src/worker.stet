@@ -6,6 +6,7 @@ import sockets { Signals }
 import tasks
 import ./bin_service { BinService }
 import ./controller { Controller, Event, Order, Rules }
+import ./uptime
 import ./weather { Weather }
 
 // How often the controller is asked whether anything is due.
@@ -44,10 +45,10 @@ pub fn Worker.run(self) -> Bool {
   :held(level, _) = Signals.catch([:term, :int, :hup], false, (shutdown_time + 5s).ms())
     else fail error.other("signals can't be caught, so it couldn't stop cleanly")
 
-  with Fans = Controller.new(@rules, Clock.monotonic()) {
+  with Fans = Controller.new(@rules, uptime.now()) {
     tasks.cancel_when(() => @run_until_canceled(), () => wait_for_signal(level))
     log("shutting down")
-    began = Clock.monotonic()
+    began = uptime.now()
     _ = tasks.within(shutdown_time, () => @switch_all_off(began))
     report_last_state(began)
   }
@@ -65,7 +66,7 @@ fn Worker.run_until_canceled(self) {
     () => repeat(@poll_interval, () => log_events(@poll_weather())),
     () => repeat(@poll_interval, () => log_events(@poll_bins())),
     () => repeat(tick, () => @start_next()),
-    () => repeat(tick, () => @carry_out_all(Fans.due_stops(Clock.monotonic()))),
+    () => repeat(tick, () => @carry_out_all(Fans.due_stops(uptime.now()))),
   )
 }
 
@@ -83,7 +84,7 @@ fn Worker.poll_weather(self) -> List<Event> {
     return []
   }
 
-  Fans.hear_weather(air, Clock.monotonic())
+  Fans.hear_weather(air, uptime.now())
 }
 
 fn Worker.poll_bins(self) -> List<Event> {
@@ -100,8 +101,8 @@ fn Worker.poll_bins(self) -> List<Event> {
 fn Worker.start_next(self) {
   claim before Worker.carry_out(_, order) { last Fans.next_start returned some(order) }
 
-  log_events(Fans.review(Clock.monotonic()))
-  if Fans.next_start(Clock.monotonic()) is some(order) { @carry_out(order) }
+  log_events(Fans.review(uptime.now()))
+  if Fans.next_start(uptime.now()) is some(order) { @carry_out(order) }
 }
 
 fn Worker.carry_out_all(self, orders: [Order]) {
@@ -120,7 +121,7 @@ fn Worker.carry_out(self, order: Order) {
     return log("fan {order.bin}: {kind} not confirmed: {e}")
   }
 
-  if order.action is not :start { Fans.confirm_stop(order, Clock.monotonic()) }
+  if order.action is not :start { Fans.confirm_stop(order, uptime.now()) }
   match order.action {
     :start => log("fan {order.bin}: started")
     :stop(objection) => log("fan {order.bin}: stopped, as {objection.message}")
@@ -135,7 +136,7 @@ fn Worker.switch_all_off(self, began: MonotonicTime) {
 
   _ = tasks.race(
     () => @poll_until_all_off(began),
-    () => repeat(tick, () => @carry_out_all(Fans.shutdown_stops(Clock.monotonic()))),
+    () => repeat(tick, () => @carry_out_all(Fans.shutdown_stops(uptime.now()))),
   )
 }
 
