@@ -51,7 +51,7 @@ These are proved of the code that decides, for any readings and times that it's 
 - A start is ordered at least the start delay after the deadline of every earlier start, and after any report that found a fan running. The first waits for the delay and two timeouts, and no order's deadline is more than two timeouts away.
 - A start is only ordered for a queued fan whose readings are fresh and within both limits, and never with air that would warm the grain. Its deadline is no later than its readings' expiry.
 - Once the delay is over, a start is ordered if any queued fan qualifies and has no order on its way. No other such fan has waited longer, or as long with warmer grain.
-- After a review of the queue, a fan that's known to be off is queued exactly if it qualifies.
+- After a review of the queue, a fan that's known to be off is queued exactly if it qualifies. It keeps its place for as long as it qualifies, and otherwise joins at the back.
 
 **Stops**
 - Apart from a shutdown, a stop is ordered only for a fan that no longer qualifies, at least the minimum run after its start's deadline, or after it was found running or unreadable. One is ordered for every such fan that has no order on its way.

@@ -132,6 +132,15 @@ spec fn is_only_reviewed(was: Bin, bin: Bin) -> Bool {
     and if may_run(was) { bin.fan == was.fan } else { not may_run(bin) }
 }
 
+// A fan keeps its place in the queue if it still qualified at `now`, by `air` and the grain reading
+// that it had. Any other that's queued has joined at the back.
+spec fn has_its_place(was: Bin, bin: Bin, limits: Limits, air: Air?, now: MonotonicTime) -> Bool {
+  has_waited = was.fan is :queued(_) and qualifies(limits, air, was.grain, now)
+  if bin.fan is :queued(since) {
+    if has_waited { bin.fan == was.fan } else { since == now }
+  }
+}
+
 // Queues the fans that qualify, and cancels the starts that no longer do.
 pub fn Controller.review(edit self, now: MonotonicTime) -> List<Event> {
   claim every _, bin in @bins {
@@ -139,6 +148,7 @@ pub fn Controller.review(edit self, now: MonotonicTime) -> List<Event> {
   }
 
   claim every id, was in old @bins { is_only_reviewed(was, @bins[id]) }
+  claim every id, was in old @bins { has_its_place(was, @bins[id], @rules.limits, @air, now) }
   claim every id, _ in @bins { (old @bins).has(id) }
   claim @air == old @air and @clock == old @clock and @started_by == old @started_by
 
@@ -159,6 +169,7 @@ pub fn Controller.review(edit self, now: MonotonicTime) -> List<Event> {
 pub fn Controller.hear_weather(edit self, air: Air, now: MonotonicTime) -> List<Event> {
   claim @air == air and @started_by == old @started_by
   claim every id, was in old @bins { is_only_reviewed(was, @bins[id]) }
+  claim every id, was in old @bins { has_its_place(was, @bins[id], @rules.limits, old @air, now) }
 
   events = @review(now)
   @air = air
@@ -211,9 +222,15 @@ spec fn heeds(was: Bin, bin: Bin, id: Str, report: Report) -> Bool {
     and bin.settled_at == was.settled_at
 }
 
+// Only a review moves a fan that's known to be off into or out of the queue.
+spec fn is_unreviewed(was: Bin, bin: Bin) -> Bool {
+  may_run(bin) or bin.fan == if may_run(was) { :off } else { was.fan }
+}
+
 // A bin that the report leaves out has no reading, and its fan may still be running.
 fn Bin.hear(edit self, id: Str, report: Report) -> Change? {
   claim heeds(old self, self, id, report)
+  claim is_unreviewed(old self, self)
 
   @grain = report.bins.get(id)?.grain
   status = try report.bins.get(id)
@@ -252,7 +269,7 @@ fn Controller.add_bins(edit self, report: Report) {
 fn Controller.update_bins(edit self, report: Report) -> List<Event> {
   claim every id, _ in old @bins { @bins.has(id) }
   claim every id, bin in @bins {
-    (old @bins).get(id) is some(was) and heeds(was, bin, id, report)
+    (old @bins).get(id) is some(was) and heeds(was, bin, id, report) and is_unreviewed(was, bin)
   }
 
   claim @started_by >= old @started_by
@@ -263,7 +280,11 @@ fn Controller.update_bins(edit self, report: Report) -> List<Event> {
   var events = List<Event>()
   for id, edit bin in @bins {
     invariant every other, was in old @bins {
-      if _rest.has(other) { @bins[other] == was } else { heeds(was, @bins[other], other, report) }
+      if _rest.has(other) {
+        @bins[other] == was
+      } else {
+        heeds(was, @bins[other], other, report) and is_unreviewed(was, @bins[other])
+      }
     }
 
     change = bin.hear(id, report) else continue
@@ -277,6 +298,10 @@ fn Controller.update_bins(edit self, report: Report) -> List<Event> {
 pub fn Controller.hear_bins(edit self, report: Report) -> List<Event> {
   claim every id, _ in report.bins { @bins.has(id) }
   claim every id, bin in @bins { heeds(known(old @bins, id), bin, id, report) }
+  claim every id, bin in @bins {
+    has_its_place(known(old @bins, id), bin, @rules.limits, @air, report.clock.received)
+  }
+
   claim @clock == report.clock
 
   // **No needless wait.** Only a fan that's newly found running puts off the next start.
