@@ -4,10 +4,14 @@
 - **Does the minimum run time hold at shutdown?** The spec protects a fan from "changing conditions", and leaves shutdown to the builder. A shutdown switches every fan off at once, since a fan that nobody watches can blow wet air into the grain.
 - **What if a running fan's readings go stale?** The spec only speaks of queued starts. Stale readings count as changed conditions, so the fan is switched off once it has had its minimum run.
 - **Whose is a fan that the worker didn't start?** The worker can't tell one that was started by hand from one that an earlier run left on. It takes over both, so it may switch off a fan that the farmer started.
-- **Is there only one worker?** It's taken that there is, for each bin service. A start by anyone else only delays the worker's next once a poll has shown it.
+- **Is there only one worker?** It's taken that there is, for each bin service. A start by anyone else only delays the worker's next once a poll has shown it. Nothing stops a second worker, and two can start their fans together. A lock file would prevent that on one computer.
 - **Should a fan run if the service can't say whether it's on?** It's taken that it shouldn't. It's ordered off once each minimum run, so one that the farmer starts meanwhile may be stopped sooner than that.
 - **What if one fan keeps coming on by itself?** Rules 1 and 5 then pull apart, and rule 1 wins. Each time that it's found running delays the next start, so a fan that does that more often than the start delay holds up the queue.
-- **May a restart shorten `--timeout`?** The worker saves nothing, so it takes it that the earlier run's was no longer than its own. To shorten it after a kill, first wait for two of the old timeouts.
+- **May a restart shorten `--timeout`?** The worker saves nothing, so it takes it that the earlier run's was no longer than its own. To shorten it after a kill, first wait for two of the old timeouts, or a late start from the earlier run can break rule 1. Saving the last deadline in a file would close that.
+- **Is a bin that a report leaves out gone, or only out of reach?** If its fan was off, it's taken to stay off, so a shutdown says that all fans are off even if someone has started it since. If its fan was on, it's taken to stay on, so a bin that's renamed or removed gets a stop at every timeout, and the shutdown exits with 1. The worker could instead doubt every such fan until the service answers its stop with a 404.
+- **Is a humidity just over 100% a broken sensor, or fog?** It's taken as broken, so the last good reading stands, and a fan can still start on it for up to `--max-age`. A broken reading could instead cancel the last one, as it does for a bin.
+- **Should the fans be controlled while the log is blocked?** The worker waits for its log, so it then stops no fan, even in the rain. It could drop lines instead.
+- **Will it run on a virtual machine that gets paused?** If the machine's own clocks miss a pause, only the bin service's shows it. So weather from before the pause is still trusted if that service hadn't answered yet, or if the reading was on its way, which breaks rule 3. Closing that would take a second weather poll before the first start.
 
 ## Rules that must always hold
 1. The worker never starts a fan within the start delay of the one before, even if a reply is lost, a request arrives late or the worker is restarted.

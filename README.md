@@ -10,7 +10,7 @@ Build it with `stet build`, which writes tmp/main. To try it on a pretend farm, 
     export WEATHER_URL=http://127.0.0.1:8080 BINS_URL=http://127.0.0.1:8080
     tmp/main --max-humidity 70 --min-cooling 5 --start-delay 2s --timeout 1s --poll 2s
 
-Two fans start within ten seconds, and Ctrl-C stops them. It logs what it does, and why, to standard error. Run one worker for each bin service. If that service needs a bearer token, set `BINS_TOKEN` and use https.
+Two fans start within ten seconds, and Ctrl-C stops them. It logs what it does, and why, to standard error. Send that to a file if you leave it running, since it switches no fan while its log is blocked, as by Ctrl-S or a pager. Run one worker for each bin service. If that service needs a bearer token, set `BINS_TOKEN` and use https.
 
 | Option | Default | Meaning |
 |-|-|-|
@@ -27,7 +27,7 @@ Two fans start within ten seconds, and Ctrl-C stops them. It logs what it does, 
 - **The queue.** The fan that has waited longest goes first, and of those that joined together, the one with the warmest grain. A start is canceled if its readings expire or stop qualifying. A fan that's canceled, or that a poll shows didn't start, joins again at the back.
 - **Starts.** An order has `--timeout` to arrive. Its deadline is later than that by as long as the last poll of the bins took, up to another `--timeout`, and the bin service refuses it after that. The start delay and the minimum run count from the deadline, whatever the reply was, so on a quick link starts are about 35 s apart by default. The first start waits for the delay and two timeouts, which is 40 s, in case an earlier run had just ordered one.
 - **Stops.** After its minimum run, a fan is switched off if its readings expire or stop qualifying. A fan that's found running is treated as if it had just started.
-- **Shutdown.** SIGTERM, SIGHUP or Ctrl-C switches every fan off, even one that hasn't had its minimum run. It only says that they're off once a fresh poll has answered. One in the worker's first two timeouts doesn't count, as an earlier run's start may still be on its way. The worker keeps trying for five timeouts and 5 s, which is 30 s by default. A second Ctrl-C ends it at once.
+- **Shutdown.** SIGTERM, SIGHUP or Ctrl-C switches every fan off, even one that hasn't had its minimum run. It only says that they're off once a fresh poll has answered, and it takes the service's word for a stop that's confirmed after that. One in the worker's first two timeouts doesn't count, as an earlier run's start may still be on its way. The worker keeps trying for five timeouts and 5 s, which is 30 s by default. A second Ctrl-C ends it at once, without saying which fans are still running.
 
 It exits with 0 if the fans are off, with 1 if some may still be running, which it logs, and with 2 if it couldn't begin.
 
@@ -48,7 +48,7 @@ A bin whose sensor is broken has a null `temperature`. Whatever is wrong with on
 These are proved of the code that decides, for any readings and times that it's given.
 
 **Starts**
-- A start is ordered at least the start delay after the deadline of every earlier start, and after any report that found a fan running. The first waits for the delay and two timeouts, and no order's deadline is more than two timeouts away.
+- A start is ordered at least the start delay after the deadline of every earlier start, and after any report that found a fan running that hadn't counted as on. The first waits for the delay and two timeouts, and no order's deadline is more than two timeouts away.
 - A start is only ordered for a queued fan whose readings are fresh and within both limits, and never with air that would warm the grain. Its deadline is no later than its readings' expiry.
 - Once the delay is over, a start is ordered if any queued fan qualifies and has no order on its way. No other such fan has waited longer, or as long with warmer grain.
 - After a review of the queue, a fan that's known to be off is queued exactly if it qualifies. It keeps its place for as long as it qualifies, and otherwise joins at the back.
