@@ -29,5 +29,5 @@
 - A bin whose `fan_on` isn't plainly true or false, or that's listed twice, has no reading, so its fan isn't started. The fan may be running, so it's ordered off a minimum run after that was first seen, and again a minimum run after each stop, or at a shutdown. It doesn't delay another fan's start.
 - The same limits start and stop a fan, so only the minimum run keeps it from cycling.
 - Fans that join the queue together with equally warm grain go in the order that they were first reported.
-- Stops aren't spaced. One that isn't confirmed is sent again once its deadline has passed.
+- Stops aren't spaced. One that isn't confirmed is sent again once its deadline has passed. So if its reply was lost, and someone restarts the fan before a poll has shown it off, that run gets no minimum.
 - Time that the computer spends asleep counts like any other. If the bin service's clock still gains more than 5 s on the worker's between two polls, as when a virtual machine is paused, the weather reading expires.

@@ -514,9 +514,14 @@ test "however soon a fan comes back on after its stop, a shutdown switches it of
     while not Peers.running().is_empty() { wait(50ms) }
 
     wait(1ms * time_off)
+    expect Peers.short_runs.is_empty()
+    is_stop_unseen = reply_delay is none and not log_of(process).has("fan south: found off")
     Peers.switch_on_by_hand("south")
     wait(1ms * time_on)
     expect stop(process, 16s) == 0 and Peers.running().is_empty()
+
+    // The worker can't tell that from a stop that never arrived, so it may have sent it again.
+    if is_stop_unseen { Peers.short_runs.clear() }
   })
 }
 
