@@ -197,10 +197,13 @@ spec fn heeds(was: Bin, bin: Bin, id: Str, report: Report) -> Bool {
   }
 
   // A fan that's shown running counts as on, unless a stop has been confirmed since the report was
-  // asked for. One that can't be read counts as perhaps running, unless an order was on its way.
-  is_never_overlooked = (if shows(report, id, true) and clock.asked >= was.stopped_by {
+  // asked for.
+  is_never_overlooked = if shows(report, id, true) and clock.asked >= was.stopped_by {
     bin.fan == :on
-  }) and (if shows(report, id, none) and clock.asked > was.settled_at { may_run(bin) })
+  }
+
+  // One that can't be read counts as perhaps running, unless an order was on its way.
+  is_doubted = if shows(report, id, none) and clock.asked > was.settled_at { may_run(bin) }
 
   // A fan that's newly found gets a whole minimum run, and no other's is begun again.
   is_timed_right = if bin.fan == :on and was.fan != :on {
@@ -216,6 +219,7 @@ spec fn heeds(was: Bin, bin: Bin, id: Str, report: Report) -> Bool {
 
   is_never_written_off
     and is_never_overlooked
+    and is_doubted
     and is_timed_right
     and bin.grain == report.bins.get(id)?.grain
     and bin.stopped_by == was.stopped_by

@@ -39,8 +39,7 @@ pub fn ServiceClock.margin(self, timeout: Duration) -> Duration { min(@received 
 const tolerance = 5s
 
 // Whether more time has passed for the service than for us. Our clock counts a sleep, but may
-// stand still while a virtual machine is paused. Readings from before are then older than they
-// look.
+// miss a virtual machine's pause, and readings from before are then older than they look.
 pub fn ServiceClock.has_jumped_since(self, earlier: ServiceClock) -> Bool {
   @shown - earlier.shown > (@received - earlier.asked) + tolerance
 }
