@@ -4,11 +4,8 @@
 import json { Json }
 import server/scenarios { FakeResponse, PeerRequest, Peers }
 
-pub const start_delay = 10s
-pub const min_run = 1m
 const max_humidity = 70.0
 const min_cooling = 5.0
-const air_temperature = 10.0
 
 pub data FarmBin {
   temperature: F64,
@@ -23,9 +20,16 @@ pub shared type Farm {
     ("south", FarmBin { temperature: 25.0 }),
     ("shed", FarmBin { temperature: 12.0 }),
   ]),
-  pub max_age: Duration = 30s,             // the worker's option
+
+  // These three are the worker's options.
+  pub start_delay: Duration = 10s,
+  pub min_run: Duration = 1m,
+  pub max_age: Duration = 30s,
+
   pub dry_until: Moment = Moment.epoch(),  // when the last dry enough reading expires
+  pub air_temperature: F64 = 10.0,
   pub humidity: F64 = 50.0,
+  pub broken_weather: Text? = none,  // what's sent in place of a reading
   pub weather_age_seconds: Int = 0,
   pub grain_age_seconds: Int = 0,
   pub report_delay: Duration = 0s,  // how long a report takes to come back, once it's made
@@ -44,7 +48,7 @@ data Switch is Json { bin: Text, on: Bool, before: Moment }
 pub Farm is Peers {
   fn respond(edit self, request: PeerRequest) -> FakeResponse {
     match (request.peer[..], request.route[..]) {
-      ("weather", ["GET", "current"]) => FakeResponse { body: json.encode(@current()) }
+      ("weather", ["GET", "current"]) => FakeResponse { body: @current() }
       ("bins", ["GET", "bins"]) => FakeResponse {
         body: json.encode(@listing()),
         delay_ms: @report_delay.ms(),
@@ -75,9 +79,14 @@ fn Farm.clock(self) -> Moment {
 
 fn Farm.expiry(self, age_seconds: Int) -> Moment { @clock() + (@max_age - 1s * age_seconds) }
 
-fn Farm.current(edit self) -> Current {
+fn Farm.current(edit self) -> Text {
+  if @broken_weather is some(body) { return body }
   if @humidity <= max_humidity { @dry_until = @expiry(@weather_age_seconds) }
-  Current { temperature: air_temperature, humidity: @humidity, age_seconds: @weather_age_seconds }
+  json.encode(Current {
+    temperature: @air_temperature,
+    humidity: @humidity,
+    age_seconds: @weather_age_seconds,
+  })
 }
 
 fn parsed(text: Str) -> json.Tree { json.Tree.read_json(text) else panic("that isn't JSON") }
@@ -87,7 +96,7 @@ fn Farm.listing(edit self) -> Listing {
   expires = @expiry(@grain_age_seconds)
   var bins = Map<Text, json.Tree>()
   for id, edit bin in @bins {
-    is_warm = bin.temperature >= air_temperature + min_cooling
+    is_warm = bin.temperature >= @air_temperature + min_cooling
     if is_warm and bin.garbled is none { bin.warm_until = expires }
 
     var entry = json.object()
@@ -111,14 +120,14 @@ fn Farm.switch(edit self, order: Switch) -> Int {
   edit bin = @bins.get(order.bin) else return 404
   match (bin.running_since, order.on) {
     (none, true) => {
-      expect now - @last_start >= start_delay
+      expect now - @last_start >= @start_delay
       expect shown < @dry_until and shown < bin.warm_until
       @last_start = now
       @starts.push(order.bin)
       bin.running_since = now
     }
     (some(since), false) => {
-      if now - since < min_run and not @is_shutting_down { @short_runs.push(order.bin) }
+      if now - since < @min_run and not @is_shutting_down { @short_runs.push(order.bin) }
       bin.running_since = none
     }
     else => {}

@@ -5,7 +5,7 @@ import server/scenarios {
   Behavior, HostProcess, Peers, checkpoint, move_clock, peer_address, run_command, set_peer,
   set_peer_behavior, set_peer_deadline, start_command, wait,
 }
-import ./farm { Farm }
+import ./farm { Farm, FarmBin }
 
 with scenarios
 with Peers = Farm {}
@@ -27,10 +27,24 @@ fn on_the_farm(story: fn()) {
 }
 
 // With a timeout of 2 s, the starts come at about 14 s, 26 s and so on.
-fn start_worker(timeout: Duration = 2s) -> HostProcess {
+fn start_worker(timeout: Duration = 2s, poll: Duration = 3s) -> HostProcess {
   start_command(
-    "{limits} --start-delay {farm.start_delay} --min-run {farm.min_run} --max-age {Peers.max_age} --poll 3s --timeout {timeout}"
+    "{limits} --start-delay {Peers.start_delay} --min-run {Peers.min_run} --max-age {Peers.max_age} --poll {poll} --timeout {timeout}"
   )
+}
+
+// A farm with two bins, in quick time. North starts at 3 s, and south at 5.5 s.
+fn start_quick_worker() -> HostProcess {
+  Peers.start_delay = 2s
+  Peers.min_run = 2s
+  Peers.max_age = 15m
+  Peers.air_temperature = 8.0
+  Peers.humidity = 55.0
+  Peers.bins = Map.of_pairs([
+    ("north", FarmBin { temperature: 20.0 }),
+    ("south", FarmBin { temperature: 18.0 }),
+  ])
+  start_worker(timeout: 500ms, poll: 300ms)
 }
 
 // The log, without the time that begins each line.
@@ -93,6 +107,47 @@ test "a queued start is canceled when a service goes quiet and its reading expir
     wait(1m)
     expect not Peers.starts.has("north")
     expect log_of(process).has("fan north: start canceled, as the {reading} reading has expired")
+  })
+}
+
+fn weather_of(temperature: Str = "8", humidity: Str = "55", age: Str = "0") -> Text {
+  "\{\"temperature\":{temperature},\"humidity\":{humidity},\"age_seconds\":{age}\}"
+}
+
+test "a broken weather reading cancels the queue, and stops a fan after its minimum run" {
+  body: Text = each(
+    weather_of(humidity: "100.5"),
+    weather_of(humidity: "null"),
+    weather_of(humidity: "NaN"),
+    weather_of(temperature: "-127"),
+    `{}`,
+    "<html>busy</html>",
+  )
+  on_the_farm(() => {
+    process = start_quick_worker()
+    wait(3100ms)
+    Peers.broken_weather = body
+    wait(10s)
+    expect Peers.starts == ["north"] and Peers.running().is_empty()
+    log = log_of(process)
+    expect log.any(line => line.starts_with("the weather reading is broken: "))
+    expect log.has("fan south: start canceled, as there's no weather reading")
+    expect log.has("fan north: stopped, as there's no weather reading")
+
+    Peers.broken_weather = none
+    wait(4s)
+    expect Peers.running() == ["north", "south"]
+  })
+}
+
+test "an error status or no answer leaves the last weather reading standing" {
+  trouble = each(scenarios.PeerResponse.status(503), :status(404), :drop, :stall, :down)
+  on_the_farm(() => {
+    _ = start_quick_worker()
+    wait(3100ms)
+    set_peer("weather", trouble)
+    wait(10s)
+    expect Peers.starts == ["north", "south"] and Peers.running() == ["north", "south"]
   })
 }
 
