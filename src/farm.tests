@@ -80,7 +80,12 @@ fn Farm.clock(self) -> Moment {
 fn Farm.expiry(self, age_seconds: Int) -> Moment { @clock() + (@max_age - 1s * age_seconds) }
 
 fn Farm.current(edit self) -> Text {
-  if @broken_weather is some(body) { return body }
+  // A broken reading ends the one before. A start that was sent at this very moment is let off.
+  if @broken_weather is some(body) {
+    @dry_until = min(@dry_until, @clock() + 1ms)
+    return body
+  }
+
   if @humidity <= max_humidity { @dry_until = @expiry(@weather_age_seconds) }
   json.encode(Current {
     temperature: @air_temperature,

@@ -140,6 +140,55 @@ test "a broken weather reading cancels the queue, and stops a fan after its mini
   })
 }
 
+type Excess = Int where 1 <= it <= 1_000_000  // in hundredths
+
+type Breakage =
+  | fog(Excess)
+  | too_dry(Excess)
+  | too_hot(Excess)
+  | too_cold(Excess)
+  | from_the_future(Excess)
+  | unfinished(u8)
+  | no_reading(Text)
+
+fn Breakage.body(self) -> Text {
+  match self {
+    :fog(excess) => weather_of(humidity: "{10_000 + excess}e-2")
+    :too_dry(excess) => weather_of(humidity: "{-excess}e-2")
+    :too_hot(excess) => weather_of(temperature: "{10_000 + excess}e-2")
+    :too_cold(excess) => weather_of(temperature: "{-10_000 - excess}e-2")
+    :from_the_future(excess) => weather_of(age: "{-excess}")
+    :unfinished(size) => copy weather_of().first_bytes(Int(size) % weather_of().size)
+    :no_reading(text) => text.replace("humidity", "")
+  }
+}
+
+// in milliseconds, from before the first start to after the last
+type Onset = Int where 0 <= it < 30_000
+
+test "however and whenever the weather breaks, no fan starts or runs on until it's usable again" (
+  breakage: Breakage,
+  onset: Onset,
+  goes_down_next: Bool,
+) {
+  set_time_limit(120s)
+  on_the_farm(() => {
+    Peers.max_age = 15m
+    _ = start_worker()
+    wait(1ms * onset)
+    Peers.broken_weather = breakage.body()
+    wait(4s)
+    if goes_down_next { set_peer("weather", :down) }
+    wait(62s)
+    expect Peers.running().is_empty()
+
+    Peers.broken_weather = none
+    set_peer("weather", :ok)
+    wait(20s)
+    expect Peers.running() == ["north", "south"]
+  })
+}
+
 test "an error status or no answer leaves the last weather reading standing" {
   trouble = each(scenarios.PeerResponse.status(503), :status(404), :drop, :stall, :down)
   on_the_farm(() => {
