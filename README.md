@@ -25,6 +25,7 @@ Two fans start within ten seconds, and Ctrl-C stops them. It logs what it does, 
 ## What it does
 
 - **The queue.** The fan that has waited longest goes first, and of those that joined together, the one with the warmest grain. A start is canceled if its readings expire or stop qualifying. A fan that's canceled, or that a poll shows didn't start, joins again at the back.
+- **Broken weather.** If the weather service answers 200 with anything but a usable reading, such as a humidity of 100.5, the last reading stops counting at once. A start that has already been sent can't be called back. After an error status or no whole answer, the last reading stands until it expires.
 - **Starts.** An order has `--timeout` to arrive. Its deadline is later than that by as long as the last poll of the bins took, up to another `--timeout`, and the bin service refuses it after that. The start delay and the minimum run count from the deadline, whatever the reply was, so on a quick link starts are about 35 s apart by default. The first start waits for the delay and two timeouts, which is 40 s, in case an earlier run had just ordered one.
 - **Stops.** After its minimum run, a fan is switched off if its readings expire or stop qualifying. A fan that's found running is treated as if it had just started.
 - **Shutdown.** SIGTERM, SIGHUP or Ctrl-C switches every fan off, even one that hasn't had its minimum run. It only says that they're off once a fresh poll has answered, and it takes the service's word for a stop that's confirmed after that. One in the worker's first two timeouts doesn't count, as an earlier run's start may still be on its way. The worker keeps trying for five timeouts and 5 s, which is 30 s by default. A second Ctrl-C ends it at once, without saying which fans are still running.
@@ -65,12 +66,13 @@ These are proved of the code that decides, for any readings and times that it's 
 
 **Readings and orders**
 - A reading that's accepted is good until it's `--max-age` old and no longer, counting the age that it came with and the time since it was asked for.
+- A weather reading that's found to be broken replaces the last one and empties the queue.
 - An order's `before` comes no later than its deadline. An order that arrives in less than `--timeout` is in time by the last report's clock, unless it's a start whose readings expire before its deadline would otherwise come. Both suppose that the two clocks run at the same rate, and the second that the report came back within `--timeout` of being made.
 - An order's request names its bin, says on only for a start, and has no later `before` than that. Only a 200 or a 204 confirms a stop.
 
 ## What's only tested
 
-- Reading the services' answers: the JSON, keeping one bin's faults from the others, rounding, and which readings count as broken.
+- Reading the services' answers: the JSON, keeping one bin's faults from the others, rounding, which readings count as broken, and which answers as whole.
 - That the worker gives the deciding code the right options, times and clock, asks it often enough, and sends all the stops that it orders. So it's only tested that a fan really gets its turn, and that a shutdown ends.
 - The last tie in the queue, counting the time that the computer was asleep or paused, retries, signals, restarts, the log and the exit code.
 

@@ -51,14 +51,8 @@ fn parse_listing(response: web.Response) -> json.Doc {
 }
 
 pub fn BinService.poll(self) -> Report {
-  call = web.Request {
-    headers: [("accept", "application/json")],
-    decompress: true,
-    allow_close_delimited: true,  // A listing that's cut short doesn't parse.
-  }
-
   asked = uptime.now()
-  response = @api.request("/bins", call)
+  response = @api.request("/bins", polling.request())
   received = uptime.now()
   listing = parse_listing(response)
 

@@ -117,7 +117,7 @@ fn Bin.review(edit self, limits: Limits, air: Air?, now: MonotonicTime) -> Chang
       :canceled(objection)
     }
 
-    // Having no weather yet is normal at first, and a poll that fails is logged as such.
+    // Having no weather yet is normal at first, and a broken reading is logged as such.
     (:off, some(objection)) if objection != earlier and objection != :no_weather => :idle(objection)
     else => none
   }
@@ -166,10 +166,16 @@ pub fn Controller.review(edit self, now: MonotonicTime) -> List<Event> {
 // The queue is reviewed before a reading is replaced as well as after, so that a start whose
 // reading had already expired loses its place.
 
-pub fn Controller.hear_weather(edit self, air: Air, now: MonotonicTime) -> List<Event> {
+// A broken reading is none, and replaces the last one like any other.
+pub fn Controller.hear_weather(edit self, air: Air?, now: MonotonicTime) -> List<Event> {
   claim @air == air and @started_by == old @started_by
   claim every id, was in old @bins { is_only_reviewed(was, @bins[id]) }
   claim every id, was in old @bins { has_its_place(was, @bins[id], @rules.limits, old @air, now) }
+
+  // **No start in fog.** A broken reading empties the queue at once.
+  claim if air is none {
+    every _, bin in @bins { bin.fan is not :queued(_) }
+  }
 
   events = @review(now)
   @air = air

@@ -10,6 +10,14 @@ pub fn client(url: Url, timeout: Duration) -> web.Client {
   web.Client { site: web.site(url), timeout, retry, headers: [("cache-control", "no-cache")] }
 }
 
+pub fn request() -> web.Request {
+  web.Request {
+    headers: [("accept", "application/json")],
+    decompress: true,
+    allow_close_delimited: true,  // JSON that's cut short doesn't parse.
+  }
+}
+
 // Rounds a sensor's number to hundredths.
 pub fn quantity(number: F64) -> Quantity? { Quantity.from_float(number, :half_even) }
 

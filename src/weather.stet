@@ -28,8 +28,30 @@ fn Current.air(self, asked: MonotonicTime, max_age: Duration) -> Air? {
   }
 }
 
-pub fn Weather.poll(self) -> Air {
+// If an answer gives no length, only its JSON can show that the connection broke partway.
+fn is_cut_short(response: web.Response) -> Bool {
+  text = response.lossy_text()
+  response.maybe_truncated
+    and json.complete_partial(text) is some(whole)
+    and not text.trim().starts_with(whole.trim())
+}
+
+pub type Reading = usable(Air) | broken(why: LogLine)
+
+// Fails if the service gave an error status, or no whole answer.
+pub fn Weather.poll(self) -> Reading {
+  call = polling.request()
   asked = uptime.now()
-  @api.get_json<Current>("/current").air(asked, @max_age)
-    else fail error.other("its reading is out of range")
+  answer = @api.send("/current", call)
+  if answer is :too_large(200..=299, _) | :truncated(200..=299, :bad_gzip) {
+    return :broken("{answer}")
+  }
+
+  response = answer.require_success(call)
+  current = response.parse_json<Current>() catch e {
+    if is_cut_short(response) { fail error.other("its answer was cut short") }
+    return :broken("{e}")
+  }
+
+  :usable(current.air(asked, @max_age) else return :broken("it's out of range"))
 }

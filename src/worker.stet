@@ -79,12 +79,22 @@ fn repeat(pause: Duration, step: fn()) {
 // After a poll that fails, the earlier readings stand until they expire.
 
 fn Worker.poll_weather(self) -> List<Event> {
-  air = @weather.poll() catch e {
+  // Whatever the service answers, the controller hears of it.
+  claim after Weather.poll(_) returned :usable(air) { Fans.hear_weather(some(air), _) called }
+  claim after Weather.poll(_) returned :broken(_) { Fans.hear_weather(none, _) called }
+
+  reading = @weather.poll() catch e {
     log_failed_poll("can't get the weather: {e}")
     return []
   }
 
-  Fans.hear_weather(air, uptime.now())
+  match reading {
+    :usable(air) => Fans.hear_weather(air, uptime.now())
+    :broken(why) => {
+      log("the weather reading is broken: {why}")
+      Fans.hear_weather(none, uptime.now())
+    }
+  }
 }
 
 fn Worker.poll_bins(self) -> List<Event> {
