@@ -11,6 +11,8 @@ pub data FarmBin {
   temperature: F64,
   running_since: MonotonicTime? = none,
   garbled: (Text, Text)? = none,  // a field of its entry, and the JSON that's sent in its place
+  is_left_out: Bool = false,  // of the reports
+  refusal: Int? = none,  // the status that its orders get, and then do nothing
   warm_until: Moment = Moment.epoch(),  // when its last warm enough reading expires
 }
 
@@ -101,6 +103,7 @@ fn Farm.listing(edit self) -> Listing {
   expires = @expiry(@grain_age_seconds)
   var bins = Map<Text, json.Tree>()
   for id, edit bin in @bins {
+    if bin.is_left_out { continue }
     is_warm = bin.temperature >= @air_temperature + min_cooling
     if is_warm and bin.garbled is none { bin.warm_until = expires }
 
@@ -123,6 +126,7 @@ fn Farm.switch(edit self, order: Switch) -> Int {
   if shown >= order.before { return 409 }
   now = Clock.monotonic()
   edit bin = @bins.get(order.bin) else return 404
+  if bin.refusal is some(status) { return status }
   match (bin.running_since, order.on) {
     (none, true) => {
       expect now - @last_start >= @start_delay

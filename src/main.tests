@@ -704,6 +704,68 @@ test "a shutdown just after a restart undoes a start that the earlier run had se
   })
 }
 
+// ## Missing bins
+
+// North and south are running, and shed is too cold to.
+fn start_worker_with_shed() -> HostProcess {
+  process = start_quick_worker()
+  Peers.bins["shed"] = FarmBin { temperature: 5.0 }
+  wait(7s)
+  expect Peers.running() == ["north", "south"]
+  process
+}
+
+test "a shutdown stops the fan of a bin that's left out, or says that it may be running" {
+  is_refused = each(false, true)
+  on_the_farm(() => {
+    process = start_worker_with_shed()
+    Peers.bins["shed"].is_left_out = true
+    if is_refused { Peers.bins["shed"].refusal = 503 }
+    wait(1s)
+    Peers.switch_on_by_hand("shed")
+    if is_refused {
+      expect stop(process, 8s) == 1
+      expect log_of(process).last() == "fan shed: may still be running"
+    } else {
+      expect stop(process, 8s) == 0 and Peers.running().is_empty()
+    }
+  })
+}
+
+test "a bin that's removed gets one stop, holds up no shutdown, and is used again if it returns" {
+  (id, line) = each(
+    ("south", "fan south: its bin is gone, and it was last known to be running"),
+    ("shed", "fan shed: its bin is gone"),
+  )
+  does_return = each(false, true)
+  on_the_farm(() => {
+    process = start_worker_with_shed()
+    since = checkpoint()
+    _ = Peers.bins.swap_remove(id)
+    wait(10s)
+    expect since.outgoing_calls("POST /switch").size == 1
+
+    if does_return {
+      Peers.bins[id] = FarmBin { temperature: 18.0 }
+      wait(1s)
+      expect Peers.running().has(id)
+    }
+
+    expect stop(process, 2s) == 0 and Peers.running().is_empty()
+    expect log_of(process).filter(logged => logged.contains("gone")) == [line]
+  })
+}
+
+test "a 404 for a bin that's listed confirms nothing" {
+  on_the_farm(() => {
+    process = start_worker_with_shed()
+    for id in ["north", "south"] { Peers.bins[id].refusal = 404 }
+    expect stop(process, 8s) == 1
+    expect log_of(process).last_items(2)
+      == ["fan north: may still be running", "fan south: may still be running"]
+  })
+}
+
 // ## Options and settings
 
 test "a bad option is refused before any service is called" {
