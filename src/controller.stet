@@ -186,6 +186,10 @@ spec fn shows(report: Report, id: Str, is_fan_on: Bool?) -> Bool {
   report.bins.get(id) is some(status) and status.is_fan_on == is_fan_on
 }
 
+spec fn is_silent_on(report: Report, id: Str) -> Bool {
+  not shows(report, id, true) and not shows(report, id, false)
+}
+
 spec fn known(bins: Map<Text, Bin>, id: Str) -> Bin { bins.get(id) else Bin {} }
 
 spec fn finds_no_start(bins: Map<Text, Bin>, report: Report) -> Bool {
@@ -208,8 +212,9 @@ spec fn heeds(was: Bin, bin: Bin, id: Str, report: Report) -> Bool {
     bin.fan == :on
   }
 
-  // One that can't be read counts as perhaps running, unless an order was on its way.
-  is_doubted = if shows(report, id, none) and clock.asked > was.settled_at { may_run(bin) }
+  // One that the report doesn't speak for counts as perhaps running, unless an order was on its
+  // way.
+  is_doubted = if is_silent_on(report, id) and clock.asked > was.settled_at { may_run(bin) }
 
   // A fan that's newly found gets a whole minimum run, and no other's is begun again.
   is_timed_right = if bin.fan == :on and was.fan != :on {

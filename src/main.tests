@@ -756,6 +756,15 @@ test "a bin that's removed gets one stop, holds up no shutdown, and is used agai
   })
 }
 
+test "a shutdown doesn't trust an earlier stop of a fan that no report can speak for" {
+  mishap = each(Mishap.left_out, :garbled)
+  on_the_farm(() => {
+    process = start_worker_with_shed()
+    befall("shed", [(mishap, 0), (:next_stop, 0), (:started_by_hand, 0)])
+    expect stop(process, 8s) == 0 and Peers.running().is_empty()
+  })
+}
+
 test "a 404 for a bin that's listed confirms nothing" {
   on_the_farm(() => {
     process = start_worker_with_shed()
@@ -763,6 +772,63 @@ test "a 404 for a bin that's listed confirms nothing" {
     expect stop(process, 8s) == 1
     expect log_of(process).last_items(2)
       == ["fan north: may still be running", "fan south: may still be running"]
+  })
+}
+
+type Mishap = left_out | garbled | removed | restored | started_by_hand | jammed | next_stop
+type Mishaps = List<(Mishap, Milliseconds)> where it.size <= 8
+
+// Each mishap is followed by a pause.
+fn befall(id: Str, mishaps: Mishaps) {
+  for (mishap, pause) in mishaps {
+    if mishap is :restored {
+      running_since = Peers.bins.get(id)?.running_since
+      Peers.bins[id] = FarmBin { temperature: 5.0, running_since }
+    } else if Peers.bins.has(id) {
+      match mishap {
+        :left_out => Peers.bins[id].is_left_out = true
+        :garbled => Peers.bins[id].garbled = ("fan_on", "null")
+        :removed => _ = Peers.bins.swap_remove(id)
+        :started_by_hand => Peers.switch_on_by_hand(id)
+        :jammed => Peers.bins[id].refusal = 503
+        else => wait_for_next_order()
+      }
+    }
+
+    // A bin that comes back has to be reported before the worker can know of it.
+    wait(1ms * pause / 4 + if mishap is :restored { 400ms } else { 0s })
+  }
+}
+
+fn wait_for_next_order() {
+  since = checkpoint()
+  for _ in 0..100 {
+    if since.outgoing_calls("POST /switch").is_empty() { wait(50ms) }
+  }
+}
+
+test "whatever becomes of a bin, a shutdown stops every fan that it can, and names the rest" (
+  mishaps: Mishaps,
+) {
+  set_time_limit(120s)
+  id = each("south", "shed")
+  is_started_last = each(false, true)
+  on_the_farm(() => {
+    process = start_worker_with_shed()
+    befall(id, mishaps)
+    if is_started_last and Peers.bins.has(id) { Peers.switch_on_by_hand(id) }
+
+    // A start by hand that no report shows gets no minimum run.
+    Peers.short_runs.retain(stopped => stopped != id)
+    is_jammed = Peers.bins.get(id)?.refusal is not none
+    match stop(process, 8s) {
+      some(0) => expect Peers.running().is_empty()
+      some(1) => {
+        expect is_jammed and Peers.running().all(running => running == id)
+        expect log_of(process).last() == "fan {id}: may still be running"
+      }
+      else => panic("the shutdown didn't end")
+    }
   })
 }
 
