@@ -8,7 +8,6 @@
 - **Should a fan run if the service can't say whether it's on?** It's taken that it shouldn't. It's ordered off once each minimum run, so one that the farmer starts meanwhile may be stopped sooner than that.
 - **What if one fan keeps coming on by itself?** Rules 1 and 5 then pull apart, and rule 1 wins. Each time that it's found running delays the next start, so a fan that does that more often than the start delay holds up the queue.
 - **May a restart shorten `--timeout`?** The worker saves nothing, so it takes it that the earlier run's was no longer than its own. To shorten it after a kill, first wait for two of the old timeouts, or a late start from the earlier run can break rule 1. Saving the last deadline in a file would close that.
-- **Is a bin that a report leaves out gone, or only out of reach?** If its fan was off, it's taken to stay off, so a shutdown says that all fans are off even if someone has started it since. If its fan was on, it's taken to stay on, so a bin that's renamed or removed gets a stop at every timeout, and the shutdown exits with 1. The worker could instead doubt every such fan until the service answers its stop with a 404.
 - **Should the fans be controlled while the log is blocked?** The worker waits for its log, so it then stops no fan, even in the rain. It could drop lines instead.
 - **Will it run on a virtual machine that gets paused?** If the machine's own clocks miss a pause, only the bin service's shows it. So weather from before the pause is still trusted if that service hadn't answered yet, or if the reading was on its way, which breaks rule 3. Closing that would take a second weather poll before the first start.
 
@@ -20,14 +19,16 @@
 5. A fan that should run gets its turn, and one that shouldn't is switched off, whatever is wrong with another bin.
 6. When I stop the worker, it switches the fans off, or tells me that some may still be running.
 7. No fan starts on a weather reading once the service has given a broken one after it.
+8. The worker never says that all fans are off while it's in doubt about a bin that isn't gone.
 
 ## Other rules
 - Readings are rounded to hundredths. One that's exactly at a limit qualifies, and one that's exactly `--max-age` old has expired.
 - A temperature outside -100 to 100 °C, a humidity outside 0 to 100%, an age that's negative or isn't whole, or anything else that isn't a number is a broken sensor. That leaves the weather, or just the one bin, without a reading.
 - Any 2xx from the weather service counts as a 200 does. If its answer gives no length, JSON that breaks off is no whole answer, and an empty body is a broken reading.
 - After a poll that gets an error status or no whole answer, the earlier readings stand until they expire. No failure of a service ends the worker.
-- A bin that a report leaves out has no reading. If its fan was running, the worker goes on trying to stop it.
 - A bin whose `fan_on` isn't plainly true or false, or that's listed twice, has no reading, so its fan isn't started. The fan may be running, so it's ordered off a minimum run after that was first seen, and again a minimum run after each stop, or at a shutdown. It doesn't delay another fan's start.
+- A 404 only shows that a bin is gone if the reports have left it out ever since that stop was sent. Otherwise the stop is sent again. A start's 404 shows nothing.
+- A fan whose start was ordered counts as last known to be running, until a report or a confirmed stop shows otherwise.
 - The same limits start and stop a fan, so only the minimum run keeps it from cycling.
 - Fans that join the queue together with equally warm grain go in the order that they were first reported.
 - Stops aren't spaced. One that isn't confirmed is sent again once its deadline has passed. So if its reply was lost, and someone restarts the fan before a poll has shown it off, that run gets no minimum.

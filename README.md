@@ -28,7 +28,8 @@ Two fans start within ten seconds, and Ctrl-C stops them. It logs what it does, 
 - **Broken weather.** If the weather service answers 200 with anything but a usable reading, such as a humidity of 100.5, the last reading stops counting at once. A start that has already been sent can't be called back. After an error status or no whole answer, the last reading stands until it expires.
 - **Starts.** An order has `--timeout` to arrive. Its deadline is later than that by as long as the last poll of the bins took, up to another `--timeout`, and the bin service refuses it after that. The start delay and the minimum run count from the deadline, whatever the reply was, so on a quick link starts are about 35 s apart by default. The first start waits for the delay and two timeouts, which is 40 s, in case an earlier run had just ordered one.
 - **Stops.** After its minimum run, a fan is switched off if its readings expire or stop qualifying. A fan that's found running is treated as if it had just started.
-- **Shutdown.** SIGTERM, SIGHUP or Ctrl-C switches every fan off, even one that hasn't had its minimum run. It only says that they're off once a fresh poll has answered, and it takes the service's word for a stop that's confirmed after that. One in the worker's first two timeouts doesn't count, as an earlier run's start may still be on its way. The worker keeps trying for five timeouts and 5 s, which is 30 s by default. A second Ctrl-C ends it at once, without saying which fans are still running.
+- **Missing bins.** A bin that was reported before, and that the latest report leaves out, is treated like one whose fan can't be read. It isn't started, and its fan may be running, so it's ordered off after a minimum run or at a shutdown. If that stop gets a 404 while the bin is still left out, the bin is gone. The log says so once, and whether its fan was last known to be running. It gets no more orders and holds up no shutdown, unless a later report lists it again.
+- **Shutdown.** SIGTERM, SIGHUP or Ctrl-C switches every fan off, even one that hasn't had its minimum run. It only says that they're off once a fresh poll has answered, and it takes the service's word for a stop that's confirmed during the shutdown. A poll in the worker's first two timeouts doesn't count, as an earlier run's start may still be on its way. The worker keeps trying for five timeouts and 5 s, which is 30 s by default. A second Ctrl-C ends it at once, without saying which fans are still running.
 
 It exits with 0 if the fans are off, with 1 if some may still be running, which it logs, and with 2 if it couldn't begin.
 
@@ -59,10 +60,11 @@ These are proved of the code that decides, for any readings and times that it's 
 - At a shutdown, one is ordered for every fan that may be running and has no order on its way.
 
 **Whether a fan is on**
-- A fan that may be running comes to count as off in just two ways. A report says so that was asked for after its start's deadline, or its latest order was a stop that the service confirmed, and it hasn't been newly found running since that stop was ordered.
-- A fan that a report shows running counts as on, unless its stop was confirmed after the report was asked for. One that the report can't say of counts as perhaps running, unless it had an order on its way.
+- Unless its bin is gone, a fan that may be running comes to count as off in just two ways. A report says so that was asked for after its start's deadline, or its latest order was a stop that the service confirmed, and it hasn't been newly found running since that stop was ordered.
+- A fan that a report shows running counts as on, unless its stop was confirmed after the report was asked for. One that the report can't say of, or leaves out, counts as perhaps running. The exception is one whose last stop was a shutdown's, or was confirmed after the report was asked for, until its last order's deadline.
+- A bin is forgotten as gone only when a stop has got a 404, and the reports have left it out since that stop was ordered. The other bins stay as they were.
 - Once a report has been read, each bin gets the reading that it gives that bin. Only a fan that's newly shown running puts off the next start.
-- A shutdown only succeeds if every fan counts as off, and there's been a report that was asked for after the shutdown began and after the worker's first two timeouts.
+- A shutdown only succeeds if every fan whose bin isn't gone counts as off, and there's been a report that was asked for after the shutdown began and after the worker's first two timeouts.
 
 **Readings and orders**
 - A reading that's accepted is good until it's `--max-age` old and no longer, counting the age that it came with and the time since it was asked for.

@@ -68,16 +68,23 @@ pub fn BinService.poll(self) -> Report {
 
 data Switch is Json { bin: Text, on: Bool, before: Moment }
 
+pub type Reply = switched | no_such_bin
+
 // Sends an order once. If this fails, the order may have been carried out, or may yet be until its
 // deadline.
-pub fn BinService.send(self, order: Order, clock: ServiceClock) {
-  // It only succeeds if the service says that the fan has been switched.
+pub fn BinService.send(self, order: Order, clock: ServiceClock) -> Reply {
+  // Either reply is the service's own word.
   claim if succeeds {
-    last web.Client.request returned response and response.status is 200 | 204
+    last web.Client.send returned answer
+      and if result is :switched {
+        answer.status() is some(200 | 204)
+      } else {
+        answer.status() == 404
+      }
   }
 
   // What's sent reads back as this order, and runs out no later.
-  claim before web.Client.request(_, _, call) {
+  claim before web.Client.send(_, _, call) {
     call.body is :json(body)
       and json.try_decode<Switch>(body) is some(switch)
       and switch.bin == order.bin
@@ -98,8 +105,11 @@ pub fn BinService.send(self, order: Order, clock: ServiceClock) {
     status_only: true,
   }
 
-  response = @api.request("/switch", call)
+  answer = @api.send("/switch", call)
+  if answer.status() == 404 { return :no_such_bin }
+  response = answer.require_success(call)
 
   // Another kind of success, such as 202 Accepted, doesn't say that the fan has been switched.
   if response.status is not 200 | 204 { fail error.other("it answered {response.status}") }
+  :switched
 }

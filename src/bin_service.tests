@@ -89,7 +89,7 @@ test "a report is refused if it has no clock or no bins, or is cut short" {
   }
 }
 
-fn start_north() {
+fn start_north() -> Reply {
   now = uptime.now()
   shown = time.parse("2001-01-01T00:00:00Z") else panic("that's a time")
   order = Order { bin: "north", action: :start, issued: now, deadline: now + 5s }
@@ -98,13 +98,24 @@ fn start_north() {
 
 test "an order's deadline is given by the service's clock" {
   var http = web.FakeHttp { replies: [web.reply(204)] }
-  with Http = edit http { start_north() }
+  with Http = edit http { expect start_north() == :switched }
   expect http.sent[0].body == `{"bin":"north","on":true,"before":"2001-01-01T00:00:25.000Z"}`.bytes
 }
 
+test "a 404 says that there's no such bin, whatever its body is" {
+  replies: List<web.SendResult> = [web.reply(404, each("", "<html>", `{"code":"500"}`))]
+  with Http = web.FakeHttp { replies } { expect start_north() == :no_such_bin }
+}
+
 test "an order that isn't confirmed fails, and isn't sent again" {
-  reply =
-    each(web.SendResult.timed_out, web.reply(202), web.reply(409), web.reply(429), web.reply(503))
+  reply = each(
+    web.SendResult.timed_out,
+    web.reply(202),
+    web.reply(409),
+    web.reply(410),
+    web.reply(429),
+    web.reply(503),
+  )
   var http = web.FakeHttp { replies: [reply, web.reply(204)] }
   with Http = edit http { expect start_north() fails error.Error { .. } }
   expect http.sent.size == 1

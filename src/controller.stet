@@ -13,8 +13,8 @@ pub type Period = Duration where it > 0s, "has to be more than zero"
 pub data Rules { limits: Limits, start_delay: Period, min_run: Period, timeout: Period }
 
 // A fan counts as on from when its start is ordered until it's known to be off. It's unknown if it
-// was off, and then a report couldn't say. Such a fan is switched off like a running one, but it
-// doesn't count as a start, or one broken bin could hold up the queue for good.
+// was off, and then a report couldn't say or left it out. Such a fan is switched off like a running
+// one, but it doesn't count as a start, or one broken bin could hold up the queue for good.
 pub type Fan = off | queued(since: MonotonicTime) | on | unknown(since: MonotonicTime)
 
 spec fn may_run(bin: Bin) -> Bool { bin.fan is :on | :unknown(_) }
@@ -25,6 +25,12 @@ pub data Bin {
   objection: Objection? = none,                              // as of the last review
   started_by: MonotonicTime = MonotonicTime.distant_past(),  // the latest that it may have started
   stopped_by: MonotonicTime = MonotonicTime.distant_past(),  // when a stop was last confirmed
+
+  // Whether that stop was a shutdown's, and too late for an earlier run's start to undo.
+  is_shut_down: Bool = false,
+
+  // When the reports began to leave it out, or none if the latest lists it.
+  left_out_since: MonotonicTime? = none,
 
   // The deadline of its last order. It gets no other until then, so orders can't overtake.
   settled_at: MonotonicTime = MonotonicTime.distant_past(),
@@ -59,7 +65,15 @@ pub data BinStatus { grain: Grain?, is_fan_on: Bool? }
 
 // Something for the farmer's log.
 pub data Event { bin: Text, change: Change }
-pub type Change = idle(Objection) | queued | canceled(Objection) | found_on | found_off | unreadable
+
+pub type Change =
+  | idle(Objection)
+  | queued
+  | canceled(Objection)
+  | found_on
+  | found_off
+  | unreadable
+  | gone(was_running: Bool)
 
 pub type Controller {
   pub readonly rules: Rules,
@@ -74,9 +88,15 @@ pub type Controller {
   // No start is ever forgotten.
   claim every method { @started_by >= old @started_by and @rules == old @rules }
   claim every method { @settled_at == old @settled_at }
+
+  // Nor is a bin that the latest report lists.
   claim every method {
     every id, was in old @bins {
-      @bins.get(id) is some(bin) and bin.started_by >= was.started_by
+      if @bins.get(id) is some(bin) {
+        bin.started_by >= was.started_by
+      } else {
+        was.left_out_since is not none
+      }
     }
   }
 
@@ -128,6 +148,8 @@ spec fn is_only_reviewed(was: Bin, bin: Bin) -> Bool {
   bin.grain == was.grain
     and bin.started_by == was.started_by
     and bin.stopped_by == was.stopped_by
+    and bin.is_shut_down == was.is_shut_down
+    and bin.left_out_since == was.left_out_since
     and bin.settled_at == was.settled_at
     and if may_run(was) { bin.fan == was.fan } else { not may_run(bin) }
 }
@@ -212,15 +234,23 @@ spec fn heeds(was: Bin, bin: Bin, id: Str, report: Report) -> Bool {
     bin.fan == :on
   }
 
-  // One that the report doesn't speak for counts as perhaps running, unless an order was on its
-  // way.
-  is_doubted = if is_silent_on(report, id) and clock.asked > was.settled_at { may_run(bin) }
+  // One that the report is silent on counts as perhaps running. Only a stop can vouch for it, until
+  // that stop's deadline, and it has to be a shutdown's or newer than the report.
+  is_doubted = if is_silent_on(report, id) and not may_run(bin) {
+    clock.asked <= was.settled_at and (was.is_shut_down or clock.asked < was.stopped_by)
+  }
+
+  is_absence_noted = if report.bins.has(id) {
+    bin.left_out_since is none
+  } else {
+    bin.left_out_since == (was.left_out_since else clock.received)
+  }
 
   // A fan that's newly found gets a whole minimum run, and no other's is begun again.
   is_timed_right = if bin.fan == :on and was.fan != :on {
     shows(report, id, true) and bin.started_by == max(was.started_by, clock.received)
   } else if bin.fan is :unknown(since) and bin.fan != was.fan {
-    shows(report, id, none)
+    is_silent_on(report, id)
       and not may_run(was)
       and since == clock.received
       and bin.started_by == was.started_by
@@ -231,9 +261,11 @@ spec fn heeds(was: Bin, bin: Bin, id: Str, report: Report) -> Bool {
   is_never_written_off
     and is_never_overlooked
     and is_doubted
+    and is_absence_noted
     and is_timed_right
     and bin.grain == report.bins.get(id)?.grain
     and bin.stopped_by == was.stopped_by
+    and bin.is_shut_down == was.is_shut_down
     and bin.settled_at == was.settled_at
 }
 
@@ -242,17 +274,21 @@ spec fn is_unreviewed(was: Bin, bin: Bin) -> Bool {
   may_run(bin) or bin.fan == if may_run(was) { :off } else { was.fan }
 }
 
-// A bin that the report leaves out has no reading, and its fan may still be running.
+// A bin that the report leaves out is like one whose fan can't be read.
 fn Bin.hear(edit self, id: Str, report: Report) -> Change? {
   claim heeds(old self, self, id, report)
   claim is_unreviewed(old self, self)
 
-  @grain = report.bins.get(id)?.grain
-  status = try report.bins.get(id)
+  status = report.bins.get(id)
+  @grain = status?.grain
+  @left_out_since = if status is none { @left_out_since else report.clock.received } else { none }
 
-  // Only a confirmed stop can make "on" out of date, and only a start can do that to "off". A
-  // report that can't say is no news while an order may be on its way.
-  match (@fan, status.is_fan_on) {
+  // A shutdown's stop is trusted until another can be sent, or each poll would undo its work.
+  is_vouched_for =
+    report.clock.asked <= @settled_at and (@is_shut_down or report.clock.asked < @stopped_by)
+
+  // Only a confirmed stop can make "on" out of date, and only a start can do that to "off".
+  match (@fan, status?.is_fan_on) {
     (:off | :queued(_) | :unknown(_), some(true)) if report.clock.asked >= @stopped_by => {
       @fan = :on
       @started_by = max(@started_by, report.clock.received)
@@ -262,7 +298,7 @@ fn Bin.hear(edit self, id: Str, report: Report) -> Change? {
       @fan = :off
       :found_off
     }
-    (:off | :queued(_), none) if report.clock.asked > @settled_at => {
+    (:off | :queued(_), none) if not is_vouched_for => {
       @fan = :unknown(report.clock.received)
       :unreadable
     }
@@ -302,8 +338,13 @@ fn Controller.update_bins(edit self, report: Report) -> List<Event> {
       }
     }
 
+    was_queued = bin.fan is :queued(_)
     change = bin.hear(id, report) else continue
     @started_by = max(@started_by, bin.started_by)
+    if was_queued and change is :unreadable {
+      events.push(Event { bin: id, change: :canceled(:no_grain) })
+    }
+
     events.push(Event { bin: id, change })
   }
 
@@ -312,6 +353,7 @@ fn Controller.update_bins(edit self, report: Report) -> List<Event> {
 
 pub fn Controller.hear_bins(edit self, report: Report) -> List<Event> {
   claim every id, _ in report.bins { @bins.has(id) }
+  claim every id, _ in old @bins { @bins.has(id) }
   claim every id, bin in @bins { heeds(known(old @bins, id), bin, id, report) }
   claim every id, bin in @bins {
     has_its_place(known(old @bins, id), bin, @rules.limits, @air, report.clock.received)
@@ -531,15 +573,50 @@ pub fn Controller.confirm_stop(edit self, order: Order, now: MonotonicTime) {
     @bins[id] == was
       or (id == order.bin
         and may_run(was)
-        and @bins[id] == Bin { ..was, fan: :off, stopped_by: now })
+        and @bins[id] == Bin {
+          ..was,
+          fan: :off,
+          stopped_by: now,
+          is_shut_down: order.action == :shut_down and order.issued > @settled_at,
+        })
   }
 
-  edit bin = @bins.get(order.bin) else panic("a bin is never forgotten")
+  edit bin = @bins.get(order.bin) else panic("a bin is only forgotten once its stop is answered")
   is_news = bin.settled_at == order.deadline and bin.started_by <= order.issued
   if order.action is not :start and is_news and bin.running_since() is not none {
     bin.fan = :off
     bin.stopped_by = now
+    bin.is_shut_down = order.action is :shut_down and order.issued > @settled_at
   }
+}
+
+// Records that the service has just answered an order by saying that it has no such bin. If that
+// was a stop, and the reports have left the bin out since it was issued, the bin is gone and is
+// forgotten.
+pub fn Controller.hear_no_such_bin(edit self, order: Order) -> Event? {
+  claim (result is not none)
+    == (order.action is not :start
+      and (old @bins).get(order.bin)?.left_out_since is some(since)
+      and since <= order.issued)
+
+  claim if result is some(event) {
+    event == Event { bin: order.bin, change: :gone((old @bins)[order.bin].fan == :on) }
+      and not @bins.has(order.bin)
+  }
+
+  // Nothing else changes.
+  claim @air == old @air and @clock == old @clock and @started_by == old @started_by
+  claim every id, was in old @bins {
+    (result is not none and id == order.bin) or @bins.get(id) == was
+  }
+
+  claim every id, _ in @bins { (old @bins).has(id) }
+
+  bin = try @bins.get(order.bin)
+  if order.action is :start or (try bin.left_out_since) > order.issued { return none }
+  was_running = bin.fan is :on
+  @bins.retain((id, _) => id != order.bin)
+  Event { bin: order.bin, change: :gone(was_running) }
 }
 
 // ## Shutdown

@@ -93,7 +93,7 @@ test "a reading that comes too late doesn't save a start's place" {
 
 test "a queued start is canceled when its bin is no longer reported" {
   var fans = with_north_queued()
-  expect fans.poll(1s, []) == [event("north", :canceled(:no_grain))]
+  expect fans.poll(1s, []) == [event("north", :canceled(:no_grain)), event("north", :unreadable)]
 }
 
 // ## Starts
@@ -277,7 +277,48 @@ test "a running fan that can't be read still counts as on, from when it started"
   expect fans.due_stops(at(185s))[0].bin == "north"
 }
 
+// ## Bins that are gone
+
+test "a bin is gone once its stop gets a 404, and comes back as a new one" {
+  var fans = with_north_running()
+  _ = fans.poll(70s, [("south", 12)])
+  expect fans.hear_no_such_bin(fans.due_stops(at(185s))[0]) == event("north", :gone(true))
+  expect fans.due_stops(at(10m)).is_empty() and fans.maybe_running() == []
+
+  _ = fans.weather(10m)
+  _ = fans.poll(10m, [("north", 20), ("south", 20)])
+  expect fans.next_start(at(10m))?.bin == "south"
+  expect fans.next_start(at(11m))?.bin == "north"
+}
+
+test "a 404 is old news if a report has listed the bin since its stop was sent" {
+  is_left_out_again = each(false, true)
+  var fans = with_north_running()
+  _ = fans.poll(70s, [])
+  stop = fans.due_stops(at(185s))[0]
+  _ = fans.poll(186s, [("north", 20)], running: ["north"])
+  if is_left_out_again { _ = fans.poll(187s, []) }
+  expect fans.hear_no_such_bin(stop) is none
+  expect fans.maybe_running() == ["north"]
+}
+
+test "a start's 404 doesn't show that its bin is gone" {
+  var fans = with_north_queued()
+  start = fans.next_start(at(1m)) else panic("north is due")
+  _ = fans.poll(1m, [])
+  expect fans.hear_no_such_bin(start) is none
+}
+
 // ## Shutdown
+
+test "a shutdown trusts its stop of a bin that's left out, unless an earlier run's start may follow" {
+  (time, is_done) = each((9s, false), (11s, true))
+  var fans = with_north_queued()
+  _ = fans.poll(1s, [])
+  fans.confirm_stop(fans.shutdown_stops(at(time))[0], at(time))
+  _ = fans.poll(12s, [])
+  expect fans.are_all_off(at(time)) == is_done
+}
 
 test "a shutdown stops a fan as soon as its start can't arrive" {
   var fans = with_north_running()

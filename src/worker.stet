@@ -19,6 +19,7 @@ shared port Fans = Controller {
   next_start,
   due_stops,
   confirm_stop,
+  hear_no_such_bin,
   service_clock,
   shutdown_stops,
   maybe_running,
@@ -36,6 +37,7 @@ pub fn Worker.run(self) -> Bool {
   // Every order goes through `carry_out`.
   claim never uses BinService.send except [Worker.carry_out]
   claim never uses Fans.confirm_stop except [Worker.carry_out]
+  claim never uses Fans.hear_no_such_bin except [Worker.carry_out]
 
   // There's time for an order that's on its way to run out, and then for four tries at each stop,
   // or two if the link is as slow as it may be.
@@ -123,12 +125,19 @@ fn Worker.carry_out(self, order: Order) {
   // An order is sent once, as it is, and only counts as carried out if the service said so.
   claim BinService.send.calls.size == 1
   claim before BinService.send(_, sent, _) { sent == order }
-  claim before Fans.confirm_stop(confirmed, _) { BinService.send(order: confirmed) returned _ }
+  claim before Fans.confirm_stop(confirmed, _) {
+    BinService.send(order: confirmed) returned :switched
+  }
+
+  claim before Fans.hear_no_such_bin(refused) {
+    BinService.send(order: refused) returned :no_such_bin
+  }
 
   clock = Fans.service_clock() else panic("a bin is only known from a report")
-  @bins.send(order, clock) catch e {
-    kind: LogLine = if order.action is :start { "start" } else { "stop" }
-    return log("fan {order.bin}: {kind} not confirmed: {e}")
+  reply = @bins.send(order, clock) catch e { return log_unconfirmed(order, "{e}") }
+  if reply is :no_such_bin {
+    if Fans.hear_no_such_bin(order) is some(gone) { return log_events([gone]) }
+    return log_unconfirmed(order, "it answered 404")
   }
 
   if order.action is not :start { Fans.confirm_stop(order, uptime.now()) }
@@ -170,6 +179,11 @@ fn log_failed_poll(line: LogLine) {
   if not tasks.is_canceled() { log(line) }
 }
 
+fn log_unconfirmed(order: Order, why: LogLine) {
+  kind: LogLine = if order.action is :start { "start" } else { "stop" }
+  log("fan {order.bin}: {kind} not confirmed: {why}")
+}
+
 fn log_events(events: [Event]) {
   for event in events {
     change: LogLine = match event.change {
@@ -179,6 +193,8 @@ fn log_events(events: [Event]) {
       :found_on => "found running"
       :found_off => "found off"
       :unreadable => "the bin service can't say whether it's running"
+      :gone(false) => "its bin is gone"
+      :gone(true) => "its bin is gone, and it was last known to be running"
     }
 
     log("fan {event.bin}: {change}")
