@@ -23,6 +23,7 @@ class Farm(http.server.ThreadingHTTPServer):
         super().__init__(("127.0.0.1", port), Handler)
         self.temperatures = temperatures
         self.humidity = 55
+        self.weather_status = 200
         self.running = set()
         self.switches = []  # (time, bin, on) for each fan that changed
         self.replies_to_lose = 0
@@ -61,7 +62,7 @@ class Handler(http.server.BaseHTTPRequestHandler):
             answer = farm.listing() if self.path == "/bins" else weather
         if self.path == "/bins":
             time.sleep(farm.report_delay)
-        self.reply(200, json.dumps(answer).encode())
+        self.reply(200 if self.path == "/bins" else farm.weather_status, json.dumps(answer).encode())
 
     def do_POST(self):
         farm = self.server

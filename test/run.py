@@ -1,41 +1,14 @@
 #!/usr/bin/env python3
 # Runs the built worker against farm.py, with real sockets, time and signals.
-import contextlib
 import os
 import signal
-import subprocess
 import sys
-import time
 
 sys.dont_write_bytecode = True
 from farm import Farm
+from harness import logged, wait_until, worker
 
 port = int(os.environ["PORT"])
-
-
-@contextlib.contextmanager
-def worker(farm, options):
-    url = f"http://127.0.0.1:{farm.server_port}"
-    command = [os.environ["PROGRAM"], "--max-humidity", "70", "--min-cooling", "5", *options.split()]
-    with open("worker.log", "w") as log:
-        process = subprocess.Popen(command, env={**os.environ, "WEATHER_URL": url, "BINS_URL": url}, stderr=log)
-    try:
-        yield process
-    finally:
-        process.kill()
-        process.wait()
-
-
-def logged():
-    with open("worker.log") as log:
-        return log.read()
-
-
-def wait_until(condition):
-    deadline = time.monotonic() + 40
-    while not condition():
-        assert time.monotonic() < deadline, logged()[-2000:]
-        time.sleep(0.05)
 
 
 def a_day_on_the_farm():
