@@ -3,6 +3,8 @@ import client
 import error
 import io
 import settings
+import sockets { Signals }
+import unix { Process }
 import ./bin_service
 import ./conditions { Cooling, Limits, Percent }
 import ./controller { Period, Rules }
@@ -38,12 +40,15 @@ fn configure(options: Options) -> Worker {
   }
 }
 
+// Nothing in here may reach the real `Log`, `Stderr` or `Console`, not even the HTTP client. They
+// wait for their reader, and every task would wait with them.
+fn run(options: Options) -> Bool uses network, tasks, settings, Clock, Process, Signals.catch, Signals.received, client.Limiters {
+  // The worker logs each failed call itself.
+  with Http = client.new_pool(quiet: true) { configure(options).run() }
+}
+
 fn main() -> u8 {
   options = cli.read<Options>("aerate") catch e { return cli.report(e) }
-
-  // The worker logs each failed call itself.
-  with Http = client.new_pool(quiet: true) {
-    are_fans_off = (configure(options).run()) catch e { return io.report(2, "aerate: {e}") }
-    if are_fans_off { 0 } else { 1 }
-  }
+  are_fans_off = run(options) catch e { return io.report(2, "aerate: {e}") }
+  if are_fans_off { 0 } else { 1 }
 }
