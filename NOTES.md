@@ -8,7 +8,6 @@
 - **Should a fan run if the service can't say whether it's on?** It's taken that it shouldn't. It's ordered off once each minimum run, so one that the farmer starts meanwhile may be stopped sooner than that.
 - **What if one fan keeps coming on by itself?** Rules 1 and 5 then pull apart, and rule 1 wins. Each time that it's found running delays the next start, so a fan that does that more often than the start delay holds up the queue.
 - **May a restart shorten `--timeout`?** The worker saves nothing, so it takes it that the earlier run's was no longer than its own. To shorten it after a kill, first wait for two of the old timeouts, or a late start from the earlier run can break rule 1. Saving the last deadline in a file would close that.
-- **Should the fans be controlled while the log is blocked?** The worker waits for its log, so it then stops no fan, even in the rain. It could drop lines instead.
 - **Will it run on a virtual machine that gets paused?** If the machine's own clocks miss a pause, only the bin service's shows it. So weather from before the pause is still trusted if that service hadn't answered yet, or if the reading was on its way, which breaks rule 3. Closing that would take a second weather poll before the first start.
 
 ## Rules that must always hold
@@ -20,6 +19,7 @@
 6. When I stop the worker, it switches the fans off, or tells me that some may still be running.
 7. No fan starts on a weather reading once the service has given a broken one after it.
 8. The worker never says that all fans are off while it's in doubt about a bin that isn't gone.
+9. Whether anyone reads the log makes no difference to the fans.
 
 ## Other rules
 - Readings are rounded to hundredths. One that's exactly at a limit qualifies, and one that's exactly `--max-age` old has expired.
@@ -32,4 +32,5 @@
 - The same limits start and stop a fan, so only the minimum run keeps it from cycling.
 - Fans that join the queue together with equally warm grain go in the order that they were first reported.
 - Stops aren't spaced. One that isn't confirmed is sent again once its deadline has passed. So if its reply was lost, and someone restarts the fan before a poll has shown it off, that run gets no minimum.
+- Lines also wait if the log is closed or its disk is full, but a shutdown doesn't wait for such a log. A line that fills the disk is written again in full.
 - Time that the computer spends asleep counts like any other. If the bin service's clock still gains more than 5 s on the worker's between two polls, as when a virtual machine is paused, the weather reading expires.

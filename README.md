@@ -10,7 +10,7 @@ Build it with `stet build`, which writes tmp/main. To try it on a pretend farm, 
     export WEATHER_URL=http://127.0.0.1:8080 BINS_URL=http://127.0.0.1:8080
     tmp/main --max-humidity 70 --min-cooling 5 --start-delay 2s --timeout 1s --poll 2s
 
-Two fans start within ten seconds, and Ctrl-C stops them. It logs what it does, and why, to standard error. Send that to a file if you leave it running, since it switches no fan while its log is blocked, as by Ctrl-S or a pager. Run one worker for each bin service. If that service needs a bearer token, set `BINS_TOKEN` and use https.
+Two fans start within ten seconds, and Ctrl-C stops them. It logs what it does, and why, to standard error. Run one worker for each bin service. If that service needs a bearer token, set `BINS_TOKEN` and use https.
 
 | Option | Default | Meaning |
 |-|-|-|
@@ -30,6 +30,7 @@ Two fans start within ten seconds, and Ctrl-C stops them. It logs what it does, 
 - **Stops.** After its minimum run, a fan is switched off if its readings expire or stop qualifying. A fan that's found running is treated as if it had just started.
 - **Missing bins.** A bin that was reported before, and that the latest report leaves out, is treated like one whose fan can't be read. It isn't started, and its fan may be running, so it's ordered off after a minimum run or at a shutdown. If that stop gets a 404 while the bin is still left out, the bin is gone. The log says so once, and whether its fan was last known to be running. It gets no more orders and holds up no shutdown, unless a later report lists it again.
 - **Shutdown.** SIGTERM, SIGHUP or Ctrl-C switches every fan off, even one that hasn't had its minimum run. It only says that they're off once a fresh poll has answered, and it takes the service's word for a stop that's confirmed during the shutdown. A poll in the worker's first two timeouts doesn't count, as an earlier run's start may still be on its way. The worker keeps trying for five timeouts and 5 s, which is 30 s by default. A second Ctrl-C ends it at once, without saying which fans are still running.
+- **A blocked log.** The worker carries on while its log can't be written, as after Ctrl-S or with a full pipe. Up to 10,000 lines wait, and come out in order, with their own times. Any more are dropped, and one line in their place says how many. A shutdown waits up to 5 s more for a blocked log, and has the same exit code.
 
 It exits with 0 if the fans are off, with 1 if some may still be running, which it logs, and with 2 if it couldn't begin.
 
@@ -72,12 +73,16 @@ These are proved of the code that decides, for any readings and times that it's 
 - An order's `before` comes no later than its deadline. An order that arrives in less than `--timeout` is in time by the last report's clock, unless it's a start whose readings expire before its deadline would otherwise come. Both suppose that the two clocks run at the same rate, and the second that the report came back within `--timeout` of being made.
 - An order's request names its bin, says on only for a start, and has no later `before` than that. Only a 200 or a 204 confirms a stop.
 
+**The log**
+- No more than 10,000 lines wait. The compiler checks that the running worker, with its HTTP client, calls none of the ways to log or print that wait for a reader.
+
 ## What's only tested
 
 - Reading the services' answers: the JSON, keeping one bin's faults from the others, rounding, which readings count as broken, and which answers as whole.
 - That the worker gives the deciding code the right options, times and clock, asks it often enough, and sends all the stops that it orders. So it's only tested that a fan really gets its turn, and that a shutdown ends.
-- The last tie in the queue, counting the time that the computer was asleep or paused, retries, signals, restarts, the log and the exit code.
+- The last tie in the queue, counting the time that the computer was asleep or paused, retries, signals, restarts and the exit code.
+- What the log says, its order, its count of dropped lines, and that writing it never waits.
 
-The tests run the whole program against fake services with lost replies, late requests, slow links, garbled bins, outages and kills. In every such run, the fake checks that starts are spaced, that each had fresh readings that allowed it, and that only a shutdown cut a run short. A script runs the built program against a real server, with up to 5,000 bins.
+The tests run the whole program against fake services with lost replies, late requests, slow links, garbled bins, outages and kills. In every such run, the fake checks that starts are spaced, that each had fresh readings that allowed it, and that only a shutdown cut a run short. Scripts run the built program against a real server, with up to 15,000 bins, and with its log on a full pipe, a closed one and a stopped terminal.
 
 Nothing here can check that the real bin service honors `before`, or tells the truth about its fans.

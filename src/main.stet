@@ -5,6 +5,7 @@ import io
 import settings
 import sockets { Signals }
 import unix { Process }
+import ./backlog { Backlog, LogStream }
 import ./bin_service
 import ./conditions { Cooling, Limits, Percent }
 import ./controller { Period, Rules }
@@ -42,9 +43,15 @@ fn configure(options: Options) -> Worker {
 
 // Nothing in here may reach the real `Log`, `Stderr` or `Console`, not even the HTTP client. They
 // wait for their reader, and every task would wait with them.
-fn run(options: Options) -> Bool uses network, tasks, settings, Clock, Process, Signals.catch, Signals.received, client.Limiters {
-  // The worker logs each failed call itself.
-  with Http = client.new_pool(quiet: true) { configure(options).run() }
+fn run(options: Options) -> Bool
+    uses network, tasks, settings, Clock, Process, Signals.catch, Signals.received, client.Limiters,
+      Log.implement, LogStream {
+  with Backlog = backlog.Lines.new(), Log = backlog.Logger {} {
+    // The worker logs each failed call itself.
+    with Http = client.new_pool(quiet: true) {
+      backlog.write_during(() => configure(options).run())
+    }
+  }
 }
 
 fn main() -> u8 {

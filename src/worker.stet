@@ -4,6 +4,7 @@
 import error
 import sockets { Signals }
 import tasks
+import ./backlog
 import ./bin_service { BinService }
 import ./controller { Controller, Event, Order, Rules }
 import ./uptime
@@ -43,8 +44,11 @@ pub fn Worker.run(self) -> Bool {
   // or two if the link is as slow as it may be.
   shutdown_time = @rules.timeout * 5 + 5s
 
+  // A signal ends the program after this long, whatever it's doing, and the exit code is then lost.
+  time_limit = shutdown_time + backlog.last_wait + 5s
+
   // sockets.until_signal would carry on if this failed, and a signal would then leave the fans on.
-  :held(level, _) = Signals.catch([:term, :int, :hup], false, (shutdown_time + 5s).ms())
+  :held(level, _) = Signals.catch([:term, :int, :hup], false, time_limit.ms())
     else fail error.other("signals can't be caught, so it couldn't stop cleanly")
 
   with Fans = Controller.new(@rules, uptime.now()) {

@@ -34,6 +34,11 @@ def terminal_with_ctrl_s():
     return screen, lambda: os.write(keyboard, b"\x13")
 
 
+def closed_pipe():
+    reader, writer = os.pipe()
+    return writer, lambda: os.close(reader)
+
+
 def the_fans_follow_the_weather(kind_of_log):
     stderr, block = kind_of_log()
     farm = Farm(0, {"north": 20, "south": 18})
@@ -54,5 +59,23 @@ def the_fans_follow_the_weather(kind_of_log):
         assert process.wait(12) == 0 and not farm.running
 
 
+def more_lines_than_can_wait():
+    reader, writer = os.pipe()
+    farm = Farm(0, {f"bin-{n}": 20 for n in range(15000)})
+    with worker(farm, "--start-delay 1s --timeout 3s", writer) as process, open(reader) as log:
+        os.close(writer)
+        wait_until(lambda: farm.running)
+        process.send_signal(signal.SIGTERM)
+        wait_until(lambda: not farm.running)
+        lines = [line.split(" ", 1)[1] for line in log.read().splitlines()]
+        assert process.wait(30) == 0
+
+    # Every line is there or is counted: one for each bin, one for the start and three for the shutdown.
+    [gap] = [at for at, line in enumerate(lines) if "dropped" in line]
+    assert gap > 10000 and lines[:gap] == [f"fan bin-{n}: queued" for n in range(gap)]
+    assert gap + int(lines[gap].split()[-1]) + len(lines[gap + 1 :]) == 15000 + 4, lines[gap:]
+
+
 with concurrent.futures.ThreadPoolExecutor() as pool:
-    list(pool.map(the_fans_follow_the_weather, [full_pipe, terminal_with_ctrl_s]))
+    list(pool.map(the_fans_follow_the_weather, [full_pipe, terminal_with_ctrl_s, closed_pipe]))
+more_lines_than_can_wait()
