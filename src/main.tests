@@ -913,6 +913,8 @@ test "a bad option is refused before any service is called" {
     ("--min-cooling 5", "--max-humidity"),
     ("--max-humidity 70", "--min-cooling"),
     ("--max-humidity 101 --min-cooling 5", "--max-humidity"),
+    ("--max-humidity 100.5 --min-cooling 5", "--max-humidity"),
+    ("--max-humidity 70 --min-cooling 5 --min-run 0s", "--min-run"),
     ("--max-humidity 70 --min-cooling 0", "--min-cooling"),
     ("--max-humidity 70 --min-cooling 5 --start-delay 0s", "--start-delay"),
     ("--max-humidity 70 --min-cooling 5 --timeout 0s", "--timeout"),
@@ -921,7 +923,7 @@ test "a bad option is refused before any service is called" {
   on_the_farm(() => {
     since = checkpoint()
     run = run_command(arguments)
-    expect run.exit_code == 2 and run.stderr.contains(culprit)
+    expect run.exit_code == 2 and run.stdout.is_empty() and run.stderr.contains(culprit)
     expect since.outgoing_calls("GET").is_empty()
   })
 }
@@ -961,6 +963,13 @@ test "both addresses are needed" {
   scenarios.run(main, autostart: false, () => {
     run = run_command("{given}=https://farm.example {limits}")
     expect run.exit_code == 2 and run.stderr == "aerate: {missing} isn't set\n"
+  })
+}
+
+test "a humidity limit of 100 is allowed" {
+  scenarios.run(main, autostart: false, () => {
+    run = run_command("--max-humidity 100 --min-cooling 5")
+    expect run.exit_code == 2 and run.stdout.is_empty() and run.stderr.contains("WEATHER_URL")
   })
 }
 
