@@ -1,14 +1,7 @@
 # Notes
 
 ## Open questions about the spec
-- **Does the minimum run time hold at shutdown?** The spec protects a fan from "changing conditions", and leaves shutdown to the builder. A shutdown switches every fan off at once, since a fan that nobody watches can blow wet air into the grain.
-- **What if a running fan's readings go stale?** The spec only speaks of queued starts. Stale readings count as changed conditions, so the fan is switched off once it has had its minimum run.
-- **Whose is a fan that the worker didn't start?** The worker can't tell one that was started by hand from one that an earlier run left on. It takes over both, so it may switch off a fan that the farmer started.
-- **Is there only one worker?** It's taken that there is, for each bin service. A start by anyone else only delays the worker's next once a poll has shown it. Nothing stops a second worker, and two can start their fans together. A lock file would prevent that on one computer.
-- **Should a fan run if the service can't say whether it's on?** It's taken that it shouldn't. It's ordered off once each minimum run, so one that the farmer starts meanwhile may be stopped sooner than that.
-- **What if one fan keeps coming on by itself?** Rules 1 and 5 then pull apart, and rule 1 wins. Each time that it's found running delays the next start, so a fan that does that more often than the start delay holds up the queue.
-- **May a restart shorten `--timeout`?** The worker saves nothing, so it takes it that the earlier run's was no longer than its own. To shorten it after a kill, first wait for two of the old timeouts, or a late start from the earlier run can break rule 1. Saving the last deadline in a file would close that.
-- **Will it run on a virtual machine that gets paused?** If the machine's own clocks miss a pause, only the bin service's shows it. So weather from before the pause is still trusted if that service hadn't answered yet, or if the reading was on its way, which breaks rule 3. Closing that would take a second weather poll before the first start.
+None.
 
 ## Rules that must always hold
 1. The worker never starts a fan within the start delay of the one before, even if a reply is lost, a request arrives late or the worker is restarted.
@@ -22,11 +15,18 @@
 9. Whether anyone reads the log makes no difference to the fans.
 
 ## Other rules
+- A shutdown switches every fan off at once, even one that hasn't had its minimum run.
+- Stale readings count as changed conditions, so a running fan is switched off once it has had its minimum run.
+- The worker takes over every fan that it finds running, so it may switch off one that the farmer started.
+- There's one worker for each bin service. Nothing stops a second, and two can start their fans together. A start by anyone else only delays the worker's next once a poll has shown it.
+- Each time that a fan is found running delays the next start, as rule 1 outranks rule 5. So one that comes on by itself more often than the start delay holds up the queue.
+- The worker saves nothing, so rule 1 supposes that an earlier run's `--timeout` was no longer than its own. README.md gives the wait before a shorter one.
+- Rule 3 supposes that the worker's clock or the bin service's shows any pause. README.md says what a paused virtual machine can miss.
 - Readings are rounded to hundredths. One that's exactly at a limit qualifies, and one that's exactly `--max-age` old has expired.
 - A temperature outside -100 to 100 °C, a humidity outside 0 to 100%, an age that's negative or isn't whole, or anything else that isn't a number is a broken sensor. That leaves the weather, or just the one bin, without a reading.
 - Any 2xx from the weather service counts as a 200 does. If its answer gives no length, JSON that breaks off is no whole answer, and an empty body is a broken reading.
 - After a poll that gets an error status or no whole answer, the earlier readings stand until they expire. No failure of a service ends the worker.
-- A bin whose `fan_on` isn't plainly true or false, or that's listed twice, has no reading, so its fan isn't started. The fan may be running, so it's ordered off a minimum run after that was first seen, and again a minimum run after each stop, or at a shutdown. It doesn't delay another fan's start.
+- A bin whose `fan_on` isn't plainly true or false, or that's listed twice, has no reading, so its fan isn't started. The fan may be running, so it's ordered off a minimum run after that was first seen, and again a minimum run after each stop, or at a shutdown. So one that the farmer starts meanwhile may be stopped sooner than a minimum run. It doesn't delay another fan's start.
 - A 404 only shows that a bin is gone if the reports have left it out ever since that stop was sent. Otherwise the stop is sent again. A start's 404 shows nothing.
 - A fan whose start was ordered counts as last known to be running, until a report or a confirmed stop shows otherwise.
 - The same limits start and stop a fan, so only the minimum run keeps it from cycling.

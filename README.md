@@ -34,6 +34,11 @@ Two fans start within ten seconds, and Ctrl-C stops them. It logs what it does, 
 
 It exits with 0 if the fans are off, with 1 if some may still be running, which it logs, and with 2 if it couldn't begin.
 
+## Limits
+
+- **A restart with a shorter `--timeout`.** The worker saves nothing, so it takes it that the earlier run's timeout was no longer than its own. To shorten it after a kill, or any end but an exit with 0, first wait for two of the old timeouts, which is 10 s by default. Otherwise a late start from the earlier run can come within the start delay of the new one's first.
+- **A paused virtual machine.** If the machine's own clocks miss a pause, only the bin service's clock shows it, by gaining more than 5 s between two polls. So the worker misses a shorter pause, or one before that service's first answer, and it still trusts a weather reading that was on its way during one. A fan can then start on weather that's older than `--max-age`.
+
 ## The services
 
 Temperatures are in °C, and `age_seconds` is how long ago a reading was measured, as a whole number, rounded up.
