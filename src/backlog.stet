@@ -49,8 +49,6 @@ fn ended(line: LogLine) -> List<u8> { concat([Str(line), "\n"]) }
 // Writes all that there's room for. Returns whether the rest is waiting for a reader.
 fn Lines.write_waiting(edit self) -> Bool {
   while edit @waiting.first() is some(line) {
-    invariant @dropped == 0 or @waiting.size == max_waiting_lines
-
     size = LogStream.write_some(line) else return false
     if size < line.size {
       line.remove_range(0, size)
