@@ -7,8 +7,10 @@ import sockets { Signals }
 import unix { Process }
 import ./backlog { Backlog, LogStream }
 import ./bin_service
-import ./conditions { Cooling, Limits, Percent }
+import ./conditions { Celsius, Cooling, Limits, Percent }
 import ./controller { Period, Rules }
+import ./plan { BinPlan }
+import ./plan_file
 import ./weather
 import ./worker { Worker }
 
@@ -16,6 +18,9 @@ import ./worker { Worker }
 data Options is cli.Cli {
   max_humidity: Percent,      // the highest relative humidity to blow in, in percent
   min_cooling: Cooling,       // how much cooler than the grain the air has to be, in °C
+  target: Celsius?,           // the grain temperature at which a bin counts as cooled, in °C
+  plan: cli.File?,            // a CSV file with each bin's mode, target and limits
+  check_plan: Bool,           // print the plan with its defaults filled in, and exit
   start_delay: Period = 30s,  // the least time between two starts
   min_run: Period = 30m,      // the least time that a fan runs
   max_age: Period = 15m,      // how long a reading is good for, from when it was measured
@@ -23,7 +28,26 @@ data Options is cli.Cli {
   timeout: Period = 5s,       // the time limit for each request
 }
   where poll < max_age,
-    "--poll has to be less than --max-age, or readings would expire between polls"
+    "--poll has to be less than --max-age, or readings would expire between polls",
+    plan is not none or not check_plan, "--check-plan needs --plan"
+
+fn Options.default_plan(self) -> BinPlan {
+  BinPlan {
+    target: @target,
+    limits: Limits { max_humidity: @max_humidity, min_cooling: @min_cooling },
+  }
+}
+
+fn read_plan(file: cli.File, defaults: BinPlan) -> Map<Text, BinPlan> {
+  contents = io.read(file.path())
+  plan_file.parse(contents, defaults) catch e { fail error.other("{file}: {e}") }
+}
+
+fn print_plan(file: cli.File, defaults: BinPlan) {
+  claim never uses network
+
+  io.write_stdout(plan_file.format(read_plan(file, defaults)))
+}
 
 fn configure(options: Options) -> Worker {
   weather_url = settings.url("WEATHER_URL") else fail error.other("WEATHER_URL isn't set")
@@ -56,6 +80,11 @@ fn run(options: Options) -> Bool
 
 fn main() -> u8 {
   options = cli.read<Options>("aerate") catch e { return cli.report(e) }
+  if options.check_plan and options.plan is some(file) {
+    print_plan(file, options.default_plan()) catch e { return io.report(2, "aerate: {e}") }
+    return 0
+  }
+
   are_fans_off = run(options) catch e { return io.report(2, "aerate: {e}") }
   if are_fans_off { 0 } else { 1 }
 }

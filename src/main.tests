@@ -4,7 +4,7 @@ import time
 import unix
 import server/scenarios {
   Behavior, HostProcess, Peers, checkpoint, move_clock, peer_address, run_command, set_peer,
-  set_peer_behavior, set_peer_deadline, start_command, wait,
+  set_peer_behavior, set_peer_deadline, start_command, wait, write_file,
 }
 import ./fake_log { FakeLog }
 import ./farm { Farm, FarmBin }
@@ -906,6 +906,45 @@ test "a shutdown doesn't wait for a log that's closed" {
   })
 }
 
+// ## Checking a plan
+
+test "a plan is printed with its defaults filled in, without the services or their addresses" {
+  (options, file, rows) = each(
+    (
+      "",
+      "bin,mode,target,max_humidity,min_cooling\nnorth,,10,,\nsouth,,,60,8\nshed,off,,,\ndryer,manual,,,\n",
+      "north,auto,10.00,70.00,5.00\nsouth,auto,,60.00,8.00\nshed,off,,70.00,5.00\ndryer,manual,,70.00,5.00\n",
+    ),
+    (
+      "--target 4",
+      "\u{feff}target,bin\r\n -2.5 , west \r\n,\r\n\r\n,\"bin 3, old\"\r\n0,seed\r\n",
+      "west,auto,-2.50,70.00,5.00\n\"bin 3, old\",auto,4.00,70.00,5.00\nseed,auto,0.00,70.00,5.00\n",
+    ),
+  )
+  scenarios.run(main, autostart: false, () => {
+    write_file("plan.csv", file)
+    run = run_command("{limits} --plan plan.csv {options} --check-plan")
+    expect run.exit_code == 0 and run.stderr.is_empty()
+    expect run.stdout == "bin,mode,target,max_humidity,min_cooling\n{rows}"
+  })
+}
+
+test "a bad plan is refused before any service is called" {
+  (file, message) = each(
+    ("bin,mode\nshed,off\nnorth,auto\nshed,auto\n", "line 4: bin shed is repeated"),
+    ("bin,targte\nnorth,4\n", "line 1: column targte is unknown"),
+  )
+  option = "--check-plan"
+  on_the_farm(() => {
+    write_file("plan.csv", file)
+    since = checkpoint()
+    run = run_command("{limits} --plan plan.csv {option}")
+    expect run.exit_code == 2 and run.stdout.is_empty()
+    expect run.stderr == "aerate: plan.csv: {message}\n"
+    expect since.outgoing_calls("GET").is_empty()
+  })
+}
+
 // ## Options and settings
 
 test "a bad option is refused before any service is called" {
@@ -918,6 +957,10 @@ test "a bad option is refused before any service is called" {
     ("--max-humidity 70 --min-cooling 0", "--min-cooling"),
     ("--max-humidity 70 --min-cooling 5 --start-delay 0s", "--start-delay"),
     ("--max-humidity 70 --min-cooling 5 --timeout 0s", "--timeout"),
+    ("--max-humidity 70 --min-cooling 5 --target -100.01", "--target"),
+    ("--max-humidity 70 --min-cooling 5 --target 4.001", "--target"),
+    ("--max-humidity 70 --min-cooling 5 --check-plan", "--check-plan needs --plan"),
+    ("--max-humidity 70 --min-cooling 5 --plan lost.csv --check-plan", "lost.csv"),
     ("--max-humidity 70 --min-cooling 5 --poll 15m", "--poll has to be less than --max-age"),
   )
   on_the_farm(() => {
