@@ -15,6 +15,9 @@ pub data Limits { max_humidity: Percent, min_cooling: Cooling }
 
 // Why a fan shouldn't run.
 pub table Objection | message: LogLine {
+  unplanned         | "it isn't in the plan"
+  kept_off          | "its mode is off"
+  manual            | "its mode is manual"
   no_weather        | "there's no weather reading"
   stale_weather     | "the weather reading has expired"
   no_grain          | "there's no grain reading"
@@ -33,7 +36,7 @@ pub spec fn qualifies(limits: Limits, outside: Air?, inside: Grain?, now: Monoto
     and air.temperature + limits.min_cooling <= grain.temperature
 }
 
-// Returns none if the fan should run.
+// Returns none if the readings allow the fan to run.
 pub fn Limits.objection(self, outside: Air?, inside: Grain?, now: MonotonicTime) -> Objection? {
   claim (result is none) == qualifies(self, outside, inside, now)
 

@@ -4,13 +4,14 @@
 // Every order has a deadline, after which the bin service won't carry it out. A fan that was
 // ordered to start is taken to have started as late as that, whatever the reply was. So a lost
 // reply or a late request can't shorten a delay.
-import ./conditions { Air, Celsius, Grain, Limits, Objection, qualifies }
+import ./conditions { Air, Celsius, Grain, Objection, qualifies }
+import ./plan { BinPlan, Plan }
 import ./service_clock { ServiceClock, leaves_time }
 
 pub type Period = Duration where it > 0s, "has to be more than zero"
 
 // `timeout` is the time limit for a request, so it's how long an order may take to arrive.
-pub data Rules { limits: Limits, start_delay: Period, min_run: Period, timeout: Period }
+pub data Rules { plan: Plan, start_delay: Period, min_run: Period, timeout: Period }
 
 // A fan counts as on from when its start is ordered until it's known to be off. It's unknown if it
 // was off, and then a report couldn't say or left it out. Such a fan is switched off like a running
@@ -20,6 +21,7 @@ pub type Fan = off | queued(since: MonotonicTime) | on | unknown(since: Monotoni
 spec fn may_run(bin: Bin) -> Bool { bin.fan is :on | :unknown(_) }
 
 pub data Bin {
+  plan: BinPlan?,
   grain: Grain? = none,
   fan: Fan = :off,
   objection: Objection? = none,                              // as of the last review
@@ -38,6 +40,22 @@ pub data Bin {
 
 pub data Order { bin: Text, action: Action, issued: MonotonicTime, deadline: MonotonicTime }
 pub type Action = start | stop(Objection) | shut_down
+
+// The rule for which bins qualify, for claims.
+spec fn should_run(bin: Bin, air: Air?, now: MonotonicTime) -> Bool {
+  bin.plan is some(own) and own.mode == :auto and qualifies(own.limits, air, bin.grain, now)
+}
+
+fn Bin.objection_at(self, air: Air?, now: MonotonicTime) -> Objection? {
+  claim (result is none) == should_run(self, air, now)
+
+  own = @plan else return :unplanned
+  match own.mode {
+    :off => :kept_off
+    :manual => :manual
+    :auto => own.limits.objection(air, @grain, now)
+  }
+}
 
 // When its minimum run began, or none if the fan is known to be off.
 fn Bin.running_since(self) -> MonotonicTime? {
@@ -73,6 +91,7 @@ pub type Change =
   | found_on
   | found_off
   | unreadable
+  | not_reported
   | gone(was_running: Bool)
 
 pub type Controller {
@@ -84,6 +103,7 @@ pub type Controller {
   settled_at: MonotonicTime,  // the latest that an earlier run's order may arrive
 }
   claim every _, bin in @bins { bin.started_by <= @started_by }
+  claim every id, bin in @bins { bin.plan == @rules.plan.for_bin(id) }
 
   // No start is ever forgotten.
   claim every method { @started_by >= old @started_by and @rules == old @rules }
@@ -125,8 +145,8 @@ fn Controller.deadline(self, now: MonotonicTime) -> MonotonicTime {
 
 // ## The queue
 
-fn Bin.review(edit self, limits: Limits, air: Air?, now: MonotonicTime) -> Change? {
-  earlier = replace(edit @objection, limits.objection(air, @grain, now))
+fn Bin.review(edit self, air: Air?, now: MonotonicTime) -> Change? {
+  earlier = replace(edit @objection, @objection_at(air, now))
   match (@fan, @objection) {
     (:off, none) => {
       @fan = :queued(now)
@@ -145,7 +165,8 @@ fn Bin.review(edit self, limits: Limits, air: Air?, now: MonotonicTime) -> Chang
 
 // Whether a bin is as it was, apart from joining or leaving the queue.
 spec fn is_only_reviewed(was: Bin, bin: Bin) -> Bool {
-  bin.grain == was.grain
+  bin.plan == was.plan
+    and bin.grain == was.grain
     and bin.started_by == was.started_by
     and bin.stopped_by == was.stopped_by
     and bin.is_shut_down == was.is_shut_down
@@ -156,8 +177,8 @@ spec fn is_only_reviewed(was: Bin, bin: Bin) -> Bool {
 
 // A fan keeps its place in the queue if it still qualified at `now`, by `air` and the grain reading
 // that it had. Any other that's queued has joined at the back.
-spec fn has_its_place(was: Bin, bin: Bin, limits: Limits, air: Air?, now: MonotonicTime) -> Bool {
-  has_waited = was.fan is :queued(_) and qualifies(limits, air, was.grain, now)
+spec fn has_its_place(was: Bin, bin: Bin, air: Air?, now: MonotonicTime) -> Bool {
+  has_waited = was.fan is :queued(_) and should_run(was, air, now)
   if bin.fan is :queued(since) {
     if has_waited { bin.fan == was.fan } else { since == now }
   }
@@ -166,19 +187,17 @@ spec fn has_its_place(was: Bin, bin: Bin, limits: Limits, air: Air?, now: Monoto
 // Queues the fans that qualify, and cancels the starts that no longer do.
 pub fn Controller.review(edit self, now: MonotonicTime) -> List<Event> {
   claim every _, bin in @bins {
-    may_run(bin) or (bin.fan is :queued(_)) == qualifies(@rules.limits, @air, bin.grain, now)
+    may_run(bin) or (bin.fan is :queued(_)) == should_run(bin, @air, now)
   }
 
   claim every id, was in old @bins { is_only_reviewed(was, @bins[id]) }
-  claim every id, was in old @bins { has_its_place(was, @bins[id], @rules.limits, @air, now) }
+  claim every id, was in old @bins { has_its_place(was, @bins[id], @air, now) }
   claim every id, _ in @bins { (old @bins).has(id) }
   claim @air == old @air and @clock == old @clock and @started_by == old @started_by
 
   var events = List<Event>()
   for id, edit bin in @bins {
-    if bin.review(@rules.limits, @air, now) is some(change) {
-      events.push(Event { bin: id, change })
-    }
+    if bin.review(@air, now) is some(change) { events.push(Event { bin: id, change }) }
   }
 
   events
@@ -192,7 +211,7 @@ pub fn Controller.review(edit self, now: MonotonicTime) -> List<Event> {
 pub fn Controller.hear_weather(edit self, air: Air?, now: MonotonicTime) -> List<Event> {
   claim @air == air and @started_by == old @started_by
   claim every id, was in old @bins { is_only_reviewed(was, @bins[id]) }
-  claim every id, was in old @bins { has_its_place(was, @bins[id], @rules.limits, old @air, now) }
+  claim every id, was in old @bins { has_its_place(was, @bins[id], old @air, now) }
 
   // **No start in fog.** A broken reading empties the queue at once.
   claim if air is none {
@@ -212,10 +231,12 @@ spec fn is_silent_on(report: Report, id: Str) -> Bool {
   not shows(report, id, true) and not shows(report, id, false)
 }
 
-spec fn known(bins: Map<Text, Bin>, id: Str) -> Bin { bins.get(id) else Bin {} }
+spec fn known(bins: Map<Text, Bin>, plan: Plan, id: Str) -> Bin {
+  bins.get(id) else Bin { plan: plan.for_bin(id) }
+}
 
 spec fn finds_no_start(bins: Map<Text, Bin>, report: Report) -> Bool {
-  every id, status in report.bins { status.is_fan_on != true or known(bins, id).fan == :on }
+  every id, status in report.bins { status.is_fan_on != true or bins.get(id)?.fan == :on }
 }
 
 // The rules for what a report does to one bin, for claims. None depends on any other bin.
@@ -263,6 +284,7 @@ spec fn heeds(was: Bin, bin: Bin, id: Str, report: Report) -> Bool {
     and is_doubted
     and is_absence_noted
     and is_timed_right
+    and bin.plan == was.plan
     and bin.grain == report.bins.get(id)?.grain
     and bin.stopped_by == was.stopped_by
     and bin.is_shut_down == was.is_shut_down
@@ -310,11 +332,13 @@ fn Bin.hear(edit self, id: Str, report: Report) -> Change? {
 fn Controller.add_bins(edit self, report: Report) {
   claim every id, _ in report.bins { @bins.has(id) }
   claim every id, _ in old @bins { @bins.has(id) }
-  claim every id, bin in @bins { bin == known(old @bins, id) }
+  claim every id, bin in @bins { bin == known(old @bins, @rules.plan, id) }
   claim @air == old @air and @clock == old @clock
   claim @started_by == old @started_by and @rules == old @rules and @settled_at == old @settled_at
 
-  for id, _ in report.bins { _ = @bins.get_or_insert(id, Bin {}) }
+  for id, _ in report.bins {
+    _ = @bins.get_or_insert(id, Bin { plan: @rules.plan.for_bin(id) })
+  }
 }
 
 fn Controller.update_bins(edit self, report: Report) -> List<Event> {
@@ -351,12 +375,17 @@ fn Controller.update_bins(edit self, report: Report) -> List<Event> {
   events
 }
 
+fn unreported_rows(plan: Plan, report: Report) -> List<Event> {
+  ids = plan.named_bins().filter(id => not report.bins.has(id))
+  ids.map(id => Event { bin: id, change: :not_reported })
+}
+
 pub fn Controller.hear_bins(edit self, report: Report) -> List<Event> {
   claim every id, _ in report.bins { @bins.has(id) }
   claim every id, _ in old @bins { @bins.has(id) }
-  claim every id, bin in @bins { heeds(known(old @bins, id), bin, id, report) }
+  claim every id, bin in @bins { heeds(known(old @bins, @rules.plan, id), bin, id, report) }
   claim every id, bin in @bins {
-    has_its_place(known(old @bins, id), bin, @rules.limits, @air, report.clock.received)
+    has_its_place(known(old @bins, @rules.plan, id), bin, @air, report.clock.received)
   }
 
   claim @clock == report.clock
@@ -384,6 +413,7 @@ pub fn Controller.hear_bins(edit self, report: Report) -> List<Event> {
   }
 
   var events = @review(report.clock.received)
+  if @clock is none { events += unreported_rows(@rules.plan, report) }
   @clock = report.clock
   @add_bins(report)
   events += @update_bins(report)
@@ -398,7 +428,7 @@ data Candidate { bin: Text, since: MonotonicTime, temperature: Celsius, expires:
 fn Controller.candidate(self, id: Str, bin: Bin, now: MonotonicTime) -> Candidate? {
   :queued(since) = bin.fan else return none
   if now < bin.settled_at { return none }
-  if @rules.limits.objection(@air, bin.grain, now) is not none { return none }
+  if bin.objection_at(@air, now) is not none { return none }
   air = try @air
   grain = try bin.grain
   Candidate {
@@ -417,8 +447,8 @@ fn Controller.first_in_queue(self, now: MonotonicTime) -> Candidate? {
 }
 
 // The rules of the queue, for claims.
-spec fn is_ready(rules: Rules, air: Air?, bin: Bin, now: MonotonicTime) -> Bool {
-  bin.fan is :queued(_) and now >= bin.settled_at and qualifies(rules.limits, air, bin.grain, now)
+spec fn is_ready(air: Air?, bin: Bin, now: MonotonicTime) -> Bool {
+  bin.fan is :queued(_) and now >= bin.settled_at and should_run(bin, air, now)
 }
 
 spec fn is_ahead(one: Bin, other: Bin) -> Bool {
@@ -439,7 +469,7 @@ pub fn Controller.next_start(edit self, now: MonotonicTime) -> Order? {
   claim if result is some(order) {
     (old @bins).get(order.bin) is some(bin)
       and bin.fan is :queued(_)
-      and qualifies(@rules.limits, @air, bin.grain, now)
+      and should_run(bin, @air, now)
       and @air is some(air)
       and order.deadline <= air.expires
       and bin.grain is some(grain)
@@ -463,7 +493,7 @@ pub fn Controller.next_start(edit self, now: MonotonicTime) -> Order? {
   // **Its turn.** No fan that's ready has waited longer, or as long with warmer grain.
   claim if result is some(order) {
     every _, other in old @bins {
-      if is_ready(@rules, @air, other, now) { not is_ahead(other, (old @bins)[order.bin]) }
+      if is_ready(@air, other, now) { not is_ahead(other, (old @bins)[order.bin]) }
     }
   }
 
@@ -480,7 +510,7 @@ pub fn Controller.next_start(edit self, now: MonotonicTime) -> Order? {
 
   // **No needless wait.** Once the delay is over, a queued fan that qualifies means a start.
   claim if result is none and now >= old @started_by + @rules.start_delay {
-    every _, bin in old @bins { not is_ready(@rules, @air, bin, now) }
+    every _, bin in old @bins { not is_ready(@air, bin, now) }
   }
 
   if now < @started_by + @rules.start_delay { return none }
@@ -501,13 +531,13 @@ spec fn should_stop(rules: Rules, air: Air?, bin: Bin, now: MonotonicTime) -> Bo
     and now >= bin.settled_at
     and now >= bin.started_by + rules.min_run
     and not (bin.fan is :unknown(since) and now < since + rules.min_run)
-    and not qualifies(rules.limits, air, bin.grain, now)
+    and not should_run(bin, air, now)
 }
 
 fn Bin.stop_action(self, rules: Rules, air: Air?, now: MonotonicTime) -> Action? {
   since = try @running_since()
   if now < @settled_at or now < since + rules.min_run { return none }
-  :stop(try rules.limits.objection(air, @grain, now))
+  :stop(try @objection_at(air, now))
 }
 
 // Returns the stops to send now. Each fan counts as on until its stop is confirmed, and is ordered

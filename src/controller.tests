@@ -1,7 +1,9 @@
-import ./conditions { Percent }
+import ./conditions { Limits, Percent }
+
+const limits = Limits { max_humidity: 70, min_cooling: 5 }
 
 const rules = Rules {
-  limits: Limits { max_humidity: 70, min_cooling: 5 },
+  plan: :all_alike(BinPlan { limits }),
   start_delay: 30s,
   min_run: 2m,
   timeout: 5s,
@@ -307,6 +309,30 @@ test "a start's 404 doesn't show that its bin is gone" {
   start = fans.next_start(at(1m)) else panic("north is due")
   _ = fans.poll(1m, [])
   expect fans.hear_no_such_bin(start) is none
+}
+
+// ## Plans
+
+fn with_plan(rows: [(Text, BinPlan)]) -> Controller {
+  Controller.new(Rules { ..rules, plan: :rows(Map.of_pairs(rows)) }, at(0s))
+}
+
+test "a bin's own limits may be looser, and the plan's order isn't the queue's" {
+  loose = BinPlan { limits: Limits { max_humidity: 90, min_cooling: 1 } }
+  var fans = with_plan([("south", loose), ("north", loose), ("east", BinPlan { limits })])
+  _ = fans.weather(0s, humidity: 90)
+  _ = fans.poll(0s, [("east", 30), ("north", 11), ("south", 11)])
+  expect fans.next_start(at(1m))?.bin == "north"
+  expect fans.next_start(at(2m))?.bin == "south"
+  expect fans.next_start(at(3m)) is none
+}
+
+test "a row that isn't in the first report is logged once, and applies if its bin turns up" {
+  var fans = with_plan([("East", BinPlan { limits })])
+  expect fans.poll(0s, [("east", 20)])
+    == [event("East", :not_reported), event("east", :idle(:unplanned))]
+  expect fans.weather(1s).is_empty() and fans.poll(2s, [("east", 20)]).is_empty()
+  expect fans.poll(3s, [("east", 20), ("East", 20)]) == [event("East", :queued)]
 }
 
 // ## Shutdown

@@ -9,7 +9,7 @@ import ./backlog { Backlog, LogStream }
 import ./bin_service
 import ./conditions { Celsius, Cooling, Limits, Percent }
 import ./controller { Period, Rules }
-import ./plan { BinPlan }
+import ./plan { BinPlan, Plan }
 import ./plan_file
 import ./weather
 import ./worker { Worker }
@@ -49,14 +49,19 @@ fn print_plan(file: cli.File, defaults: BinPlan) {
   io.write_stdout(plan_file.format(read_plan(file, defaults)))
 }
 
-fn configure(options: Options) -> Worker {
+fn load_plan(options: Options) -> Plan {
+  defaults = options.default_plan()
+  if options.plan is some(file) { :rows(read_plan(file, defaults)) } else { :all_alike(defaults) }
+}
+
+fn configure(options: Options, plan: Plan) -> Worker {
   weather_url = settings.url("WEATHER_URL") else fail error.other("WEATHER_URL isn't set")
   bins_url = settings.url("BINS_URL") else fail error.other("BINS_URL isn't set")
   Worker {
     weather: weather.at(weather_url, options.timeout, options.max_age),
     bins: bin_service.at(bins_url, options.timeout, options.max_age),
     rules: Rules {
-      limits: Limits { max_humidity: options.max_humidity, min_cooling: options.min_cooling },
+      plan,
       start_delay: options.start_delay,
       min_run: options.min_run,
       timeout: options.timeout,
@@ -67,13 +72,13 @@ fn configure(options: Options) -> Worker {
 
 // Nothing in here may reach the real `Log`, `Stderr` or `Console`, not even the HTTP client. They
 // wait for their reader, and every task would wait with them.
-fn run(options: Options) -> Bool
+fn run(options: Options, plan: Plan) -> Bool
     uses network, tasks, settings, Clock, Process, Signals.catch, Signals.received, client.Limiters,
       Log.implement, LogStream {
   with Backlog = backlog.Lines.new(), Log = backlog.Logger {} {
     // The worker logs each failed call itself.
     with Http = client.new_pool(quiet: true) {
-      backlog.write_during(() => configure(options).run())
+      backlog.write_during(() => configure(options, plan).run())
     }
   }
 }
@@ -85,6 +90,6 @@ fn main() -> u8 {
     return 0
   }
 
-  are_fans_off = run(options) catch e { return io.report(2, "aerate: {e}") }
+  are_fans_off = run(options, load_plan(options)) catch e { return io.report(2, "aerate: {e}") }
   if are_fans_off { 0 } else { 1 }
 }

@@ -30,9 +30,9 @@ fn on_the_farm(story: fn()) {
 }
 
 // With a timeout of 2 s, the starts come at about 14 s, 26 s and so on.
-fn start_worker(timeout: Duration = 2s, poll: Duration = 3s) -> HostProcess {
+fn start_worker(timeout: Duration = 2s, poll: Duration = 3s, options: Str = "") -> HostProcess {
   start_command(
-    "{limits} --start-delay {Peers.start_delay} --min-run {Peers.min_run} --max-age {Peers.max_age} --poll {poll} --timeout {timeout}"
+    "{limits} --start-delay {Peers.start_delay} --min-run {Peers.min_run} --max-age {Peers.max_age} --poll {poll} --timeout {timeout} {options}"
   )
 }
 
@@ -906,6 +906,72 @@ test "a shutdown doesn't wait for a log that's closed" {
   })
 }
 
+// ## Following a plan
+
+const farm_plan = """
+  bin,mode,target,max_humidity,min_cooling
+  north,,10,,
+  south,,,60,8
+  shed,off,,,
+  dryer,manual,,,
+  East,auto,,,
+  """
+
+// By the plan, north starts at 3 s, and south before 6 s.
+fn start_planned_worker(options: Str = "--plan plan.csv") -> HostProcess {
+  write_file("plan.csv", farm_plan)
+  Peers.start_delay = 2s
+  Peers.min_run = 4s
+  Peers.max_age = 15m
+  Peers.air_temperature = 2.0
+  Peers.humidity = 55.0
+  grain = [("north", 20.0), ("south", 18.0), ("shed", 25.0), ("dryer", 30.0), ("east", 22.0)]
+  Peers.bins = Map.of(grain, ((id, temperature)) => (copy id, FarmBin { temperature }))
+  start_worker(timeout: 500ms, poll: 300ms, options: options)
+}
+
+test "only the plan's auto bins start, each by its own limits" {
+  on_the_farm(() => {
+    process = start_planned_worker()
+    wait(6s)
+    expect Peers.starts == ["north", "south"]
+
+    Peers.humidity = 65.0
+    wait(3s)
+    expect Peers.running() == ["north", "south"]
+    wait(2s)
+    expect Peers.running() == ["north"]
+
+    Peers.bins["south"].temperature = 9.99
+    wait(1s)
+    Peers.humidity = 55.0
+    wait(5s)
+    expect Peers.running() == ["north"]
+    Peers.bins["south"].temperature = 10.0
+    wait(1s)
+    expect Peers.starts == ["north", "south", "south"]
+    expect log_of(process).filter(line => not line.contains("north") and not line.contains("south"))
+      == [
+        "fan East: it's in the plan, but wasn't reported",
+        "fan shed: idle, as its mode is off",
+        "fan dryer: idle, as its mode is manual",
+        "fan east: idle, as it isn't in the plan",
+      ]
+  })
+}
+
+test "a row that wasn't reported is logged even if the first report comes during the shutdown" {
+  on_the_farm(() => {
+    set_peer("bins", :down)
+    process = start_planned_worker()
+    wait(2s)
+    set_peer("bins", :ok)
+    expect stop(process, 8s) == 0
+    expect log_of(process).last_items(3)
+      == ["shutting down", "fan East: it's in the plan, but wasn't reported", "all fans are off"]
+  })
+}
+
 // ## Checking a plan
 
 test "a plan is printed with its defaults filled in, without the services or their addresses" {
@@ -934,7 +1000,7 @@ test "a bad plan is refused before any service is called" {
     ("bin,mode\nshed,off\nnorth,auto\nshed,auto\n", "line 4: bin shed is repeated"),
     ("bin,targte\nnorth,4\n", "line 1: column targte is unknown"),
   )
-  option = "--check-plan"
+  option = each("--check-plan", "")
   on_the_farm(() => {
     write_file("plan.csv", file)
     since = checkpoint()
@@ -961,6 +1027,7 @@ test "a bad option is refused before any service is called" {
     ("--max-humidity 70 --min-cooling 5 --target 4.001", "--target"),
     ("--max-humidity 70 --min-cooling 5 --check-plan", "--check-plan needs --plan"),
     ("--max-humidity 70 --min-cooling 5 --plan lost.csv --check-plan", "lost.csv"),
+    ("--max-humidity 70 --min-cooling 5 --plan lost.csv", "lost.csv"),
     ("--max-humidity 70 --min-cooling 5 --poll 15m", "--poll has to be less than --max-age"),
   )
   on_the_farm(() => {

@@ -166,7 +166,8 @@ fn Worker.switch_all_off(self, began: MonotonicTime) {
 // A poll finds any fan that has come on since the last, and any whose stop lost its reply.
 fn Worker.poll_until_all_off(self, began: MonotonicTime) {
   loop {
-    _ = @poll_bins()  // The queue no longer matters, so its events aren't logged.
+    // The queue no longer matters, so its events aren't logged.
+    log_events(@poll_bins().filter(event => event.change is :not_reported))
     if Fans.are_all_off(began) or tasks.sleep(1s) is not :woke { return }
 
     // Another poll would put a fan that can't be read back in doubt, though its stop was confirmed.
@@ -197,6 +198,7 @@ fn log_events(events: [Event]) {
       :found_on => "found running"
       :found_off => "found off"
       :unreadable => "the bin service can't say whether it's running"
+      :not_reported => "it's in the plan, but wasn't reported"
       :gone(false) => "its bin is gone"
       :gone(true) => "its bin is gone, and it was last known to be running"
     }
