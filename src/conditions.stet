@@ -18,6 +18,7 @@ pub table Objection | message: LogLine {
   unplanned         | "it isn't in the plan"
   kept_off          | "its mode is off"
   manual            | "its mode is manual"
+  cooled            | "it has reached its target"
   no_weather        | "there's no weather reading"
   stale_weather     | "the weather reading has expired"
   no_grain          | "there's no grain reading"

@@ -4,14 +4,20 @@
 // Every order has a deadline, after which the bin service won't carry it out. A fan that was
 // ordered to start is taken to have started as late as that, whatever the reply was. So a lost
 // reply or a late request can't shorten a delay.
-import ./conditions { Air, Celsius, Grain, Objection, qualifies }
+import ./conditions { Air, Celsius, Cooling, Grain, Objection, qualifies }
 import ./plan { BinPlan, Plan }
 import ./service_clock { ServiceClock, leaves_time }
 
 pub type Period = Duration where it > 0s, "has to be more than zero"
 
 // `timeout` is the time limit for a request, so it's how long an order may take to arrive.
-pub data Rules { plan: Plan, start_delay: Period, min_run: Period, timeout: Period }
+pub data Rules {
+  plan: Plan,
+  rewarm: Cooling,
+  start_delay: Period,
+  min_run: Period,
+  timeout: Period,
+}
 
 // A fan counts as on from when its start is ordered until it's known to be off. It's unknown if it
 // was off, and then a report couldn't say or left it out. Such a fan is switched off like a running
@@ -23,6 +29,7 @@ spec fn may_run(bin: Bin) -> Bool { bin.fan is :on | :unknown(_) }
 pub data Bin {
   plan: BinPlan?,
   grain: Grain? = none,
+  is_cooled: Bool = false,
   fan: Fan = :off,
   objection: Objection? = none,                              // as of the last review
   started_by: MonotonicTime = MonotonicTime.distant_past(),  // the latest that it may have started
@@ -43,7 +50,10 @@ pub type Action = start | stop(Objection) | shut_down
 
 // The rule for which bins qualify, for claims.
 spec fn should_run(bin: Bin, air: Air?, now: MonotonicTime) -> Bool {
-  bin.plan is some(own) and own.mode == :auto and qualifies(own.limits, air, bin.grain, now)
+  bin.plan is some(own)
+    and own.mode == :auto
+    and not bin.is_cooled
+    and qualifies(own.limits, air, bin.grain, now)
 }
 
 fn Bin.objection_at(self, air: Air?, now: MonotonicTime) -> Objection? {
@@ -53,6 +63,7 @@ fn Bin.objection_at(self, air: Air?, now: MonotonicTime) -> Objection? {
   match own.mode {
     :off => :kept_off
     :manual => :manual
+    :auto if @is_cooled => :cooled
     :auto => own.limits.objection(air, @grain, now)
   }
 }
@@ -88,6 +99,7 @@ pub type Change =
   | idle(Objection)
   | queued
   | canceled(Objection)
+  | reached_target
   | found_on
   | found_off
   | unreadable
@@ -159,6 +171,9 @@ fn Bin.review(edit self, air: Air?, now: MonotonicTime) -> Change? {
 
     // Having no weather yet is normal at first, and a broken reading is logged as such.
     (:off, some(objection)) if objection != earlier and objection != :no_weather => :idle(objection)
+
+    // The stop gives this reason too, but only if it's confirmed.
+    (:on | :unknown(_), some(:cooled)) if earlier != :cooled => :reached_target
     else => none
   }
 }
@@ -167,6 +182,7 @@ fn Bin.review(edit self, air: Air?, now: MonotonicTime) -> Change? {
 spec fn is_only_reviewed(was: Bin, bin: Bin) -> Bool {
   bin.plan == was.plan
     and bin.grain == was.grain
+    and bin.is_cooled == was.is_cooled
     and bin.started_by == was.started_by
     and bin.stopped_by == was.stopped_by
     and bin.is_shut_down == was.is_shut_down
@@ -239,8 +255,24 @@ spec fn finds_no_start(bins: Map<Text, Bin>, report: Report) -> Bool {
   every id, status in report.bins { status.is_fan_on != true or bins.get(id)?.fan == :on }
 }
 
+// Only a fresh reading changes whether a bin is cooled, and not one that's in between the target
+// and `rewarm` above it.
+spec fn follows_target(was: Bin, bin: Bin, rewarm: Cooling, now: MonotonicTime) -> Bool {
+  if bin.plan?.target is some(target) and bin.grain is some(grain) and now < grain.expires {
+    if grain.temperature <= target {
+      bin.is_cooled
+    } else if grain.temperature >= target + rewarm {
+      not bin.is_cooled
+    } else {
+      bin.is_cooled == was.is_cooled
+    }
+  } else {
+    bin.is_cooled == was.is_cooled
+  }
+}
+
 // The rules for what a report does to one bin, for claims. None depends on any other bin.
-spec fn heeds(was: Bin, bin: Bin, id: Str, report: Report) -> Bool {
+spec fn heeds(was: Bin, bin: Bin, id: Str, report: Report, rewarm: Cooling) -> Bool {
   clock = report.clock
 
   // A fan that may be running counts as off just if the report says so, and was asked for when its
@@ -284,6 +316,7 @@ spec fn heeds(was: Bin, bin: Bin, id: Str, report: Report) -> Bool {
     and is_doubted
     and is_absence_noted
     and is_timed_right
+    and follows_target(was, bin, rewarm, clock.received)
     and bin.plan == was.plan
     and bin.grain == report.bins.get(id)?.grain
     and bin.stopped_by == was.stopped_by
@@ -296,13 +329,21 @@ spec fn is_unreviewed(was: Bin, bin: Bin) -> Bool {
   may_run(bin) or bin.fan == if may_run(was) { :off } else { was.fan }
 }
 
+fn Bin.check_target(edit self, rewarm: Cooling, now: MonotonicTime) {
+  if @plan?.target is some(target) and @grain is some(grain) and now < grain.expires {
+    excess = grain.temperature - target
+    @is_cooled = if @is_cooled { excess < rewarm } else { excess <= 0 }
+  }
+}
+
 // A bin that the report leaves out is like one whose fan can't be read.
-fn Bin.hear(edit self, id: Str, report: Report) -> Change? {
-  claim heeds(old self, self, id, report)
+fn Bin.hear(edit self, id: Str, report: Report, rewarm: Cooling) -> Change? {
+  claim heeds(old self, self, id, report, rewarm)
   claim is_unreviewed(old self, self)
 
   status = report.bins.get(id)
   @grain = status?.grain
+  @check_target(rewarm, report.clock.received)
   @left_out_since = if status is none { @left_out_since else report.clock.received } else { none }
 
   // A shutdown's stop is trusted until another can be sent, or each poll would undo its work.
@@ -344,7 +385,9 @@ fn Controller.add_bins(edit self, report: Report) {
 fn Controller.update_bins(edit self, report: Report) -> List<Event> {
   claim every id, _ in old @bins { @bins.has(id) }
   claim every id, bin in @bins {
-    (old @bins).get(id) is some(was) and heeds(was, bin, id, report) and is_unreviewed(was, bin)
+    (old @bins).get(id) is some(was)
+      and heeds(was, bin, id, report, @rules.rewarm)
+      and is_unreviewed(was, bin)
   }
 
   claim @started_by >= old @started_by
@@ -358,12 +401,12 @@ fn Controller.update_bins(edit self, report: Report) -> List<Event> {
       if _rest.has(other) {
         @bins[other] == was
       } else {
-        heeds(was, @bins[other], other, report) and is_unreviewed(was, @bins[other])
+        heeds(was, @bins[other], other, report, @rules.rewarm) and is_unreviewed(was, @bins[other])
       }
     }
 
     was_queued = bin.fan is :queued(_)
-    change = bin.hear(id, report) else continue
+    change = bin.hear(id, report, @rules.rewarm) else continue
     @started_by = max(@started_by, bin.started_by)
     if was_queued and change is :unreadable {
       events.push(Event { bin: id, change: :canceled(:no_grain) })
@@ -383,7 +426,10 @@ fn unreported_rows(plan: Plan, report: Report) -> List<Event> {
 pub fn Controller.hear_bins(edit self, report: Report) -> List<Event> {
   claim every id, _ in report.bins { @bins.has(id) }
   claim every id, _ in old @bins { @bins.has(id) }
-  claim every id, bin in @bins { heeds(known(old @bins, @rules.plan, id), bin, id, report) }
+  claim every id, bin in @bins {
+    heeds(known(old @bins, @rules.plan, id), bin, id, report, @rules.rewarm)
+  }
+
   claim every id, bin in @bins {
     has_its_place(known(old @bins, @rules.plan, id), bin, @air, report.clock.received)
   }

@@ -4,6 +4,7 @@ const limits = Limits { max_humidity: 70, min_cooling: 5 }
 
 const rules = Rules {
   plan: :all_alike(BinPlan { limits }),
+  rewarm: 2,
   start_delay: 30s,
   min_run: 2m,
   timeout: 5s,
@@ -333,6 +334,39 @@ test "a row that isn't in the first report is logged once, and applies if its bi
     == [event("East", :not_reported), event("east", :idle(:unplanned))]
   expect fans.weather(1s).is_empty() and fans.poll(2s, [("east", 20)]).is_empty()
   expect fans.poll(3s, [("east", 20), ("East", 20)]) == [event("East", :queued)]
+}
+
+// ## Targets
+
+fn with_north_cooled() -> Controller {
+  var fans = with_plan([("north", BinPlan { target: 20, limits })])
+  expect fans.poll(0s, [("north", 20)]) == [event("north", :idle(:cooled))]
+  _ = fans.weather(0s)
+  fans
+}
+
+test "a queued start is canceled when its bin reaches its target" {
+  var fans = with_north_cooled()
+  expect fans.poll(1s, [("north", 22)]) == [event("north", :queued)]
+  expect fans.poll(2s, [("north", 20.01)]).is_empty()
+  expect fans.poll(3s, [("north", 20)]) == [event("north", :canceled(:cooled))]
+  expect fans.next_start(at(1m)) is none
+}
+
+test "a bin that's left out stays cooled, unless it's gone" {
+  is_gone = each(false, true)
+  var fans = with_north_cooled()
+  _ = fans.poll(1s, [])
+  if is_gone { _ = fans.hear_no_such_bin(fans.due_stops(at(121s))[0]) }
+  _ = fans.poll(3m, [("north", 21)])
+  expect (fans.next_start(at(3m)) is not none) == is_gone
+}
+
+test "a cooled bin's fan that's started by hand gets its minimum run" {
+  var fans = with_north_cooled()
+  _ = fans.poll(1m, [("north", 21)], running: ["north"])
+  expect fans.due_stops(at(179s)).is_empty()
+  expect fans.due_stops(at(180s))[0].action == :stop(:cooled)
 }
 
 // ## Shutdown

@@ -972,6 +972,79 @@ test "a row that wasn't reported is logged even if the first report comes during
   })
 }
 
+// ## Targets
+
+test "a bin that reaches its target gets its minimum run, and stays off until it has rewarmed" {
+  options = each("--plan plan.csv", "--target 10")
+  on_the_farm(() => {
+    process = start_planned_worker(options)
+    Peers.bins.retain((id, _) => id == "north")
+    wait(3100ms)
+    Peers.bins["north"].temperature = 10.0
+    wait(3900ms)
+    expect Peers.running() == ["north"]
+    wait(1s)
+    expect Peers.running().is_empty()
+    expect log_of(process).last_items(2) == [
+      "fan north: it has reached its target",
+      "fan north: stopped, as it has reached its target",
+    ]
+
+    for (temperature, age) in [("11.99", 0), ("null", 0), ("11.99", 0), ("12", 900), ("11.99", 0)] {
+      Peers.bins["north"].garbled = ("temperature", temperature)
+      Peers.grain_age_seconds = age
+      wait(3s)
+      expect Peers.starts == ["north"]
+    }
+
+    Peers.bins["north"] = FarmBin { temperature: 12.0 }
+    wait(1s)
+    Peers.bins["north"].temperature = 10.01
+    wait(10s)
+    expect Peers.starts == ["north", "north"] and Peers.running() == ["north"]
+  })
+}
+
+test "a restart forgets that a bin was cooled" {
+  on_the_farm(() => {
+    process = start_planned_worker()
+    for temperature in [10.0, 11.0] {
+      Peers.bins["north"].temperature = temperature
+      wait(5s)
+    }
+
+    expect stop(process, 2s) == 0 and Peers.starts == ["south"]
+    _ = start_worker(timeout: 500ms, poll: 300ms, options: "--plan plan.csv")
+    wait(6s)
+    expect Peers.running() == ["north", "south"]
+  })
+}
+
+test "an expired reading doesn't make a bin cooled" {
+  on_the_farm(() => {
+    Peers.grain_age_seconds = 900
+    _ = start_planned_worker()
+    Peers.bins["north"].temperature = 10.0
+    wait(1s)
+    Peers.bins["north"].temperature = 11.0
+    Peers.grain_age_seconds = 0
+    wait(5s)
+    expect Peers.running() == ["north", "south"]
+  })
+}
+
+test "a target may be below freezing, with a margin of its own" {
+  on_the_farm(() => {
+    _ = start_planned_worker("--plan plan.csv --target -2.5 --rewarm 0.5")
+    Peers.air_temperature = -20.0
+    for (temperature, does_run) in [(-2.5, false), (-2.01, false), (-2.0, true)] {
+      Peers.bins["south"].temperature = temperature
+      wait(7s)
+      expect Peers.starts.has("south") == does_run
+    }
+  })
+}
+
 // ## Checking a plan
 
 test "a plan is printed with its defaults filled in, without the services or their addresses" {
@@ -1025,6 +1098,9 @@ test "a bad option is refused before any service is called" {
     ("--max-humidity 70 --min-cooling 5 --timeout 0s", "--timeout"),
     ("--max-humidity 70 --min-cooling 5 --target -100.01", "--target"),
     ("--max-humidity 70 --min-cooling 5 --target 4.001", "--target"),
+    ("--max-humidity 70 --min-cooling 5 --rewarm 0", "--rewarm"),
+    ("--max-humidity 70 --min-cooling 5 --rewarm 200.01", "--rewarm"),
+    ("--max-humidity 70 --min-cooling 5 --rewarm 2.001", "--rewarm"),
     ("--max-humidity 70 --min-cooling 5 --check-plan", "--check-plan needs --plan"),
     ("--max-humidity 70 --min-cooling 5 --plan lost.csv --check-plan", "lost.csv"),
     ("--max-humidity 70 --min-cooling 5 --plan lost.csv", "lost.csv"),

@@ -195,6 +195,7 @@ fn log_events(events: [Event]) {
       :idle(objection) => "idle, as {objection.message}"
       :queued => "queued"
       :canceled(objection) => "start canceled, as {objection.message}"
+      :reached_target => "it has reached its target"
       :found_on => "found running"
       :found_off => "found off"
       :unreadable => "the bin service can't say whether it's running"
