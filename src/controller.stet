@@ -573,16 +573,22 @@ pub fn Controller.next_start(edit self, now: MonotonicTime) -> Order? {
 
 // The rule for switching off, for claims.
 spec fn should_stop(rules: Rules, air: Air?, bin: Bin, now: MonotonicTime) -> Bool {
+  has_had_its_run = now >= bin.started_by + rules.min_run
+    and not (bin.fan is :unknown(since) and now < since + rules.min_run)
+
   may_run(bin)
     and now >= bin.settled_at
-    and now >= bin.started_by + rules.min_run
-    and not (bin.fan is :unknown(since) and now < since + rules.min_run)
+    and (has_had_its_run or (bin.plan?.mode == :off and bin.fan == :on))
     and not should_run(bin, air, now)
 }
 
 fn Bin.stop_action(self, rules: Rules, air: Air?, now: MonotonicTime) -> Action? {
   since = try @running_since()
-  if now < @settled_at or now < since + rules.min_run { return none }
+  if now < @settled_at { return none }
+
+  // The worker never starts this fan, so it only counts as on if a report has shown it running.
+  if @plan?.mode == :off and @fan is :on { return :stop(:kept_off) }
+  if now < since + rules.min_run { return none }
   :stop(try @objection_at(air, now))
 }
 
@@ -591,7 +597,7 @@ fn Bin.stop_action(self, rules: Rules, air: Air?, now: MonotonicTime) -> Action?
 pub fn Controller.due_stops(edit self, now: MonotonicTime) -> List<Order> {
   claim @air == old @air
 
-  // **A full run.** No fan is stopped early, and none is left out that's due.
+  // **A full run.** Only an `off` bin's fan is stopped early, and none is left out that's due.
   claim every order in result {
     order.action is not :start
       and (old @bins).get(order.bin) is some(bin)

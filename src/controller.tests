@@ -336,6 +336,15 @@ test "a row that isn't in the first report is logged once, and applies if its bi
   expect fans.poll(3s, [("east", 20), ("East", 20)]) == [event("East", :queued)]
 }
 
+test "an off bin's stop is ordered again at each deadline, even if its fan can no longer be read" {
+  var fans = with_plan([("shed", BinPlan { mode: :off, limits })])
+  _ = fans.poll(0s, [("shed", 20)], running: ["shed"])
+  expect fans.due_stops(at(0s))[0].action == :stop(:kept_off)
+  _ = fans.poll(1s, [], unreadable: ["shed"])
+  expect fans.due_stops(at(4s)).is_empty()
+  expect fans.due_stops(at(5s)).size == 1
+}
+
 // ## Targets
 
 fn with_north_cooled() -> Controller {

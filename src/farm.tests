@@ -1,14 +1,16 @@
 // A fake of both services, as README.md describes them. It fails any test in which two starts are
-// too close, or a fan starts without fresh readings that allow it. It lists the fans that were
-// stopped before their minimum run.
+// too close, or a fan starts without fresh readings and a mode that allow it. It lists the fans
+// that were stopped before a minimum run that was their due.
 import json { Json }
 import server/scenarios { FakeResponse, PeerRequest, Peers }
+import ./plan { Mode }
 
 const max_humidity = 70.0
 const min_cooling = 5.0
 
 pub data FarmBin {
   temperature: F64,
+  mode: Mode = :auto,  // in the worker's plan
   running_since: MonotonicTime? = none,
   garbled: (Text, Text)? = none,  // a field of its entry, and the JSON that's sent in its place
   is_left_out: Bool = false,  // of the reports
@@ -38,6 +40,7 @@ pub shared type Farm {
   pub jammed: Text? = none,         // a bin whose orders hang, and do nothing
   pub is_shutting_down: Bool = false,
   pub time_missed: Duration = 0s,  // how long the worker's computer was asleep or paused
+  pub ordered: Set<Text> = Set(),  // the bins that have had an order of any kind
   pub starts: List<Text> = [],
   pub short_runs: List<Text> = [],
   pub last_start: MonotonicTime = MonotonicTime.distant_past(),
@@ -57,6 +60,7 @@ pub Farm is Peers {
       }
       ("bins", ["POST", "switch"]) => {
         order = json.try_decode<Switch>(request.body) else panic("the order can't be read")
+        @ordered.add(order.bin)
         if order.bin == @jammed { return FakeResponse { status: 500, delay_ms: 60_000 } }
         FakeResponse { status: @switch(order) }
       }
@@ -129,6 +133,7 @@ fn Farm.switch(edit self, order: Switch) -> Int {
   if bin.refusal is some(status) { return status }
   match (bin.running_since, order.on) {
     (none, true) => {
+      expect bin.mode == :auto
       expect now - @last_start >= @start_delay
       expect shown < @dry_until and shown < bin.warm_until
       @last_start = now
@@ -136,7 +141,8 @@ fn Farm.switch(edit self, order: Switch) -> Int {
       bin.running_since = now
     }
     (some(since), false) => {
-      if now - since < @min_run and not @is_shutting_down { @short_runs.push(order.bin) }
+      is_owed_a_run = bin.mode != :off and not @is_shutting_down
+      if is_owed_a_run and now - since < @min_run { @short_runs.push(order.bin) }
       bin.running_since = none
     }
     else => {}

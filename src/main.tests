@@ -925,8 +925,13 @@ fn start_planned_worker(options: Str = "--plan plan.csv") -> HostProcess {
   Peers.max_age = 15m
   Peers.air_temperature = 2.0
   Peers.humidity = 55.0
-  grain = [("north", 20.0), ("south", 18.0), ("shed", 25.0), ("dryer", 30.0), ("east", 22.0)]
-  Peers.bins = Map.of(grain, ((id, temperature)) => (copy id, FarmBin { temperature }))
+  Peers.bins = Map.of_pairs([
+    ("north", FarmBin { temperature: 20.0 }),
+    ("south", FarmBin { temperature: 18.0 }),
+    ("shed", FarmBin { temperature: 25.0, mode: :off }),
+    ("dryer", FarmBin { temperature: 30.0, mode: :manual }),
+    ("east", FarmBin { temperature: 22.0 }),
+  ])
   start_worker(timeout: 500ms, poll: 300ms, options: options)
 }
 
@@ -1042,6 +1047,37 @@ test "a target may be below freezing, with a margin of its own" {
       wait(7s)
       expect Peers.starts.has("south") == does_run
     }
+  })
+}
+
+// ## Modes
+
+test "an off bin's fan is stopped at once, and one that has no row after its minimum run" {
+  on_the_farm(() => {
+    process = start_planned_worker()
+    wait(6s)
+    for id in ["shed", "east"] { Peers.switch_on_by_hand(id) }
+    wait(1s)
+    expect Peers.running() == ["north", "south", "east"]
+    wait(2900ms)
+    expect Peers.running() == ["north", "south", "east"]
+    wait(1s)
+    expect Peers.running() == ["north", "south"]
+    expect log_of(process).last_items(2)
+      == ["fan shed: stopped, as its mode is off", "fan east: stopped, as it isn't in the plan"]
+  })
+}
+
+test "an off bin that can't be read, or is left out, is first ordered off a minimum run later" {
+  mishap = each(Mishap.garbled, :left_out)
+  on_the_farm(() => {
+    _ = start_planned_worker()
+    wait(6s)
+    befall("shed", [(mishap, 0)])
+    wait(3900ms)
+    expect not Peers.ordered.has("shed")
+    wait(1s)
+    expect Peers.ordered.has("shed")
   })
 }
 
