@@ -26,6 +26,9 @@ pub type Fan = off | queued(since: MonotonicTime) | on | unknown(since: Monotoni
 
 spec fn may_run(bin: Bin) -> Bool { bin.fan is :on | :unknown(_) }
 
+// A fan that a shutdown has to switch off.
+spec fn holds_up_shutdown(bin: Bin) -> Bool { may_run(bin) and bin.plan?.mode != :manual }
+
 pub data Bin {
   plan: BinPlan?,
   grain: Grain? = none,
@@ -76,6 +79,9 @@ fn Bin.running_since(self) -> MonotonicTime? {
     :unknown(since) => max(since, @started_by)
   }
 }
+
+fn Bin.is_manual(self) -> Bool { @plan?.mode == :manual }
+fn Bin.is_ours_to_stop(self) -> Bool { @running_since() is not none and not @is_manual() }
 
 fn Bin.order(
   edit self,
@@ -529,6 +535,12 @@ pub fn Controller.next_start(edit self, now: MonotonicTime) -> Order? {
       and @bins[order.bin].started_by >= order.deadline
   }
 
+  // **By the plan.** No air is blown through a bin that the farmer hasn't given to the worker, or
+  // through grain that's cold enough already.
+  claim if result is some(order) {
+    @rules.plan.for_bin(order.bin)?.mode == :auto and not @bins[order.bin].is_cooled
+  }
+
   // **Time to arrive.** Only its readings' expiry cuts an order short.
   claim if result is some(order) {
     @air is some(air)
@@ -577,6 +589,7 @@ spec fn should_stop(rules: Rules, air: Air?, bin: Bin, now: MonotonicTime) -> Bo
     and not (bin.fan is :unknown(since) and now < since + rules.min_run)
 
   may_run(bin)
+    and bin.plan?.mode != :manual
     and now >= bin.settled_at
     and (has_had_its_run or (bin.plan?.mode == :off and bin.fan == :on))
     and not should_run(bin, air, now)
@@ -584,7 +597,7 @@ spec fn should_stop(rules: Rules, air: Air?, bin: Bin, now: MonotonicTime) -> Bo
 
 fn Bin.stop_action(self, rules: Rules, air: Air?, now: MonotonicTime) -> Action? {
   since = try @running_since()
-  if now < @settled_at { return none }
+  if @is_manual() or now < @settled_at { return none }
 
   // The worker never starts this fan, so it only counts as on if a report has shown it running.
   if @plan?.mode == :off and @fan is :on { return :stop(:kept_off) }
@@ -596,6 +609,9 @@ fn Bin.stop_action(self, rules: Rules, air: Air?, now: MonotonicTime) -> Action?
 // again if the deadline passes first.
 pub fn Controller.due_stops(edit self, now: MonotonicTime) -> List<Order> {
   claim @air == old @air
+
+  // **Hands off.** A manual bin gets no order.
+  claim every order in result { @rules.plan.for_bin(order.bin)?.mode != :manual }
 
   // **A full run.** Only an `off` bin's fan is stopped early, and none is left out that's due.
   claim every order in result {
@@ -703,27 +719,30 @@ pub fn Controller.hear_no_such_bin(edit self, order: Order) -> Event? {
 
 // ## Shutdown
 
-// Like `due_stops`, for every fan, however long it has run. A fan whose start may still arrive has
-// to wait, or that start could undo its stop.
+// Like `due_stops`, for every fan that isn't manual, however long it has run. A fan whose start may
+// still arrive has to wait, or that start could undo its stop.
 pub fn Controller.shutdown_stops(edit self, now: MonotonicTime) -> List<Order> {
+  // **Hands off.** A manual bin gets no order, even now.
+  claim every order in result { @rules.plan.for_bin(order.bin)?.mode != :manual }
+
   claim every order in result {
     order.action == :shut_down
       and (old @bins).get(order.bin) is some(bin)
-      and may_run(bin)
+      and holds_up_shutdown(bin)
       and now >= bin.settled_at
       and order.issued == now
       and order.deadline == @deadline(now)
   }
 
   claim every id, bin in old @bins {
-    if may_run(bin) and now >= bin.settled_at { result.any(order => order.bin == id) }
+    if holds_up_shutdown(bin) and now >= bin.settled_at { result.any(order => order.bin == id) }
   }
 
   // A fan still counts as it did, and gets no other order until this one's deadline.
   claim @started_by == old @started_by
   claim every id, was in old @bins {
     @bins[id]
-      == if may_run(was) and now >= was.settled_at {
+      == if holds_up_shutdown(was) and now >= was.settled_at {
         Bin { ..was, settled_at: @deadline(now) }
       } else {
         was
@@ -733,7 +752,7 @@ pub fn Controller.shutdown_stops(edit self, now: MonotonicTime) -> List<Order> {
   deadline = @deadline(now)
   var orders = List<Order>()
   for id, edit bin in @bins {
-    if bin.running_since() is not none and now >= bin.settled_at {
+    if bin.is_ours_to_stop() and now >= bin.settled_at {
       orders.push(bin.order(id, :shut_down, now, deadline))
     }
   }
@@ -741,15 +760,25 @@ pub fn Controller.shutdown_stops(edit self, now: MonotonicTime) -> List<Order> {
   orders
 }
 
-// The bins whose fans may be running, or none if the service has never said what bins it has.
+// The bins whose fans may be running, apart from the manual ones, or none if the service has never
+// said what bins it has.
 pub fn Controller.maybe_running(self) -> List<Text>? {
   claim (result is none) == (@clock is none)
   claim if result is some(ids) {
-    every id, bin in @bins { ids.has(id) == may_run(bin) }
+    every id, bin in @bins { ids.has(id) == holds_up_shutdown(bin) }
   }
 
   if @clock is none { return none }
-  @bins.keys().filter(id => @bins[id].running_since() is not none)
+  @bins.keys().filter(id => @bins[id].is_ours_to_stop())
+}
+
+// The manual bins whose fans may be running.
+pub fn Controller.left_alone(self) -> List<Text> {
+  claim every id, bin in @bins {
+    result.has(id) == (may_run(bin) and not holds_up_shutdown(bin))
+  }
+
+  @bins.keys().filter(id => @bins[id].is_manual() and @bins[id].running_since() is not none)
 }
 
 // Whether the last report would have shown a fan that came on before `time`, or that an earlier run
@@ -764,7 +793,7 @@ pub fn Controller.are_all_off(self, began: MonotonicTime) -> Bool {
     == (@clock is some(clock)
       and clock.asked >= began
       and clock.asked > @settled_at
-      and every _, bin in @bins { not may_run(bin) })
+      and every _, bin in @bins { not holds_up_shutdown(bin) })
 
-  @has_report_since(began) and @bins.all((_, bin) => bin.running_since() is none)
+  @has_report_since(began) and @bins.all((_, bin) => not bin.is_ours_to_stop())
 }

@@ -1,6 +1,6 @@
 // A fake of both services, as README.md describes them. It fails any test in which two starts are
-// too close, or a fan starts without fresh readings and a mode that allow it. It lists the fans
-// that were stopped before a minimum run that was their due.
+// too close, a fan starts without fresh readings and a mode that allow it, or a manual bin gets an
+// order. It lists the fans that were stopped before a minimum run that was their due.
 import json { Json }
 import server/scenarios { FakeResponse, PeerRequest, Peers }
 import ./plan { Mode }
@@ -60,6 +60,7 @@ pub Farm is Peers {
       }
       ("bins", ["POST", "switch"]) => {
         order = json.try_decode<Switch>(request.body) else panic("the order can't be read")
+        expect @bins.get(order.bin)?.mode != :manual
         @ordered.add(order.bin)
         if order.bin == @jammed { return FakeResponse { status: 500, delay_ms: 60_000 } }
         FakeResponse { status: @switch(order) }

@@ -935,6 +935,10 @@ fn start_planned_worker(options: Str = "--plan plan.csv") -> HostProcess {
   start_worker(timeout: 500ms, poll: 300ms, options: options)
 }
 
+fn restart_planned_worker() -> HostProcess {
+  start_worker(timeout: 500ms, poll: 300ms, options: "--plan plan.csv")
+}
+
 test "only the plan's auto bins start, each by its own limits" {
   on_the_farm(() => {
     process = start_planned_worker()
@@ -1019,7 +1023,7 @@ test "a restart forgets that a bin was cooled" {
     }
 
     expect stop(process, 2s) == 0 and Peers.starts == ["south"]
-    _ = start_worker(timeout: 500ms, poll: 300ms, options: "--plan plan.csv")
+    _ = restart_planned_worker()
     wait(6s)
     expect Peers.running() == ["north", "south"]
   })
@@ -1078,6 +1082,77 @@ test "an off bin that can't be read, or is left out, is first ordered off a mini
     expect not Peers.ordered.has("shed")
     wait(1s)
     expect Peers.ordered.has("shed")
+  })
+}
+
+const dryer_left_alone = "fan dryer: left alone, and may be running"
+
+test "a manual fan delays the next start, gets no order, and is named if it may be running" {
+  mishap: Mishap? = each(none, some(Mishap.left_out), some(Mishap.garbled), some(Mishap.removed))
+  is_switched_off = each(false, true)
+  on_the_farm(() => {
+    process = start_planned_worker()
+    wait(4s)
+    Peers.switch_on_by_hand("dryer")
+    wait(2s)
+    expect Peers.starts == ["north"]
+    wait(1s)
+    expect Peers.starts == ["north", "south"]
+
+    Peers.humidity = 95.0
+    wait(6s)
+    expect Peers.running() == ["dryer"]
+
+    if is_switched_off { Peers.bins["dryer"].running_since = none }
+    wait(1s)
+    if mishap is some(trouble) { befall("dryer", [(trouble, 0)]) }
+    wait(6s)
+    expect stop(process, 100ms) == 0 and not Peers.ordered.has("dryer")
+    if is_switched_off and mishap is none {
+      expect log_of(process).last_items(2) == ["shutting down", "all fans are off"]
+    } else {
+      expect log_of(process).last_items(2) == [dryer_left_alone, "all other fans are off"]
+    }
+  })
+}
+
+test "a shutdown names a manual fan that has come on since the last poll" {
+  on_the_farm(() => {
+    process = start_planned_worker()
+    wait(7s)
+    Peers.switch_on_by_hand("dryer")
+    expect stop(process, 2s) == 0 and Peers.running() == ["dryer"]
+    expect log_of(process).last_items(2) == [dryer_left_alone, "all other fans are off"]
+  })
+}
+
+test "a shutdown that fails names a manual fan apart from those that it couldn't switch off" {
+  on_the_farm(() => {
+    process = start_planned_worker()
+    wait(7s)
+    Peers.switch_on_by_hand("dryer")
+    Peers.bins["south"].refusal = 503
+    expect stop(process, 8s) == 1
+    expect log_of(process).last_items(2) == [dryer_left_alone, "fan south: may still be running"]
+  })
+}
+
+test "whatever fails, the modes are kept to, and the plan is followed once it's over" {
+  set_time_limit(120s)
+  on_the_farm(() => {
+    var process = start_planned_worker()
+    for id in ["shed", "dryer"] { Peers.switch_on_by_hand(id) }
+    simulate(() => {
+      wait(4s)
+      Peers.bins["north"].temperature = 10.0
+      wait(4s)
+    })
+
+    wait(20s)
+    if process.exit_code() is not none { process = restart_planned_worker() }
+    wait(10s)
+    expect Peers.running() == ["south", "dryer"]
+    expect stop(process, 8s) == 0 and Peers.running() == ["dryer"]
   })
 }
 

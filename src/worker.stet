@@ -24,14 +24,15 @@ shared port Fans = Controller {
   service_clock,
   shutdown_stops,
   maybe_running,
+  left_alone,
   has_report_since,
   are_all_off,
 }
 
 pub data Worker { weather: Weather, bins: BinService, rules: Rules, poll_interval: Duration }
 
-// Runs the fans until a signal asks it to stop, and then switches them off. Returns whether they're
-// known to be off.
+// Runs the fans until a signal asks it to stop, and then switches off those that aren't manual.
+// Returns whether they're known to be off.
 pub fn Worker.run(self) -> Bool {
   claim if succeeds and result { last report_last_state returned true }
 
@@ -208,12 +209,15 @@ fn log_events(events: [Event]) {
   }
 }
 
-// Logs how a shutdown ended, and returns whether the fans are known to be off.
+// Logs how a shutdown ended, and returns whether all but the manual fans are known to be off.
 fn report_last_state(began: MonotonicTime) -> Bool {
   claim if result { last Fans.are_all_off(began) returned true }
 
+  left_alone = Fans.left_alone()
+  for id in left_alone { log("fan {id}: left alone, and may be running") }
+
   if Fans.are_all_off(began) {
-    log("all fans are off")
+    log(if left_alone.is_empty() { "all fans are off" } else { "all other fans are off" })
     return true
   }
 
