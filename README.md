@@ -16,23 +16,58 @@ Two fans start within ten seconds, and Ctrl-C stops them. It logs what it does, 
 |-|-|-|
 | `--max-humidity` | required | The highest relative humidity to blow in, in percent |
 | `--min-cooling` | required | How much cooler than the grain the air has to be, in °C |
+| `--target` | none | The grain temperature at which a bin counts as cooled, from -100 to 100 °C |
+| `--rewarm` | 2 | How far above its target a cooled bin has to warm up to run again, more than 0 and at most 200 °C |
+| `--plan` | none | A CSV file with each bin's mode, target and limits |
+| `--check-plan` | | Print the plan with its defaults filled in, and exit |
 | `--start-delay` | 30s | The least time between two starts |
 | `--min-run` | 30m | The least time that a fan runs |
 | `--max-age` | 15m | How long a reading is good for, from when it was measured |
 | `--poll` | 1m | The pause between polls of each service. A poll is tried up to three times |
 | `--timeout` | 5s | The time limit for each request |
 
+## A plan
+
+Without a plan, every bin goes by the options. `--plan plan.csv` gives each its own, and is read once, at startup:
+
+    bin,mode,target,max_humidity,min_cooling
+    north,,10,,
+    south,,,60,8
+    shed,off,,,
+    dryer,manual,,,
+
+Only the `bin` column is needed, and the columns can be in any order. A blank or absent mode is `auto`, and a blank or absent number comes from the option of that name. Numbers have two decimals at most. Save it from a spreadsheet as CSV in UTF-8, with a cell for each column in each row. Empty rows and spaces around a cell are ignored. Otherwise names have to match exactly, and the log says once if a row's bin isn't in the first report.
+
+| Mode | Its fan |
+|-|-|
+| `auto` | Runs by the bin's own limits and target |
+| `off` | Is never started. If a report shows it running, it's ordered off with no minimum run, so it can run for about one `--poll` |
+| `manual` | Gets no orders, even at a shutdown. Finding it running still delays the next start |
+| no row | Is never started. If it's found running, it's ordered off after a minimum run |
+
+A restart stops the fans, so check the file first, with the options that you run it with. This needs neither service:
+
+    $ tmp/main --max-humidity 70 --min-cooling 5 --plan plan.csv --check-plan
+    bin,mode,target,max_humidity,min_cooling
+    north,auto,10.00,70.00,5.00
+    south,auto,,60.00,8.00
+    shed,off,,70.00,5.00
+    dryer,manual,,70.00,5.00
+
+A check or a run refuses a bad plan before any request. It exits with 2, and a message such as `aerate: plan.csv: line 4: bin shed is repeated`.
+
 ## What it does
 
 - **The queue.** The fan that has waited longest goes first, and of those that joined together, the one with the warmest grain. A start is canceled if its readings expire or stop qualifying. A fan that's canceled, or that a poll shows didn't start, joins again at the back.
 - **Broken weather.** If the weather service answers 200 with anything but a usable reading, such as a humidity of 100.5, the last reading stops counting at once. A start that has already been sent can't be called back. After an error status or no whole answer, the last reading stands until it expires.
 - **Starts.** An order has `--timeout` to arrive. Its deadline is later than that by as long as the last poll of the bins took, up to another `--timeout`, and the bin service refuses it after that. The start delay and the minimum run count from the deadline, whatever the reply was, so on a quick link starts are about 35 s apart by default. The first start waits for the delay and two timeouts, which is 40 s, in case an earlier run had just ordered one.
-- **Stops.** After its minimum run, a fan is switched off if its readings expire or stop qualifying. A fan that's found running is treated as if it had just started.
-- **Missing bins.** A bin that was reported before, and that the latest report leaves out, is treated like one whose fan can't be read. It isn't started, and its fan may be running, so it's ordered off after a minimum run or at a shutdown. If that stop gets a 404 while the bin is still left out, the bin is gone. The log says so once, and whether its fan was last known to be running. It gets no more orders and holds up no shutdown, unless a later report lists it again.
-- **Shutdown.** SIGTERM, SIGHUP or Ctrl-C switches every fan off, even one that hasn't had its minimum run. It only says that they're off once a fresh poll has answered, and it takes the service's word for a stop that's confirmed during the shutdown. A poll in the worker's first two timeouts doesn't count, as an earlier run's start may still be on its way. The worker keeps trying for five timeouts and 5 s, which is 30 s by default. A second Ctrl-C ends it at once, without saying which fans are still running.
+- **Targets.** An auto bin is cooled once a fresh reading is at or below its target, and until one is at least `--rewarm` above it. A cooled bin doesn't qualify, and the log says that it has reached its target. Missing, broken or expired readings change nothing. A bin begins as not cooled, also after a restart or after being gone.
+- **Stops.** After its minimum run, an auto bin's fan is switched off if its readings expire or stop qualifying. A fan that's found running is treated as if it had just started.
+- **Missing bins.** A bin that was reported before, and that the latest report leaves out, is treated like one whose fan can't be read. It isn't started, and its fan may be running, so unless it's manual, it's ordered off after a minimum run or at a shutdown. If that stop gets a 404 while the bin is still left out, the bin is gone. The log says so once, and whether its fan was last known to be running. It gets no more orders and holds up no shutdown, unless a later report lists it again.
+- **Shutdown.** SIGTERM, SIGHUP or Ctrl-C switches off every fan that isn't manual, even one that hasn't had its minimum run. It only says that they're off once a fresh poll has answered, and it takes the service's word for a stop that's confirmed during the shutdown. A poll in the worker's first two timeouts doesn't count, as an earlier run's start may still be on its way. The worker keeps trying for five timeouts and 5 s, which is 30 s by default. Each manual fan that may be running is logged as "left alone, and may be running", and "all fans are off" then becomes "all other fans are off". A second Ctrl-C ends it at once, without saying which fans are still running.
 - **A blocked log.** The worker carries on while its log can't be written, as after Ctrl-S or with a full pipe. Up to 10,000 lines wait, and come out in order, with their own times. Any more are dropped, and one line in their place says how many. A shutdown waits up to 5 s more for a blocked log, and has the same exit code.
 
-It exits with 0 if the fans are off, with 1 if some may still be running, which it logs, and with 2 if it couldn't begin.
+It exits with 0 if the fans are off, with 1 if some may still be running, which it logs, and with 2 if it couldn't begin. Manual fans don't count.
 
 ## Limits
 
@@ -53,27 +88,29 @@ A bin whose sensor is broken has a null `temperature`. Whatever is wrong with on
 
 ## What's proved
 
-These are proved of the code that decides, for any readings and times that it's given.
+These are proved of the code that decides, for any plan, readings and times that it's given.
 
 **Starts**
 - A start is ordered at least the start delay after the deadline of every earlier start, and after any report that found a fan running that hadn't counted as on. The first waits for the delay and two timeouts, and no order's deadline is more than two timeouts away.
-- A start is only ordered for a queued fan whose readings are fresh and within both limits, and never with air that would warm the grain. Its deadline is no later than its readings' expiry.
+- A start is only ordered for a queued fan whose bin is auto and isn't cooled, on readings that are fresh and within both of that bin's own limits, and never with air that would warm the grain. Its deadline is no later than its readings' expiry.
 - Once the delay is over, a start is ordered if any queued fan qualifies and has no order on its way. No other such fan has waited longer, or as long with warmer grain.
 - After a review of the queue, a fan that's known to be off is queued exactly if it qualifies. It keeps its place for as long as it qualifies, and otherwise joins at the back.
 
 **Stops**
-- Apart from a shutdown, a stop is ordered only for a fan that no longer qualifies, at least the minimum run after its start's deadline, or after it was found running or unreadable. One is ordered for every such fan that has no order on its way.
-- At a shutdown, one is ordered for every fan that may be running and has no order on its way.
+- No stop is ever ordered for a manual bin.
+- Apart from a shutdown, a stop is ordered only for a fan that doesn't qualify, at least the minimum run after its start's deadline, or after it was found running or unreadable. Only an `off` bin's fan that was found running has no such wait. One is ordered for every such fan that isn't manual and has no order on its way.
+- At a shutdown, one is ordered for every fan that may be running, isn't manual and has no order on its way.
 
 **Whether a fan is on**
 - Unless its bin is gone, a fan that may be running comes to count as off in just two ways. A report says so that was asked for after its start's deadline, or its latest order was a stop that the service confirmed, and it hasn't been newly found running since that stop was ordered.
 - A fan that a report shows running counts as on, unless its stop was confirmed after the report was asked for. One that the report can't say of, or leaves out, counts as perhaps running. The exception is one whose last stop was a shutdown's, or was confirmed after the report was asked for, until its last order's deadline.
 - A bin is forgotten as gone only when a stop has got a 404, and the reports have left it out since that stop was ordered. The other bins stay as they were.
 - Once a report has been read, each bin gets the reading that it gives that bin. Only a fan that's newly shown running puts off the next start.
-- A shutdown only succeeds if every fan whose bin isn't gone counts as off, and there's been a report that was asked for after the shutdown began and after the worker's first two timeouts.
+- A shutdown only succeeds if every fan whose bin isn't gone or manual counts as off, and there's been a report that was asked for after the shutdown began and after the worker's first two timeouts. Every manual fan that may be running is on its list of those left alone.
 
 **Readings and orders**
 - A reading that's accepted is good until it's `--max-age` old and no longer, counting the age that it came with and the time since it was asked for.
+- A reading that's fresh when its report arrives makes its bin cooled if it's at or below the target, and ends that if it's at least `--rewarm` above. No other reading changes it, and nor does a missing one.
 - A weather reading that's found to be broken replaces the last one and empties the queue.
 - An order's `before` comes no later than its deadline. An order that arrives in less than `--timeout` is in time by the last report's clock, unless it's a start whose readings expire before its deadline would otherwise come. Both suppose that the two clocks run at the same rate, and the second that the report came back within `--timeout` of being made.
 - An order's request names its bin, says on only for a start, and has no later `before` than that. Only a 200 or a 204 confirms a stop.
@@ -84,10 +121,11 @@ These are proved of the code that decides, for any readings and times that it's 
 ## What's only tested
 
 - Reading the services' answers: the JSON, keeping one bin's faults from the others, rounding, which readings count as broken, and which answers as whole.
-- That the worker gives the deciding code the right options, times and clock, asks it often enough, and sends all the stops that it orders. So it's only tested that a fan really gets its turn, and that a shutdown ends.
+- Reading, refusing and printing a plan, finding a bin's row in it, and that a new bin begins as not cooled.
+- That the worker gives the deciding code the right options, times and clock, asks it often enough, and sends all the stops that it orders and no others. So it's only tested that a fan really gets its turn, and that a shutdown ends.
 - The last tie in the queue, counting the time that the computer was asleep or paused, retries, signals, restarts and the exit code.
 - What the log says, its order, its count of dropped lines, and that writing it never waits.
 
-The tests run the whole program against fake services with lost replies, late requests, slow links, garbled bins, outages and kills. In every such run, the fake checks that starts are spaced, that each had fresh readings that allowed it, and that only a shutdown cut a run short. Scripts run the built program against a real server, with up to 15,000 bins, and with its log on a full pipe, a closed one and a stopped terminal.
+The tests run the whole program against fake services with lost replies, late requests, slow links, garbled bins, outages and kills. In every such run, the fake checks that starts are spaced, that each was for an auto bin with fresh readings within the options' limits, that no manual bin got an order, and that only a shutdown or an `off` mode cut a run short. Scripts run the built program against a real server, with up to 15,000 bins, and with its log on a full pipe, a closed one and a stopped terminal.
 
 Nothing here can check that the real bin service honors `before`, or tells the truth about its fans.

@@ -16,17 +16,17 @@ import ./worker { Worker }
 
 // Cools stored grain, by starting fans one at a time while the air is dry and cool enough.
 data Options is cli.Cli {
-  max_humidity: Percent,  // the highest relative humidity to blow in, in percent
-  min_cooling: Cooling,  // how much cooler than the grain the air has to be, in °C
-  target: Celsius?,  // the grain temperature at which a bin counts as cooled, in °C
-  rewarm: Cooling = 2,  // how far above its target a cooled bin has to warm to run again, in °C
-  plan: cli.File?,  // a CSV file with each bin's mode, target and limits
-  check_plan: Bool,  // print the plan with its defaults filled in, and exit
+  max_humidity: Percent,      // the highest relative humidity to blow in, in percent
+  min_cooling: Cooling,       // how much cooler than the grain the air has to be, in °C
+  target: Celsius?,           // the grain temperature at which a bin counts as cooled, in °C
+  rewarm: Cooling = 2,        // how far above its target a cooled bin has to warm up, in °C
+  plan: cli.File?,            // a CSV file with each bin's mode, target and limits
+  check_plan: Bool,           // print the plan with its defaults filled in, and exit
   start_delay: Period = 30s,  // the least time between two starts
-  min_run: Period = 30m,  // the least time that a fan runs
-  max_age: Period = 15m,  // how long a reading is good for, from when it was measured
-  poll: Period = 1m,  // the pause between polls of each service
-  timeout: Period = 5s,  // the time limit for each request
+  min_run: Period = 30m,      // the least time that a fan runs
+  max_age: Period = 15m,      // how long a reading is good for, from when it was measured
+  poll: Period = 1m,          // the pause between polls of each service
+  timeout: Period = 5s,       // the time limit for each request
 }
   where poll < max_age,
     "--poll has to be less than --max-age, or readings would expire between polls",
