@@ -1,7 +1,7 @@
 # Notes
 
 ## Open questions about the spec
-None.
+- **Should air that's too cold cut a minimum run short?** The ticket for `--min-air` says to switch the running fans off as soon as a reading is too cold. SPEC.md and rule 4 say that changing conditions wait for the minimum run, and the ticket doesn't mention that. So rule 4 stands: a fan that has had its minimum run is stopped at once, and any other when it has. Frosty air can therefore be blown in for up to `--min-run`, which is 30 minutes by default. If frost should come first, rule 4 needs an exception, and a fan could then cycle with each poll while the air is near the limit.
 
 ## Rules that must always hold
 1. The worker never starts a fan within the start delay of the one before, even if a reply is lost, a request arrives late or the worker is restarted.
@@ -14,6 +14,7 @@ None.
 8. The worker never says that all fans are off while it's in doubt about a bin that isn't gone.
 9. Whether anyone reads the log makes no difference to the fans.
 10. A manual bin never gets an order.
+11. No fan is started on a weather reading that's below `--min-air`.
 
 ## Other rules
 - A shutdown switches every fan but the manual ones off at once, even one that hasn't had its minimum run.
@@ -40,7 +41,7 @@ None.
 - A plan with a header and no rows is valid, and no bin qualifies.
 - `--check-plan` needs the same options as a run, so `--max-humidity` and `--min-cooling` are required even if every row has its own. It exits with 2 if the plan can't be printed.
 - A reading counts toward a target if it's fresh when its report arrives, whatever the weather is and whether or not the fan is running.
-- The log gives a bin's mode, its missing row or its target as the reason ahead of anything about the readings.
+- The log gives a bin's mode, its missing row or its target as the reason ahead of anything about the readings. It only says that the air is too cold if no other reason applies.
 - Once a report has shown an `off` bin's fan running, its stop is repeated until it's known to be off, even if it then can't be read. Like any stop, it first waits for that bin's last order to run out, and for the replies to any stops that are on their way.
 - A manual fan may be running if it was last shown running, can't be read or is left out. It delays the next start again only if a report has shown it off in between.
 - A row whose bin has never been reported puts no fan in doubt, so a shutdown neither orders it off nor names it.
