@@ -25,6 +25,7 @@ pub table Objection | message: LogLine {
   stale_grain       | "the grain reading has expired"
   too_humid         | "the air is too humid"
   too_warm          | "the air isn't cool enough"
+  too_cold          | "the air is too cold"
 }
 
 // The rule in the farmer's words, for claims.

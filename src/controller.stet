@@ -13,6 +13,7 @@ pub type Period = Duration where it > 0s, "has to be more than zero"
 // `timeout` is the time limit for a request, so it's how long an order may take to arrive.
 pub data Rules {
   plan: Plan,
+  min_air: Celsius?,
   rewarm: Cooling,
   start_delay: Period,
   min_run: Period,
@@ -52,23 +53,30 @@ pub data Order { bin: Text, action: Action, issued: MonotonicTime, deadline: Mon
 pub type Action = start | stop(Objection) | shut_down
 
 // The rule for which bins qualify, for claims.
-spec fn should_run(bin: Bin, air: Air?, now: MonotonicTime) -> Bool {
+spec fn should_run(rules: Rules, bin: Bin, air: Air?, now: MonotonicTime) -> Bool {
   bin.plan is some(own)
     and own.mode == :auto
     and not bin.is_cooled
     and qualifies(own.limits, air, bin.grain, now)
+    and if rules.min_air is some(coldest) and air is some(outside) {
+      outside.temperature >= coldest
+    }
 }
 
-fn Bin.objection_at(self, air: Air?, now: MonotonicTime) -> Objection? {
-  claim (result is none) == should_run(self, air, now)
+fn Bin.objection_at(self, rules: Rules, air: Air?, now: MonotonicTime) -> Objection? {
+  claim (result is none) == should_run(rules, self, air, now)
 
   own = @plan else return :unplanned
   match own.mode {
     :off => :kept_off
     :manual => :manual
     :auto if @is_cooled => :cooled
-    :auto => own.limits.objection(air, @grain, now)
+    :auto => own.limits.objection(air, @grain, now) else rules.frost_objection(air)
   }
+}
+
+fn Rules.frost_objection(self, air: Air?) -> Objection? {
+  if (try air).temperature < (try @min_air) { :too_cold } else { none }
 }
 
 // When its minimum run began, or none if the fan is known to be off.
@@ -163,8 +171,8 @@ fn Controller.deadline(self, now: MonotonicTime) -> MonotonicTime {
 
 // ## The queue
 
-fn Bin.review(edit self, air: Air?, now: MonotonicTime) -> Change? {
-  earlier = replace(edit @objection, @objection_at(air, now))
+fn Bin.review(edit self, rules: Rules, air: Air?, now: MonotonicTime) -> Change? {
+  earlier = replace(edit @objection, @objection_at(rules, air, now))
   match (@fan, @objection) {
     (:off, none) => {
       @fan = :queued(now)
@@ -199,8 +207,8 @@ spec fn is_only_reviewed(was: Bin, bin: Bin) -> Bool {
 
 // A fan keeps its place in the queue if it still qualified at `now`, by `air` and the grain reading
 // that it had. Any other that's queued has joined at the back.
-spec fn has_its_place(was: Bin, bin: Bin, air: Air?, now: MonotonicTime) -> Bool {
-  has_waited = was.fan is :queued(_) and should_run(was, air, now)
+spec fn has_its_place(rules: Rules, was: Bin, bin: Bin, air: Air?, now: MonotonicTime) -> Bool {
+  has_waited = was.fan is :queued(_) and should_run(rules, was, air, now)
   if bin.fan is :queued(since) {
     if has_waited { bin.fan == was.fan } else { since == now }
   }
@@ -209,17 +217,17 @@ spec fn has_its_place(was: Bin, bin: Bin, air: Air?, now: MonotonicTime) -> Bool
 // Queues the fans that qualify, and cancels the starts that no longer do.
 pub fn Controller.review(edit self, now: MonotonicTime) -> List<Event> {
   claim every _, bin in @bins {
-    may_run(bin) or (bin.fan is :queued(_)) == should_run(bin, @air, now)
+    may_run(bin) or (bin.fan is :queued(_)) == should_run(@rules, bin, @air, now)
   }
 
   claim every id, was in old @bins { is_only_reviewed(was, @bins[id]) }
-  claim every id, was in old @bins { has_its_place(was, @bins[id], @air, now) }
+  claim every id, was in old @bins { has_its_place(@rules, was, @bins[id], @air, now) }
   claim every id, _ in @bins { (old @bins).has(id) }
   claim @air == old @air and @clock == old @clock and @started_by == old @started_by
 
   var events = List<Event>()
   for id, edit bin in @bins {
-    if bin.review(@air, now) is some(change) { events.push(Event { bin: id, change }) }
+    if bin.review(@rules, @air, now) is some(change) { events.push(Event { bin: id, change }) }
   }
 
   events
@@ -233,10 +241,17 @@ pub fn Controller.review(edit self, now: MonotonicTime) -> List<Event> {
 pub fn Controller.hear_weather(edit self, air: Air?, now: MonotonicTime) -> List<Event> {
   claim @air == air and @started_by == old @started_by
   claim every id, was in old @bins { is_only_reviewed(was, @bins[id]) }
-  claim every id, was in old @bins { has_its_place(was, @bins[id], old @air, now) }
+  claim every id, was in old @bins { has_its_place(@rules, was, @bins[id], old @air, now) }
 
   // **No start in fog.** A broken reading empties the queue at once.
   claim if air is none {
+    every _, bin in @bins { bin.fan is not :queued(_) }
+  }
+
+  // So does one that's too cold.
+  claim if air is some(outside)
+      and @rules.min_air is some(coldest)
+      and outside.temperature < coldest {
     every _, bin in @bins { bin.fan is not :queued(_) }
   }
 
@@ -437,7 +452,7 @@ pub fn Controller.hear_bins(edit self, report: Report) -> List<Event> {
   }
 
   claim every id, bin in @bins {
-    has_its_place(known(old @bins, @rules.plan, id), bin, @air, report.clock.received)
+    has_its_place(@rules, known(old @bins, @rules.plan, id), bin, @air, report.clock.received)
   }
 
   claim @clock == report.clock
@@ -480,7 +495,7 @@ data Candidate { bin: Text, since: MonotonicTime, temperature: Celsius, expires:
 fn Controller.candidate(self, id: Str, bin: Bin, now: MonotonicTime) -> Candidate? {
   :queued(since) = bin.fan else return none
   if now < bin.settled_at { return none }
-  if bin.objection_at(@air, now) is not none { return none }
+  if bin.objection_at(@rules, @air, now) is not none { return none }
   air = try @air
   grain = try bin.grain
   Candidate {
@@ -499,8 +514,8 @@ fn Controller.first_in_queue(self, now: MonotonicTime) -> Candidate? {
 }
 
 // The rules of the queue, for claims.
-spec fn is_ready(air: Air?, bin: Bin, now: MonotonicTime) -> Bool {
-  bin.fan is :queued(_) and now >= bin.settled_at and should_run(bin, air, now)
+spec fn is_ready(rules: Rules, air: Air?, bin: Bin, now: MonotonicTime) -> Bool {
+  bin.fan is :queued(_) and now >= bin.settled_at and should_run(rules, bin, air, now)
 }
 
 spec fn is_ahead(one: Bin, other: Bin) -> Bool {
@@ -521,7 +536,7 @@ pub fn Controller.next_start(edit self, now: MonotonicTime) -> Order? {
   claim if result is some(order) {
     (old @bins).get(order.bin) is some(bin)
       and bin.fan is :queued(_)
-      and should_run(bin, @air, now)
+      and should_run(@rules, bin, @air, now)
       and @air is some(air)
       and order.deadline <= air.expires
       and bin.grain is some(grain)
@@ -541,6 +556,11 @@ pub fn Controller.next_start(edit self, now: MonotonicTime) -> Order? {
     @rules.plan.for_bin(order.bin)?.mode == :auto and not @bins[order.bin].is_cooled
   }
 
+  // **No frost.** Whatever its bin's plan is, no fan is started on air that's below the limit.
+  claim if result is not none and @rules.min_air is some(coldest) {
+    @air is some(air) and air.temperature >= coldest
+  }
+
   // **Time to arrive.** Only its readings' expiry cuts an order short.
   claim if result is some(order) {
     @air is some(air)
@@ -551,7 +571,7 @@ pub fn Controller.next_start(edit self, now: MonotonicTime) -> Order? {
   // **Its turn.** No fan that's ready has waited longer, or as long with warmer grain.
   claim if result is some(order) {
     every _, other in old @bins {
-      if is_ready(@air, other, now) { not is_ahead(other, (old @bins)[order.bin]) }
+      if is_ready(@rules, @air, other, now) { not is_ahead(other, (old @bins)[order.bin]) }
     }
   }
 
@@ -568,7 +588,7 @@ pub fn Controller.next_start(edit self, now: MonotonicTime) -> Order? {
 
   // **No needless wait.** Once the delay is over, a queued fan that qualifies means a start.
   claim if result is none and now >= old @started_by + @rules.start_delay {
-    every _, bin in old @bins { not is_ready(@air, bin, now) }
+    every _, bin in old @bins { not is_ready(@rules, @air, bin, now) }
   }
 
   if now < @started_by + @rules.start_delay { return none }
@@ -592,7 +612,7 @@ spec fn should_stop(rules: Rules, air: Air?, bin: Bin, now: MonotonicTime) -> Bo
     and bin.plan?.mode != :manual
     and now >= bin.settled_at
     and (has_had_its_run or (bin.plan?.mode == :off and bin.fan == :on))
-    and not should_run(bin, air, now)
+    and not should_run(rules, bin, air, now)
 }
 
 fn Bin.stop_action(self, rules: Rules, air: Air?, now: MonotonicTime) -> Action? {
@@ -602,7 +622,7 @@ fn Bin.stop_action(self, rules: Rules, air: Air?, now: MonotonicTime) -> Action?
   // The worker never starts this fan, so it only counts as on if a report has shown it running.
   if @plan?.mode == :off and @fan is :on { return :stop(:kept_off) }
   if now < since + rules.min_run { return none }
-  :stop(try @objection_at(air, now))
+  :stop(try @objection_at(rules, air, now))
 }
 
 // Returns the stops to send now. Each fan counts as on until its stop is confirmed, and is ordered

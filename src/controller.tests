@@ -4,6 +4,7 @@ const limits = Limits { max_humidity: 70, min_cooling: 5 }
 
 const rules = Rules {
   plan: :all_alike(BinPlan { limits }),
+  min_air: none,
   rewarm: 2,
   start_delay: 30s,
   min_run: 2m,
@@ -376,6 +377,41 @@ test "a cooled bin's fan that's started by hand gets its minimum run" {
   _ = fans.poll(1m, [("north", 21)], running: ["north"])
   expect fans.due_stops(at(179s)).is_empty()
   expect fans.due_stops(at(180s))[0].action == :stop(:cooled)
+}
+
+// ## Air that's too cold
+
+test "any other reason comes before air that's too cold" {
+  planned = BinPlan { target: 0, limits }
+  plan = Plan.rows(Map.of_pairs([
+    ("north", planned),
+    ("south", planned),
+    ("west", planned),
+    ("shed", BinPlan { mode: :off, limits }),
+    ("dryer", BinPlan { mode: :manual, limits }),
+  ]))
+  var fans = Controller.new(Rules { ..rules, plan, min_air: 10.01 }, at(0s))
+  _ = fans.weather(0s)
+  bins: [(Str, Celsius)] = [
+    ("north", 20),
+    ("south", 12),
+    ("west", 0),
+    ("shed", 20),
+    ("dryer", 20),
+    ("east", 20),
+  ]
+  expect fans.poll(1m, bins) == [
+    event("north", :idle(:too_cold)),
+    event("south", :idle(:too_warm)),
+    event("west", :idle(:cooled)),
+    event("shed", :idle(:kept_off)),
+    event("dryer", :idle(:manual)),
+    event("east", :idle(:unplanned)),
+  ]
+
+  expect fans.review(at(5m)).has(event("north", :idle(:stale_weather)))
+  expect fans.weather(5m).has(event("north", :idle(:too_cold)))
+  expect fans.review(at(6m)).has(event("north", :idle(:stale_grain)))
 }
 
 // ## Shutdown

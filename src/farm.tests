@@ -25,12 +25,14 @@ pub shared type Farm {
     ("shed", FarmBin { temperature: 12.0 }),
   ]),
 
-  // These three are the worker's options.
+  // These four are the worker's options.
   pub start_delay: Duration = 10s,
   pub min_run: Duration = 1m,
   pub max_age: Duration = 30s,
+  pub min_air: F64? = none,
 
-  pub dry_until: Moment = Moment.epoch(),  // when the last dry enough reading expires
+  pub dry_until: Moment = Moment.epoch(),   // when the last dry enough reading expires
+  pub mild_until: Moment = Moment.epoch(),  // when the last one that isn't too cold expires
   pub air_temperature: F64 = 10.0,
   pub humidity: F64 = 50.0,
   pub broken_weather: Text? = none,  // what's sent in place of a reading
@@ -94,6 +96,8 @@ fn Farm.current(edit self) -> Text {
   }
 
   if @humidity <= max_humidity { @dry_until = @expiry(@weather_age_seconds) }
+  is_too_cold = @min_air is some(coldest) and @air_temperature < coldest
+  if not is_too_cold { @mild_until = @expiry(@weather_age_seconds) }
   json.encode(Current {
     temperature: @air_temperature,
     humidity: @humidity,
@@ -136,7 +140,7 @@ fn Farm.switch(edit self, order: Switch) -> Int {
     (none, true) => {
       expect bin.mode == :auto
       expect now - @last_start >= @start_delay
-      expect shown < @dry_until and shown < bin.warm_until
+      expect shown < @dry_until and shown < @mild_until and shown < bin.warm_until
       @last_start = now
       @starts.push(order.bin)
       bin.running_since = now

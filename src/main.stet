@@ -18,6 +18,7 @@ import ./worker { Worker }
 data Options is cli.Cli {
   max_humidity: Percent,      // the highest relative humidity to blow in, in percent
   min_cooling: Cooling,       // how much cooler than the grain the air has to be, in °C
+  min_air: Celsius?,          // the coldest air to blow in, in °C
   target: Celsius?,           // the grain temperature at which a bin counts as cooled, in °C
   rewarm: Cooling = 2,        // how far above its target a cooled bin has to warm up, in °C
   plan: cli.File?,            // a CSV file with each bin's mode, target and limits
@@ -63,6 +64,7 @@ fn configure(options: Options, plan: Plan) -> Worker {
     bins: bin_service.at(bins_url, options.timeout, options.max_age),
     rules: Rules {
       plan,
+      min_air: options.min_air,
       rewarm: options.rewarm,
       start_delay: options.start_delay,
       min_run: options.min_run,

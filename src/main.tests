@@ -37,9 +37,9 @@ fn start_worker(timeout: Duration = 2s, poll: Duration = 3s, options: Str = "") 
 }
 
 // A farm with two bins, in quick time. North starts at 3 s, and south before 6 s.
-fn start_quick_worker() -> HostProcess {
+fn start_quick_worker(min_run: Duration = 2s, options: Str = "") -> HostProcess {
   Peers.start_delay = 2s
-  Peers.min_run = 2s
+  Peers.min_run = min_run
   Peers.max_age = 15m
   Peers.air_temperature = 8.0
   Peers.humidity = 55.0
@@ -47,7 +47,7 @@ fn start_quick_worker() -> HostProcess {
     ("north", FarmBin { temperature: 20.0 }),
     ("south", FarmBin { temperature: 18.0 }),
   ])
-  start_worker(timeout: 500ms, poll: 300ms)
+  start_worker(timeout: 500ms, poll: 300ms, options: options)
 }
 
 // The log, without the time that begins each line.
@@ -1156,6 +1156,119 @@ test "whatever fails, the modes are kept to, and the plan is followed once it's 
   })
 }
 
+// ## Air that's too cold
+
+// A quick worker with a minimum run of 4 s, and no air below -2 °C.
+fn start_winter_worker(air_temperature: F64, options: Str = "") -> HostProcess {
+  process = start_quick_worker(min_run: 4s, options: "--min-air -2 {options}")
+  Peers.min_air = -2.0
+  Peers.air_temperature = air_temperature
+  process
+}
+
+test "no fan gets an order until the air is at --min-air, with or without a plan" {
+  options = each("", "--plan plan.csv")
+  on_the_farm(() => {
+    write_file("plan.csv", "bin,mode,target\nnorth,auto,-5\nsouth,auto,-5\n")
+    process = start_winter_worker(-2.01, options)
+    wait(10s)
+    expect Peers.ordered.is_empty()
+    expect log_of(process)
+      == ["fan north: idle, as the air is too cold", "fan south: idle, as the air is too cold"]
+
+    Peers.air_temperature = -2.0
+    wait(4s)
+    expect Peers.starts == ["north", "south"]
+  })
+}
+
+test "the queued starts are canceled when the air gets too cold" {
+  on_the_farm(() => {
+    process = start_winter_worker(2.0)
+    wait(1s)
+    Peers.air_temperature = -3.0
+    wait(10s)
+    expect Peers.ordered.is_empty()
+    expect log_of(process) == [
+      "fan north: queued",
+      "fan south: queued",
+      "fan north: start canceled, as the air is too cold",
+      "fan south: start canceled, as the air is too cold",
+    ]
+  })
+}
+
+test "fans that have had their minimum run stop as soon as the air is too cold" {
+  on_the_farm(() => {
+    process = start_winter_worker(2.0)
+    wait(16s)
+    expect Peers.running() == ["north", "south"]
+    Peers.air_temperature = -2.01
+    wait(2s)
+    expect Peers.running().is_empty()
+    for id in ["north", "south"] {
+      expect log_of(process).has("fan {id}: stopped, as the air is too cold")
+    }
+
+    Peers.air_temperature = -2.0
+    wait(4s)
+    expect Peers.starts == ["north", "south", "north", "south"]
+  })
+}
+
+test "a fan that has just started gets its minimum run, even in air that's too cold" {
+  on_the_farm(() => {
+    process = start_winter_worker(2.0)
+    wait(3100ms)
+    Peers.air_temperature = -30.0
+    wait(3900ms)
+    expect Peers.running() == ["north"]
+    wait(1s)
+    expect Peers.starts == ["north"] and Peers.running().is_empty()
+    expect log_of(process).last() == "fan north: stopped, as the air is too cold"
+  })
+}
+
+test "air that's too humid as well as too cold is logged as too humid" {
+  on_the_farm(() => {
+    process = start_winter_worker(-30.0)
+    Peers.humidity = 95.0
+    wait(10s)
+    Peers.humidity = 55.0
+    wait(10s)
+    expect Peers.ordered.is_empty()
+    expect log_of(process).filter(line => line.contains("north"))
+      == ["fan north: idle, as the air is too humid", "fan north: idle, as the air is too cold"]
+  })
+}
+
+test "without --min-air, no air is too cold" {
+  on_the_farm(() => {
+    _ = start_quick_worker(min_run: 4s)
+    Peers.air_temperature = -30.0
+    wait(6s)
+    expect Peers.starts == ["north", "south"]
+  })
+}
+
+test "air that's too cold stops a bin with limits of its own, and leaves a manual fan alone" {
+  on_the_farm(() => {
+    process = start_planned_worker("--plan plan.csv --min-air -2")
+    Peers.min_air = -2.0
+    wait(7s)
+    Peers.switch_on_by_hand("dryer")
+    wait(5s)
+    expect Peers.running() == ["north", "south", "dryer"]
+    Peers.air_temperature = -2.01
+    wait(10s)
+    expect Peers.running() == ["dryer"]
+    expect log_of(process).filter(line => line.contains("too cold")).sorted() == [
+      "fan north: stopped, as the air is too cold",
+      "fan south: stopped, as the air is too cold",
+    ]
+  })
+}
+
 // ## Checking a plan
 
 test "a plan is printed with its defaults filled in, without the services or their addresses" {
@@ -1170,6 +1283,11 @@ test "a plan is printed with its defaults filled in, without the services or the
       "\u{feff}target,bin\r\n -2.5 , west \r\n,\r\n\r\n,\"bin 3, old\"\r\n0,seed\r\n",
       "west,auto,-2.50,70.00,5.00\n\"bin 3, old\",auto,4.00,70.00,5.00\nseed,auto,0.00,70.00,5.00\n",
     ),
+    (
+      "--min-air -2",
+      "bin,mode,target\nnorth,,-5\nshed,off,\n",
+      "north,auto,-5.00,70.00,5.00\nshed,off,,70.00,5.00\n",
+    ),
   )
   scenarios.run(main, autostart: false, () => {
     write_file("plan.csv", file)
@@ -1183,6 +1301,7 @@ test "a bad plan is refused before any service is called" {
   (file, message) = each(
     ("bin,mode\nshed,off\nnorth,auto\nshed,auto\n", "line 4: bin shed is repeated"),
     ("bin,targte\nnorth,4\n", "line 1: column targte is unknown"),
+    ("bin,min_air\nnorth,-2\n", "line 1: column min_air is unknown"),
   )
   option = each("--check-plan", "")
   on_the_farm(() => {
@@ -1209,6 +1328,10 @@ test "a bad option is refused before any service is called" {
     ("--max-humidity 70 --min-cooling 5 --timeout 0s", "--timeout"),
     ("--max-humidity 70 --min-cooling 5 --target -100.01", "--target"),
     ("--max-humidity 70 --min-cooling 5 --target 4.001", "--target"),
+    ("--max-humidity 70 --min-cooling 5 --min-air -100.01", "--min-air"),
+    ("--max-humidity 70 --min-cooling 5 --min-air 100.01", "--min-air"),
+    ("--max-humidity 70 --min-cooling 5 --min-air 0.125", "--min-air"),
+    ("--max-humidity 70 --min-cooling 5 --min-air frost", "--min-air"),
     ("--max-humidity 70 --min-cooling 5 --rewarm 0", "--rewarm"),
     ("--max-humidity 70 --min-cooling 5 --rewarm 200.01", "--rewarm"),
     ("--max-humidity 70 --min-cooling 5 --rewarm 2.001", "--rewarm"),
@@ -1266,6 +1389,14 @@ test "both addresses are needed" {
 test "a humidity limit of 100 is allowed" {
   scenarios.run(main, autostart: false, () => {
     run = run_command("--max-humidity 100 --min-cooling 5")
+    expect run.exit_code == 2 and run.stdout.is_empty() and run.stderr.contains("WEATHER_URL")
+  })
+}
+
+test "--min-air may be at either end of its range" {
+  coldest = each("-100", "100")
+  scenarios.run(main, autostart: false, () => {
+    run = run_command("{limits} --min-air {coldest}")
     expect run.exit_code == 2 and run.stdout.is_empty() and run.stderr.contains("WEATHER_URL")
   })
 }
