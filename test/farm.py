@@ -22,6 +22,7 @@ class Farm(http.server.ThreadingHTTPServer):
     def __init__(self, port, temperatures):
         super().__init__(("127.0.0.1", port), Handler)
         self.temperatures = temperatures
+        self.air_temperature = 8.5
         self.humidity = 55
         self.weather_status = 200
         self.running = set()
@@ -58,7 +59,7 @@ class Handler(http.server.BaseHTTPRequestHandler):
     def do_GET(self):
         farm = self.server
         with farm.lock:
-            weather = {"temperature": 8.5, "humidity": farm.humidity, "age_seconds": 1}
+            weather = {"temperature": farm.air_temperature, "humidity": farm.humidity, "age_seconds": 1}
             answer = farm.listing() if self.path == "/bins" else weather
         if self.path == "/bins":
             time.sleep(farm.report_delay)

@@ -57,6 +57,20 @@ def broken_bins_on_a_slow_link():
         assert process.wait(30) == 0 and not farm.running, logged()
 
 
+def a_frost_on_a_huge_farm():
+    farm = Farm(port + 3, {f"bin-{n}": 20 for n in range(15000)})
+    farm.running = {f"bin-{n}" for n in range(500)}
+    farm.air_temperature = -2
+    with worker(farm, "--min-air -2 --start-delay 1m --min-run 1s --poll 1s --timeout 3s") as process:
+        wait_until(lambda: ": queued" in logged())
+        farm.air_temperature = -2.01
+        wait_until(lambda: not farm.running)
+        wait_until(lambda: "start canceled, as the air is too cold" in logged())
+        process.send_signal(signal.SIGTERM)
+        assert process.wait(30) == 0 and len(farm.switches) == 500, logged()[-2000:]
+
+
 a_day_on_the_farm()
 far_more_bins_than_any_farm_has()
 broken_bins_on_a_slow_link()
+a_frost_on_a_huge_farm()
