@@ -90,33 +90,40 @@ A bin whose sensor is broken has a null `temperature`. Whatever is wrong with on
 
 ## What's proved
 
-These are proved of the code that decides, for any plan, readings and times that it's given.
+These are proved of the code that decides, for any plan, readings and times that it's given. Readings are rounded to hundredths first, so -2.004 °C counts as -2.
+
+A fan *qualifies* if its bin is auto and isn't cooled, both readings are fresh, and the air is within that bin's own limits and not below `--min-air`. An order is *pending* until its deadline, even if it has been answered. Whether a fan *counts as* on or off is the worker's belief, which rests on the bin service's word.
 
 **Starts**
-- A start is ordered at least the start delay after the deadline of every earlier start, and after any report that found a fan running that hadn't counted as on. The first waits for the delay and two timeouts, and no order's deadline is more than two timeouts away.
-- A start is only ordered for a queued fan whose bin is auto and isn't cooled, on readings that are fresh and within both of that bin's own limits, and never with air that would warm the grain. Its deadline is no later than its readings' expiry.
+- A start waits for the start delay after the deadline of every earlier start, and after any report that newly finds a fan running. No other report puts it off. The first start waits for the delay and two timeouts.
+- A start is only ordered for a queued fan that qualifies, and never with air that would warm the grain. Its deadline is no later than its readings' expiry.
 - No start is ordered on a weather reading that's below `--min-air`, and one that's exactly at it is allowed.
-- Once the delay is over, a start is ordered if any queued fan qualifies and has no order on its way. No other such fan has waited longer, or as long with warmer grain.
-- After a review of the queue, a fan that's known to be off is queued exactly if it qualifies. It keeps its place for as long as it qualifies, and otherwise joins at the back.
+- Once the delay is over, a start is ordered if any queued fan qualifies and has no order pending. Of those, it's the one that has waited longest, or in a tie, the one with the warmest grain.
+- Each time that the queue is checked, a fan that counts as off is queued exactly if it qualifies. It keeps its place for as long as it qualifies, and otherwise joins at the back.
 
 **Stops**
 - No stop is ever ordered for a manual bin.
-- Apart from a shutdown, a stop is ordered only for a fan that doesn't qualify, at least the minimum run after its start's deadline, or after it was found running or unreadable. Only an `off` bin's fan that was found running has no such wait. One is ordered for every such fan that isn't manual and has no order on its way.
-- At a shutdown, one is ordered for every fan that may be running, isn't manual and has no order on its way.
+- Any other fan that may be running is ordered off once it doesn't qualify, has had its minimum run and has no order pending. Only a shutdown orders it off sooner, and a frost doesn't.
+- The minimum run counts from a start's deadline, or from when the fan was found running or unreadable. An `off` bin's fan that was found running gets none.
+- A shutdown orders off every fan that may be running, isn't manual and has no order pending.
 
 **Whether a fan is on**
-- Unless its bin is gone, a fan that may be running comes to count as off in just two ways. A report says so that was asked for after its start's deadline, or its latest order was a stop that the service confirmed, and it hasn't been newly found running since that stop was ordered.
-- A fan that a report shows running counts as on, unless its stop was confirmed after the report was asked for. One that the report can't say of, or leaves out, counts as perhaps running. The exception is one whose last stop was a shutdown's, or was confirmed after the report was asked for, until its last order's deadline.
+- Unless its bin is gone, a fan that may be running comes to count as off in just two ways:
+  - A report that was asked for after its start's deadline shows it off.
+  - The service confirms a stop, and since that stop was ordered, the fan has had no other order and hasn't been newly found running.
+- A fan that a report shows running counts as on, unless its stop was confirmed after the report was asked for.
+- A fan that a report can't read, or leaves out, may be running. Until its last order's deadline, a confirmed stop outweighs that, if it was a shutdown's or is newer than the report.
 - A bin is forgotten as gone only when a stop has got a 404, and the reports have left it out since that stop was ordered. The other bins stay as they were.
-- Once a report has been read, each bin gets the reading that it gives that bin. Only a fan that's newly shown running puts off the next start.
-- A shutdown only succeeds if every fan whose bin isn't gone or manual counts as off, and there's been a report that was asked for after the shutdown began and after the worker's first two timeouts. Every manual fan that may be running is on its list of those left alone.
+- Once a report has been read, each bin gets the reading that it gives that bin.
+- A shutdown only succeeds if every fan whose bin isn't gone or manual counts as off. It also needs a report that was asked for after it began, and after the worker's first two timeouts. That report may be older than the stops. Every manual fan that may be running is on its list of those left alone.
 
 **Readings and orders**
 - A reading that's accepted is good until it's `--max-age` old and no longer, counting the age that it came with and the time since it was asked for.
 - A reading that's fresh when its report arrives makes its bin cooled if it's at or below the target, and ends that if it's at least `--rewarm` above. No other reading changes it, and nor does a missing one.
 - A weather reading that's found to be broken replaces the last one and empties the queue. So does one that's below `--min-air`.
-- An order's `before` comes no later than its deadline. An order that arrives in less than `--timeout` is in time by the last report's clock, unless it's a start whose readings expire before its deadline would otherwise come. Both suppose that the two clocks run at the same rate, and the second that the report came back within `--timeout` of being made.
-- An order's request names its bin, says on only for a start, and has no later `before` than that. Only a 200 or a 204 confirms a stop.
+- An order's deadline is one to two timeouts away, or sooner for a start whose readings expire first.
+- An order's request names its bin, and says on only for a start. Its `before` is no later than its deadline, if the two clocks run at the same rate. It's only tested that `before` leaves the order time to arrive.
+- Only a 200 or a 204 confirms a stop.
 
 **The log**
 - No more than 10,000 lines wait. The compiler checks that the running worker, with its HTTP client, calls none of the ways to log or print that wait for a reader.
@@ -126,9 +133,10 @@ These are proved of the code that decides, for any plan, readings and times that
 - Reading the services' answers: the JSON, keeping one bin's faults from the others, rounding, which readings count as broken, and which answers as whole.
 - Reading, refusing and printing a plan, finding a bin's row in it, and that a new bin begins as not cooled.
 - That the worker gives the deciding code the right options, times and clock, asks it often enough, and sends all the stops that it orders and no others. So it's only tested that a fan really gets its turn, and that a shutdown ends.
+- That finding a fan running puts off the next start by no more than the start delay.
 - The last tie in the queue, counting the time that the computer was asleep or paused, retries, signals, restarts and the exit code.
 - What the log says, its order, its count of dropped lines, and that writing it never waits.
 
-The tests run the whole program against fake services with lost replies, late requests, slow links, garbled bins, outages and kills. In every such run, the fake checks that starts are spaced, that each was for an auto bin with fresh readings within the options' limits, that no manual bin got an order, and that only a shutdown or an `off` mode cut a run short. Scripts run the built program against a real server, with up to 15,000 bins, and with its log on a full pipe, a closed one and a stopped terminal.
+The tests run the whole program against fake services with lost replies, late requests, slow links, garbled bins, outages and kills. In every such run, the fake checks that starts are spaced, that each was for an auto bin with fresh readings within the options' limits, that no manual bin got an order, and that only a shutdown or an `off` mode cut a run short. None of the runs with faults sets `--min-air`. Scripts run the built program against a real server, with up to 15,000 bins, and with its log on a full pipe, a closed one and a stopped terminal.
 
 Nothing here can check that the real bin service honors `before`, or tells the truth about its fans.
