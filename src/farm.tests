@@ -13,8 +13,10 @@ pub data FarmBin {
   mode: Mode = :auto,  // in the worker's plan
   running_since: MonotonicTime? = none,
   garbled: (Text, Text)? = none,  // a field of its entry, and the JSON that's sent in its place
-  is_left_out: Bool = false,  // of the reports
-  refusal: Int? = none,  // the status that its orders get, and then do nothing
+  is_left_out: Bool = false,      // of the reports
+  refusal: Int? = none,           // the status that its orders get, and then do nothing
+  dead_for: Duration? = none,     // how long an order that's in time takes to get a 504
+  stopped_at: MonotonicTime = MonotonicTime.distant_past(),
   warm_until: Moment = Moment.epoch(),  // when its last warm enough reading expires
 }
 
@@ -46,6 +48,11 @@ pub shared type Farm {
   pub starts: List<Text> = [],
   pub short_runs: List<Text> = [],
   pub last_start: MonotonicTime = MonotonicTime.distant_past(),
+
+  // If this is set, the bin service takes one call at a time, and this long for each switch. A call
+  // is worked out as it arrives, but as of `busy_until`, which is when it's answered.
+  pub turn_time: Duration? = none,
+  pub busy_until: MonotonicTime = MonotonicTime.distant_past(),
 }
 
 data Current is Json { temperature: F64, humidity: F64, age_seconds: Int }
@@ -58,14 +65,16 @@ pub Farm is Peers {
       ("weather", ["GET", "current"]) => FakeResponse { body: @current() }
       ("bins", ["GET", "bins"]) => FakeResponse {
         body: json.encode(@listing()),
-        delay_ms: @report_delay.ms(),
+        delay_ms: (@backlog() + @report_delay).ms(),
       }
       ("bins", ["POST", "switch"]) => {
         order = json.try_decode<Switch>(request.body) else panic("the order can't be read")
         expect @bins.get(order.bin)?.mode != :manual
         @ordered.add(order.bin)
         if order.bin == @jammed { return FakeResponse { status: 500, delay_ms: 60_000 } }
-        FakeResponse { status: @switch(order) }
+        if @turn_time is some(time) { @work_for(time) }
+        status = @switch(order)
+        FakeResponse { status, delay_ms: @backlog().ms() }
       }
       else => panic("neither service has this route")
     }
@@ -73,7 +82,8 @@ pub Farm is Peers {
 }
 
 pub fn Farm.running(self) -> List<Text> {
-  @bins.keys().filter(id => @bins[id].running_since is not none)
+  now = Clock.monotonic()
+  @bins.keys().filter(id => @bins[id].running_since is not none or now < @bins[id].stopped_at)
 }
 
 pub fn Farm.switch_on_by_hand(edit self, id: Str) {
@@ -81,9 +91,13 @@ pub fn Farm.switch_on_by_hand(edit self, id: Str) {
   @bins[id].running_since = @last_start
 }
 
+fn Farm.backlog(self) -> Duration { max(@busy_until - Clock.monotonic(), 0s) }
+
+fn Farm.work_for(edit self, time: Duration) { @busy_until = Clock.monotonic() + @backlog() + time }
+
 // The service's clock is decades behind the worker's.
 fn Farm.clock(self) -> Moment {
-  Moment.epoch() + 1us * Clock.monotonic_micros() + @time_missed
+  Moment.epoch() + 1us * Clock.monotonic_micros() + @time_missed + @backlog()
 }
 
 fn Farm.expiry(self, age_seconds: Int) -> Moment { @clock() + (@max_age - 1s * age_seconds) }
@@ -133,7 +147,12 @@ fn Farm.listing(edit self) -> Listing {
 fn Farm.switch(edit self, order: Switch) -> Int {
   shown = @clock()
   if shown >= order.before { return 409 }
-  now = Clock.monotonic()
+  if @bins.get(order.bin)?.dead_for is some(time) {
+    @work_for(time)
+    return 504
+  }
+
+  now = Clock.monotonic() + @backlog()
   edit bin = @bins.get(order.bin) else return 404
   if bin.refusal is some(status) { return status }
   match (bin.running_since, order.on) {

@@ -707,6 +707,68 @@ test "a shutdown just after a restart undoes a start that the earlier run had se
   })
 }
 
+// ## A bin service that takes one call at a time
+
+// Fills the farm with bin-0, bin-1 and so on, whose fans are running.
+fn run_fans_by_hand(count: Int) {
+  Peers.min_run = 10s
+  Peers.max_age = 15m
+  Peers.bins = Map()
+  for at in 0..count {
+    Peers.bins["bin-{at}"] = FarmBin { temperature: 20.0, running_since: Clock.monotonic() }
+  }
+}
+
+// With the default timeout and poll. Returns a second before the second poll of the weather.
+fn start_unhurried_worker() -> HostProcess {
+  process = start_command("{limits} --min-run 10s")
+  wait(59s)
+  process
+}
+
+fn named_as_running(process: HostProcess) -> List<Text> {
+  log_of(process).filter_map(line => {
+    copy try (try line.strip_prefix("fan ")).strip_suffix(": may still be running")
+  })
+}
+
+test "rain or a shutdown stops every fan through a service that takes one call at a time" {
+  (count, turn_time) = each((10, 1s), (24, 500ms))
+  is_shutdown = each(false, true)
+  on_the_farm(() => {
+    run_fans_by_hand(count)
+    Peers.turn_time = turn_time
+    process = start_unhurried_worker()
+    if is_shutdown {
+      expect stop(process, 30s) == 0
+    } else {
+      Peers.humidity = 95.0
+      wait(31s)
+    }
+
+    expect Peers.running().is_empty()
+  })
+}
+
+test "a dead relay that holds up the service doesn't keep the good fans running" {
+  dead = "bin-{each(0..3)}"
+  does_rain = each(false, true)
+  on_the_farm(() => {
+    run_fans_by_hand(3)
+    Peers.turn_time = 0s
+    Peers.bins[dead].dead_for = 10s
+    process = start_unhurried_worker()
+    if does_rain {
+      Peers.humidity = 95.0
+      wait(121s)
+      expect Peers.running() == [dead]
+    }
+
+    expect stop(process, 31s) == 1
+    expect Peers.running() == [dead] and named_as_running(process) == [dead]
+  })
+}
+
 // ## Missing bins
 
 // North and south are running, and shed is too cold to.
