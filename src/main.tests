@@ -769,6 +769,102 @@ test "a dead relay that holds up the service doesn't keep the good fans running"
   })
 }
 
+type FanCount = Int where 1 <= it <= 30
+type TurnTime = Int where 0 <= it <= 4500  // in milliseconds, and inside the timeout
+type DeadSeconds = Int where 0 <= it <= 60
+type DeadRelays = List<(u8, DeadSeconds)> where it.size <= 2
+
+test "however slow a service that takes turns is, and wherever relays are dead, rain stops the rest" (
+  count: FanCount,
+  turn_time: TurnTime,
+  dead_relays: DeadRelays,
+) {
+  set_time_limit(120s)
+  on_the_farm(() => {
+    run_fans_by_hand(count)
+    Peers.turn_time = 1ms * turn_time
+    for (at, seconds) in dead_relays { Peers.bins["bin-{Int(at) % count}"].dead_for = 1s * seconds }
+    dead = Peers.running().filter(id => Peers.bins[id].dead_for is not none)
+    _ = start_unhurried_worker()
+    Peers.humidity = 95.0
+
+    // A client that knew of the turns, and never gave up on a call, would take this long.
+    least_time = 1ms * turn_time * count + 1s * dead_relays.sum(relay => relay.1)
+    deadline = Clock.monotonic() + least_time * 4 + 15s
+    while Peers.running() != dead and Clock.monotonic() < deadline { wait(1s) }
+    expect Peers.running() == dead
+  })
+}
+
+test "a shutdown at any point in the rain's stops gets the rest through" (onset: Onset) {
+  set_time_limit(120s)
+  (count, turn_time) = each((10, 1s), (24, 500ms))
+  on_the_farm(() => {
+    run_fans_by_hand(count)
+    Peers.turn_time = turn_time
+    process = start_unhurried_worker()
+    Peers.humidity = 95.0
+    wait(1ms * onset)
+    expect stop(process, 30s) == 0 and Peers.running().is_empty()
+  })
+}
+
+test "however long a dead relay's orders hold up the service, the good fans get their turn" (
+  seconds: DeadSeconds,
+  is_running: Bool,
+) {
+  set_time_limit(120s)
+  on_the_farm(() => {
+    Peers.max_age = 15m
+    Peers.turn_time = 0s
+    Peers.bins["shed"].dead_for = 1s * seconds
+
+    // It's either due to be stopped, or first in the queue.
+    if is_running { Peers.switch_on_by_hand("shed") } else { Peers.bins["shed"].temperature = 30.0 }
+    Peers.humidity = 90.0
+    _ = start_worker(poll: 20s)
+    wait(70s)
+    Peers.humidity = 50.0
+    wait(1m + 4s * seconds)
+    expect Peers.starts.sorted() == ["north", "south"]
+  })
+}
+
+// ## A bin service that takes many calls at once
+
+test "slow stops all go at once, and again at their deadline, even if a relay hangs" {
+  is_shutdown = each(false, true)
+  are_lost_at_first = each(false, true)
+  on_the_farm(() => {
+    run_fans_by_hand(24)
+    Peers.jammed = "bin-0"
+    process = start_unhurried_worker()
+    Peers.humidity = 95.0
+    if is_shutdown { wait(900ms) }
+
+    slow = Behavior { path: "/switch", response: :slow(3s) }
+    lost = Behavior { path: "/switch", response: :stall }
+    set_peer_behavior("bins", if are_lost_at_first { lost } else { slow })
+    if is_shutdown { _ = stop(process, 400ms) } else { wait(1300ms) }
+    if are_lost_at_first { set_peer_behavior("bins", slow) }
+    wait(if are_lost_at_first { 8250ms } else { 3s })
+    expect Peers.running() == ["bin-0"]
+  })
+}
+
+test "an outage doesn't leave the stops going one by one" {
+  on_the_farm(() => {
+    run_fans_by_hand(60)
+    _ = start_unhurried_worker()
+    set_peer("bins", :stall)
+    Peers.humidity = 95.0
+    wait(1s * each(5, 12, 30))
+    set_peer("bins", :slow(1s))
+    wait(13s)
+    expect Peers.running().is_empty()
+  })
+}
+
 // ## Missing bins
 
 // North and south are running, and shed is too cold to.
