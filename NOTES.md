@@ -8,7 +8,7 @@
 2. A fan is only started for an auto bin that isn't cooled, when the air is dry enough and enough cooler than its grain, by that bin's own limits.
 3. No fan is started on readings that have expired. A queued start is canceled when its readings expire or stop qualifying.
 4. Changing conditions never switch a fan off before it has had its minimum run time.
-5. A fan that should run gets its turn, and one that shouldn't is switched off unless it's manual, whatever is wrong with another bin.
+5. A working fan that should run gets its turn, and one that shouldn't is switched off unless it's manual, whatever is wrong with another bin, and even if the bin service takes one call at a time.
 6. When I stop the worker, it switches the fans off, or tells me that some may still be running. It names each manual fan that may be running, which doesn't hold it up or change its exit code.
 7. No fan starts on a weather reading once the service has given a broken one after it.
 8. The worker never says that all fans are off while it's in doubt about a bin that isn't gone.
@@ -33,7 +33,9 @@
 - A fan whose start was ordered counts as last known to be running, until a report or a confirmed stop shows otherwise.
 - The same limits start and stop a fan, so only the minimum run keeps it from cycling at a limit. `--rewarm` is just for targets.
 - Fans that join the queue together with equally warm grain go in the order that they were first reported.
-- Stops aren't spaced. One that isn't confirmed is sent again once its deadline has passed. So if its reply was lost, and someone restarts the fan before a poll has shown it off, that run gets no minimum.
+- A stop that isn't confirmed is sent again once its deadline has passed and it's that bin's turn. So if its reply was lost, and someone restarts the fan before a poll has shown it off, that run gets no minimum.
+- A swamped bin service that stays silent still gets one stop after three timeouts, another after four more, and so on, in case only its reports hang. No fan is started meanwhile, or while a bin that held up the service is being tried again.
+- After two starts in a row time out, the next waits until the bin service answers a call.
 - Lines also wait if the log is closed or its disk is full, but a shutdown doesn't wait for such a log. A line that fills the disk is written again in full.
 - Time that the computer spends asleep counts like any other. If the bin service's clock still gains more than 5 s on the worker's between two polls, as when a virtual machine is paused, the weather reading expires.
 - A plan is UTF-8 with commas, and its column names and modes are in lower case. A column with no name is an unknown one. A row with more or fewer cells than the header is malformed, unless it's empty, since the cell that was lost may have said `off`.

@@ -65,6 +65,7 @@ A check or a run refuses a bad plan before any request. It exits with 2, and a m
 - **Targets.** An auto bin is cooled once a fresh reading is at or below its target, and until one is at least `--rewarm` above it. A cooled bin doesn't qualify, and the log says that it has reached its target. Missing, broken or expired readings change nothing. A bin begins as not cooled, also after a restart or after being gone.
 - **Frost.** Air that's below `--min-air` doesn't qualify, and air that's exactly at it does. It's one limit for all auto bins, so a plan has no column for it. A reading that's too cold cancels the queued starts at once, and stops each fan that has had its minimum run. **Any other fan finishes its minimum run first,** so on a night that's getting colder, leave a margin in `--min-air` or shorten `--min-run`. That includes a fan whose start was already on its way. A bin only cools to about `--min-air` plus its `min_cooling`. A lower target is no error, but it may never be reached.
 - **Stops.** After its minimum run, an auto bin's fan is switched off if its readings expire or stop qualifying. A fan that's found running is treated as if it had just started.
+- **A busy bin service.** The stops that are due go all at once. If one is still unanswered after half a timeout, the worker makes an extra `GET /bins`, just to see whether it's answered first. If not, and the stop times out, the service is swamped, as happens when it takes one call at a time. The worker then lets it catch up, and sends the rest one or two at a time. The bin that seemed to hold it up goes last, after a pause of 2.5 s for polls and starts. Stops go all at once again when those are done, or when the service shows that it does take calls together.
 - **Missing bins.** A bin that was reported before, and that the latest report leaves out, is treated like one whose fan can't be read. It isn't started, and its fan may be running, so unless it's manual, it's ordered off after a minimum run or at a shutdown. If that stop gets a 404 while the bin is still left out, the bin is gone. The log says so once, and whether its fan was last known to be running. It gets no more orders and holds up no shutdown, unless a later report lists it again.
 - **Shutdown.** SIGTERM, SIGHUP or Ctrl-C switches off every fan that isn't manual, even one that hasn't had its minimum run. It only says that they're off once a fresh poll has answered, and it takes the service's word for a stop that's confirmed during the shutdown. A poll in the worker's first two timeouts doesn't count, as an earlier run's start may still be on its way. The worker keeps trying for five timeouts and 5 s, which is 30 s by default. Each manual fan that may be running is logged as "left alone, and may be running", and "all fans are off" then becomes "all other fans are off". A second Ctrl-C ends it at once, without saying which fans are still running.
 - **A blocked log.** The worker carries on while its log can't be written, as after Ctrl-S or with a full pipe. Up to 10,000 lines wait, and come out in order, with their own times. Any more are dropped, and one line in their place says how many. A shutdown waits up to 5 s more for a blocked log, and has the same exit code.
@@ -74,6 +75,7 @@ It exits with 0 if the fans are off, with 1 if some may still be running, which 
 ## Limits
 
 - **A restart with a shorter `--timeout`.** The worker saves nothing, so it takes it that the earlier run's timeout was no longer than its own. To shorten it after a kill, or any end but an exit with 0, first wait for two of the old timeouts, which is 10 s by default. Otherwise a late start from the earlier run can come within the start delay of the new one's first.
+- **A bin service that takes one call at a time.** The first stops still go all at once, so most fans need two, and stopping them can take twice their switches' time. At 1 s a switch, a default shutdown has time for 16 fans. For more, or for several dead relays, lengthen `--timeout`. A service that answers `GET /bins` ahead of switches that are waiting counts as taking many calls at once, so it needs a `--timeout` in which it can stop every fan.
 - **A paused virtual machine.** If the machine's own clocks miss a pause, only the bin service's clock shows it, by gaining more than 5 s between two polls. So the worker misses a shorter pause, or one before that service's first answer, and it still trusts a weather reading that was on its way during one. A fan can then start on weather that's older than `--max-age`.
 
 ## The services

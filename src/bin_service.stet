@@ -66,9 +66,21 @@ pub fn BinService.poll(self) -> Report {
   Report { bins, clock: ServiceClock { shown, asked, received } }
 }
 
+// Whether the service gets to a call within the timeout. Any status will do.
+pub fn BinService.is_answering(self) -> Bool {
+  @api.send("/bins", web.Request { status_only: true }).status() is not none
+}
+
 data Switch is Json { bin: Text, on: Bool, before: Moment }
 
 pub type Reply = switched | no_such_bin
+
+// The worker gave up on an order, so the service may still be busy with it.
+pub data NoAnswer { why: LogLine }
+
+pub NoAnswer is Shown {
+  fn text(self) -> LogLine { @why }
+}
 
 // Sends an order once. If this fails, the order may have been carried out, or may yet be until its
 // deadline.
@@ -107,7 +119,11 @@ pub fn BinService.send(self, order: Order, clock: ServiceClock) -> Reply {
 
   answer = @api.send("/switch", call)
   if answer.status() == 404 { return :no_such_bin }
-  response = answer.require_success(call)
+  did_give_up = answer is :timed_out | :not_sent(:timed_out) | :canceled(_)
+  response = answer.require_success(call) catch e {
+    if did_give_up { fail NoAnswer { why: "{e}" } }
+    fail e
+  }
 
   // Another kind of success, such as 202 Accepted, doesn't say that the fan has been switched.
   if response.status is not 200 | 204 { fail error.other("it answered {response.status}") }

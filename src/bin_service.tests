@@ -109,14 +109,29 @@ test "a 404 says that there's no such bin, whatever its body is" {
 
 test "an order that isn't confirmed fails, and isn't sent again" {
   reply = each(
-    web.SendResult.timed_out,
     web.reply(202),
     web.reply(409),
     web.reply(410),
     web.reply(429),
     web.reply(503),
+    web.reply(504),
   )
   var http = web.FakeHttp { replies: [reply, web.reply(204)] }
   with Http = edit http { expect start_north() fails error.Error { .. } }
+  expect http.sent.size == 1
+}
+
+test "so does one that the worker gives up on, in a way of its own" {
+  reply = each(web.SendResult.timed_out, :not_sent(:timed_out), :canceled(none))
+  var http = web.FakeHttp { replies: [reply, web.reply(204)] }
+  with Http = edit http { expect start_north() fails NoAnswer { .. } }
+  expect http.sent.size == 1
+}
+
+test "any status shows that the service is answering, and it's only asked once" {
+  (reply, is_answering) =
+    each((web.reply(200), true), (web.reply(503), true), (web.SendResult.timed_out, false))
+  var http = web.FakeHttp { replies: [reply, web.reply(200)] }
+  with Http = edit http { expect service().is_answering() == is_answering }
   expect http.sent.size == 1
 }

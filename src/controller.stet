@@ -625,9 +625,16 @@ fn Bin.stop_action(self, rules: Rules, air: Air?, now: MonotonicTime) -> Action?
   :stop(try @objection_at(rules, air, now))
 }
 
-// Returns the stops to send now. Each fan counts as on until its stop is confirmed, and is ordered
-// again if the deadline passes first.
-pub fn Controller.due_stops(edit self, now: MonotonicTime) -> List<Order> {
+// The bins that `due_stops` has an order for.
+pub fn Controller.due_bins(self, now: MonotonicTime) -> List<Text> {
+  claim every id, bin in @bins { result.has(id) == should_stop(@rules, @air, bin, now) }
+
+  @bins.keys().filter(id => @bins[id].stop_action(@rules, @air, now) is not none)
+}
+
+// Returns the stops to send now, apart from those that are `held` for a later round. Each fan
+// counts as on until its stop is confirmed, and is ordered again if the deadline passes first.
+pub fn Controller.due_stops(edit self, now: MonotonicTime, held: Set<Text> = Set()) -> List<Order> {
   claim @air == old @air
 
   // **Hands off.** A manual bin gets no order.
@@ -643,7 +650,7 @@ pub fn Controller.due_stops(edit self, now: MonotonicTime) -> List<Order> {
   }
 
   claim every id, bin in old @bins {
-    if should_stop(@rules, @air, bin, now) {
+    if should_stop(@rules, @air, bin, now) and not held.has(id) {
       result.any(order => order.bin == id) and @bins[id].settled_at == @deadline(now)
     }
   }
@@ -652,7 +659,7 @@ pub fn Controller.due_stops(edit self, now: MonotonicTime) -> List<Order> {
   claim @started_by == old @started_by
   claim every id, was in old @bins {
     @bins[id]
-      == if should_stop(@rules, @air, was, now) {
+      == if should_stop(@rules, @air, was, now) and not held.has(id) {
         Bin { ..was, settled_at: @deadline(now) }
       } else {
         was
@@ -662,6 +669,7 @@ pub fn Controller.due_stops(edit self, now: MonotonicTime) -> List<Order> {
   deadline = @deadline(now)
   var orders = List<Order>()
   for id, edit bin in @bins {
+    if held.has(id) { continue }
     action = bin.stop_action(@rules, @air, now) else continue
     orders.push(bin.order(id, action, now, deadline))
   }
@@ -739,9 +747,22 @@ pub fn Controller.hear_no_such_bin(edit self, order: Order) -> Event? {
 
 // ## Shutdown
 
+// The bins that `shutdown_stops` has an order for.
+pub fn Controller.shutdown_bins(self, now: MonotonicTime) -> List<Text> {
+  claim every id, bin in @bins {
+    result.has(id) == (holds_up_shutdown(bin) and now >= bin.settled_at)
+  }
+
+  @bins.keys().filter(id => @bins[id].is_ours_to_stop() and now >= @bins[id].settled_at)
+}
+
 // Like `due_stops`, for every fan that isn't manual, however long it has run. A fan whose start may
 // still arrive has to wait, or that start could undo its stop.
-pub fn Controller.shutdown_stops(edit self, now: MonotonicTime) -> List<Order> {
+pub fn Controller.shutdown_stops(
+  edit self,
+  now: MonotonicTime,
+  held: Set<Text> = Set(),
+) -> List<Order> {
   // **Hands off.** A manual bin gets no order, even now.
   claim every order in result { @rules.plan.for_bin(order.bin)?.mode != :manual }
 
@@ -755,14 +776,16 @@ pub fn Controller.shutdown_stops(edit self, now: MonotonicTime) -> List<Order> {
   }
 
   claim every id, bin in old @bins {
-    if holds_up_shutdown(bin) and now >= bin.settled_at { result.any(order => order.bin == id) }
+    if holds_up_shutdown(bin) and now >= bin.settled_at and not held.has(id) {
+      result.any(order => order.bin == id)
+    }
   }
 
   // A fan still counts as it did, and gets no other order until this one's deadline.
   claim @started_by == old @started_by
   claim every id, was in old @bins {
     @bins[id]
-      == if holds_up_shutdown(was) and now >= was.settled_at {
+      == if holds_up_shutdown(was) and now >= was.settled_at and not held.has(id) {
         Bin { ..was, settled_at: @deadline(now) }
       } else {
         was
@@ -772,7 +795,7 @@ pub fn Controller.shutdown_stops(edit self, now: MonotonicTime) -> List<Order> {
   deadline = @deadline(now)
   var orders = List<Order>()
   for id, edit bin in @bins {
-    if bin.is_ours_to_stop() and now >= bin.settled_at {
+    if bin.is_ours_to_stop() and now >= bin.settled_at and not held.has(id) {
       orders.push(bin.order(id, :shut_down, now, deadline))
     }
   }

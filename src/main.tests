@@ -774,12 +774,7 @@ type TurnTime = Int where 0 <= it <= 4500  // in milliseconds, and inside the ti
 type DeadSeconds = Int where 0 <= it <= 60
 type DeadRelays = List<(u8, DeadSeconds)> where it.size <= 2
 
-test "however slow a service that takes turns is, and wherever relays are dead, rain stops the rest" (
-  count: FanCount,
-  turn_time: TurnTime,
-  dead_relays: DeadRelays,
-) {
-  set_time_limit(120s)
+fn check_rain_in_turns(count: FanCount, turn_time: TurnTime, dead_relays: DeadRelays) {
   on_the_farm(() => {
     run_fans_by_hand(count)
     Peers.turn_time = 1ms * turn_time
@@ -796,6 +791,15 @@ test "however slow a service that takes turns is, and wherever relays are dead, 
   })
 }
 
+test "however slow a service that takes turns is, and wherever relays are dead, rain stops the rest" (
+  count: FanCount,
+  turn_time: TurnTime,
+  dead_relays: DeadRelays,
+) {
+  set_time_limit(120s)
+  check_rain_in_turns(count, turn_time, dead_relays)
+}
+
 test "a shutdown at any point in the rain's stops gets the rest through" (onset: Onset) {
   set_time_limit(120s)
   (count, turn_time) = each((10, 1s), (24, 500ms))
@@ -809,11 +813,7 @@ test "a shutdown at any point in the rain's stops gets the rest through" (onset:
   })
 }
 
-test "however long a dead relay's orders hold up the service, the good fans get their turn" (
-  seconds: DeadSeconds,
-  is_running: Bool,
-) {
-  set_time_limit(120s)
+fn check_starts_in_turns(seconds: DeadSeconds, is_running: Bool) {
   on_the_farm(() => {
     Peers.max_age = 15m
     Peers.turn_time = 0s
@@ -825,10 +825,26 @@ test "however long a dead relay's orders hold up the service, the good fans get 
     _ = start_worker(poll: 20s)
     wait(70s)
     Peers.humidity = 50.0
-    wait(1m + 4s * seconds)
+
+    // Each start may wait for one of the dead relay's stops, and so may a stop that's sent again.
+    wait(1m + 5s * seconds)
     expect Peers.starts.sorted() == ["north", "south"]
   })
 }
+
+test "however long a dead relay's orders hold up the service, the good fans get their turn" (
+  seconds: DeadSeconds,
+  is_running: Bool,
+) {
+  set_time_limit(120s)
+  check_starts_in_turns(seconds, is_running)
+}
+
+test "a dead relay's stops don't fall into step with the time that each takes" {
+  check_rain_in_turns(11, 0, [(0, 0), (5, 60)])
+}
+
+test "nor do they keep the starts out that way" { check_starts_in_turns(each(56, 60), true) }
 
 // ## A bin service that takes many calls at once
 

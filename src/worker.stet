@@ -5,8 +5,9 @@ import error
 import sockets { Signals }
 import tasks
 import ./backlog
-import ./bin_service { BinService }
+import ./bin_service { BinService, NoAnswer }
 import ./controller { Controller, Event, Order, Rules }
+import ./pace { Attempt, Outcome, Pace }
 import ./uptime
 import ./weather { Weather }
 
@@ -18,16 +19,20 @@ shared port Fans = Controller {
   hear_weather,
   hear_bins,
   next_start,
+  due_bins,
   due_stops,
   confirm_stop,
   hear_no_such_bin,
   service_clock,
+  shutdown_bins,
   shutdown_stops,
   maybe_running,
   left_alone,
   has_report_since,
   are_all_off,
 }
+
+shared port Rounds = Pace { begin_round, end_round, patience, is_held_up }
 
 pub data Worker { weather: Weather, bins: BinService, rules: Rules, poll_interval: Duration }
 
@@ -52,7 +57,7 @@ pub fn Worker.run(self) -> Bool {
   :held(level, _) = Signals.catch([:term, :int, :hup], false, time_limit.ms())
     else fail error.other("signals can't be caught, so it couldn't stop cleanly")
 
-  with Fans = Controller.new(@rules, uptime.now()) {
+  with Fans = Controller.new(@rules, uptime.now()), Rounds = Pace.new(@rules.timeout) {
     tasks.cancel_when(() => @run_until_canceled(), () => wait_for_signal(level))
     log("shutting down")
     began = uptime.now()
@@ -72,8 +77,8 @@ fn Worker.run_until_canceled(self) {
   _ = tasks.all(
     () => repeat(@poll_interval, () => log_events(@poll_weather())),
     () => repeat(@poll_interval, () => log_events(@poll_bins())),
-    () => repeat(tick, () => @start_next()),
-    () => repeat(tick, () => @carry_out_all(Fans.due_stops(uptime.now()))),
+    () => @keep_starting(),
+    () => @keep_stopping(now => Fans.due_bins(now), (now, held) => Fans.due_stops(now, held)),
   )
 }
 
@@ -115,18 +120,85 @@ fn Worker.poll_bins(self) -> List<Event> {
 
 // ## Orders
 
-fn Worker.start_next(self) {
+fn Worker.keep_starting(self) {
   claim before Worker.carry_out(_, order) { last Fans.next_start returned some(order) }
 
-  log_events(Fans.review(uptime.now()))
-  if Fans.next_start(uptime.now()) is some(order) { @carry_out(order) }
+  var was_answered = true, is_service_free = true
+  loop {
+    log_events(Fans.review(uptime.now()))
+    if not is_service_free {
+      is_service_free = @bins.is_answering()
+    } else if not Rounds.is_held_up() and Fans.next_start(uptime.now()) is some(order) {
+      // One start may just lose its reply. If the next does too, it may have waited behind the
+      // first, and would then miss its turn every time.
+      is_answered = @carry_out(order)
+      is_service_free = is_answered or was_answered
+      was_answered = is_answered
+    }
+
+    if tasks.sleep(tick) is not :woke { return }
+  }
 }
 
-fn Worker.carry_out_all(self, orders: [Order]) {
-  tasks.each_index(orders.size, at => @carry_out(orders[at]))
+// `order_stops` is given the bins to hold for a later round.
+fn Worker.keep_stopping(
+  self,
+  due_bins: fn(MonotonicTime) -> List<Text>,
+  order_stops: fn(MonotonicTime, Set<Text>) -> List<Order>,
+) {
+  while not tasks.is_canceled() {
+    now = uptime.now()
+    due = due_bins(now)
+    chosen = Rounds.begin_round(due, now)
+    if chosen.is_empty() {
+      if tasks.sleep(tick) is not :woke { return }
+    } else {
+      @send_round(order_stops(now, Set.of(due).difference(Set.of(chosen))))
+    }
+  }
 }
 
-fn Worker.carry_out(self, order: Order) {
+fn Worker.send_round(self, orders: [Order]) {
+  (attempts, was_overtaken) =
+    tasks.race(() => tasks.map(orders, order => @attempt(order)), () => @try_to_overtake())
+
+  outcome: Outcome = if attempts.all(attempt => attempt.took is not none) {
+    :answered
+  } else if was_overtaken {
+    :overtaken
+  } else if tasks.is_canceled() {
+    :canceled
+  } else if @wait_for_service() {
+    :caught_up
+  } else {
+    :silent
+  }
+
+  Rounds.end_round(attempts, outcome, uptime.now())
+}
+
+fn Worker.attempt(self, order: Order) -> Attempt {
+  is_answered = @carry_out(order)
+  Attempt { bin: order.bin, took: if is_answered { uptime.now() - order.issued } else { none } }
+}
+
+// Runs until it's canceled, and returns whether a call from halfway through the round was answered.
+fn Worker.try_to_overtake(self) -> Bool {
+  is_answered = tasks.sleep(@rules.timeout / 2) is :woke and @bins.is_answering()
+  _ = tasks.sleep(forever)
+  is_answered
+}
+
+fn Worker.wait_for_service(self) -> Bool {
+  for _ in 0..Rounds.patience() {
+    if @bins.is_answering() { return true }
+  }
+
+  false
+}
+
+// Returns false if the worker gave up waiting for an answer.
+fn Worker.carry_out(self, order: Order) -> Bool {
   // An order is sent once, as it is, and only counts as carried out if the service said so.
   claim BinService.send.calls.size == 1
   claim before BinService.send(_, sent, _) { sent == order }
@@ -139,10 +211,18 @@ fn Worker.carry_out(self, order: Order) {
   }
 
   clock = Fans.service_clock() else panic("a bin is only known from a report")
-  reply = @bins.send(order, clock) catch e { return log_unconfirmed(order, "{e}") }
+  reply = @bins.send(order, clock) catch e {
+    log_unconfirmed(order, "{e}")
+    return e is not NoAnswer(_)
+  }
+
   if reply is :no_such_bin {
-    if Fans.hear_no_such_bin(order) is some(gone) { return log_events([gone]) }
-    return log_unconfirmed(order, "it answered 404")
+    match Fans.hear_no_such_bin(order) {
+      some(gone) => log_events([gone])
+      none => log_unconfirmed(order, "it answered 404")
+    }
+
+    return true
   }
 
   if order.action is not :start { Fans.confirm_stop(order, uptime.now()) }
@@ -151,6 +231,8 @@ fn Worker.carry_out(self, order: Order) {
     :stop(objection) => log("fan {order.bin}: stopped, as {objection.message}")
     :shut_down => log("fan {order.bin}: stopped for the shutdown")
   }
+
+  true
 }
 
 // ## Shutdown
@@ -160,7 +242,10 @@ fn Worker.switch_all_off(self, began: MonotonicTime) {
 
   _ = tasks.race(
     () => @poll_until_all_off(began),
-    () => repeat(tick, () => @carry_out_all(Fans.shutdown_stops(uptime.now()))),
+    () => @keep_stopping(
+      now => Fans.shutdown_bins(now),
+      (now, held) => Fans.shutdown_stops(now, held),
+    ),
   )
 }
 

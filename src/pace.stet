@@ -1,0 +1,113 @@
+// Decides which of the stops that are due to send together, as a round.
+//
+// Stops go all at once, which is quickest if the bin service takes many calls at once. But one that
+// takes them in turn goes on working through those that the worker has given up on, so sending them
+// all again would make every one of them late. Once a round has swamped the service like that, the
+// rest take turns.
+
+// A bin whose stop held up the service is only tried again once the service has been left free for
+// this long. That lets a start through, and a shutdown's next poll even if it was pausing to retry.
+const rest = 2500ms
+
+// `took` is none if the stop got no answer.
+pub data Attempt { bin: Text, took: Duration? }
+
+pub type Outcome =
+  | answered   // Every stop was.
+  | overtaken  // A stop wasn't, but a later call was meanwhile, so the service isn't swamped.
+  | caught_up  // The service only answered again once a stop had timed out.
+  | silent     // It hasn't answered since.
+  | canceled   // A shutdown came before the round was over.
+
+// While the service is silent, it may still be working through earlier calls.
+type Gear = all_at_once | in_turn | silent(rounds: Size)
+
+pub type Pace {
+  timeout: Duration,
+  gear: Gear = :all_at_once,
+  last_turns: Map<Text, MonotonicTime> = Map(),  // when the service last got to each bin's stop
+  unanswered: Set<Text> = Set(),                 // the bins whose last stop got no answer
+  suspects: Set<Text> = Set(),                   // those of them that seemed to hold up the service
+  is_trying_suspect: Bool = false,
+  last_round: MonotonicTime = MonotonicTime.distant_past(),  // when it ended
+  last_unanswered: MonotonicTime = MonotonicTime.distant_past(),
+}
+
+pub fn Pace.new(timeout: Duration) -> Pace { Pace { timeout } }
+
+// Returns the bins for the next round, of those whose stops are due.
+pub fn Pace.begin_round(edit self, due: [Text], now: MonotonicTime) -> List<Text> {
+  // An order runs out within two timeouts, so an unanswered stop that isn't due by then is over.
+  if now >= @last_unanswered + @timeout * 2 and not due.any(id => @unanswered.has(id)) {
+    self = Pace.new(@timeout)
+  }
+
+  line = due.sorted_by(id => {
+    (@last_turns.get(id) else MonotonicTime.distant_past(), @suspects.has(id))
+  })
+
+  first = line.first() else return []
+  if @gear is :silent(rounds) { return [line[(rounds - 1) % line.size]] }
+  if @suspects.has(first) {
+    if now < @last_round + rest { return [] }
+    @is_trying_suspect = true
+    return [first]
+  }
+
+  // A pair shows whether the service takes turns after all, which matters if there are more to
+  // come.
+  ready = line.find_where(id => @suspects.has(id)) else line.size
+  count = if @gear is :all_at_once { ready } else if ready > 2 { 2 } else { 1 }
+  copy line[..count]
+}
+
+pub fn Pace.end_round(edit self, attempts: [Attempt], outcome: Outcome, now: MonotonicTime) {
+  @last_round = now
+  @is_trying_suspect = false
+  for attempt in attempts {
+    if attempt.took is none {
+      @unanswered.add(attempt.bin)
+      @last_unanswered = now
+    } else {
+      @unanswered.swap_remove(attempt.bin)
+      @suspects.swap_remove(attempt.bin)
+      @last_turns[attempt.bin] = now
+    }
+  }
+
+  // If the service was free, it got as far as the first stop that it didn't answer. The stops
+  // behind that one haven't had their turn.
+  is_held_up = outcome is :caught_up | :silent and @gear is not :silent(_)
+  if is_held_up and attempts.first_where(attempt => attempt.took is none) is some(culprit) {
+    @suspects.add(culprit.bin)
+    @last_turns[culprit.bin] = now
+  }
+
+  if outcome is :overtaken { @suspects.clear() }
+  @gear = match outcome {
+    :overtaken => :all_at_once
+    :answered if @gear is :all_at_once or were_answered_together(attempts) => :all_at_once
+    :answered | :caught_up => :in_turn
+    :silent => :silent(@silent_rounds() + 1)
+    :canceled if attempts.count(attempt => attempt.took is none) > 1 => :in_turn
+    :canceled => @gear
+  }
+}
+
+// In turn, one of a pair would have taken about twice as long as the other.
+fn were_answered_together(attempts: [Attempt]) -> Bool {
+  [one, other] = attempts.filter_map(attempt => attempt.took) else return false
+  max(one, other) * 2 <= min(one, other) * 3
+}
+
+// How many timeouts to wait for a swamped service after this round. There's a limit, as a service
+// whose reports hang may still take stops. It grows, or a dead relay's stop could keep arriving
+// just as the service had finished with the last.
+pub fn Pace.patience(self) -> Int { 3 + @silent_rounds() }
+
+fn Pace.silent_rounds(self) -> Size {
+  if @gear is :silent(rounds) { rounds } else { 0 }
+}
+
+// Whether a start that was sent now would be likely to wait behind a stop until it was too late.
+pub fn Pace.is_held_up(self) -> Bool { @is_trying_suspect or @gear is :silent(_) }
