@@ -16,6 +16,7 @@ pub data FarmBin {
   is_left_out: Bool = false,      // of the reports
   refusal: Int? = none,           // the status that its orders get, and then do nothing
   dead_for: Duration? = none,     // how long an order that's in time takes to get a 504
+  stops_to_ignore: Size = 0,      // They get a 204 all the same.
   stopped_at: MonotonicTime = MonotonicTime.distant_past(),
   warm_until: Moment = Moment.epoch(),  // when its last warm enough reading expires
 }
@@ -164,6 +165,7 @@ fn Farm.switch(edit self, order: Switch) -> Int {
       @starts.push(order.bin)
       bin.running_since = now
     }
+    (some(_), false) if bin.stops_to_ignore > 0 => bin.stops_to_ignore -= 1
     (some(since), false) => {
       is_owed_a_run = bin.mode != :off and not @is_shutting_down
       if is_owed_a_run and now - since < @min_run { @short_runs.push(order.bin) }

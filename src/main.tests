@@ -659,6 +659,20 @@ test "a poll confirms a stop whose replies are all lost" {
   })
 }
 
+test "a shutdown keeps stopping a fan that's still shown running, and names it if time runs out" {
+  is_stuck = each(true, false)
+  on_the_farm(() => {
+    process = start_worker_with_shed()
+    Peers.bins["south"].stops_to_ignore = if is_stuck { Size.largest() } else { 1 }
+    if is_stuck {
+      expect stop(process, 8s) == 1 and Peers.running() == ["south"]
+      expect named_as_running(process) == ["south"] and not log_of(process).has("all fans are off")
+    } else {
+      expect stop(process, 3s) == 0 and Peers.running().is_empty()
+    }
+  })
+}
+
 test "a shutdown names the fans that it couldn't switch off" {
   trouble = each(scenarios.PeerResponse.down, :stall, :status(500))
   on_the_farm(() => {
@@ -930,6 +944,31 @@ test "a bin that's removed gets one stop, holds up no shutdown, and is used agai
 
     expect stop(process, 2s) == 0 and Peers.running().is_empty()
     expect log_of(process).filter(logged => logged.contains("gone")) == [line]
+  })
+}
+
+test "a shutdown names the gone bins whose fans were running, and doesn't wait for them" {
+  were_running = each(true, false)
+  on_the_farm(() => {
+    process = start_worker_with_shed()
+    if not were_running { Peers.humidity = 95.0 }
+    wait(3s)
+    for id in Peers.bins.keys() {
+      Peers.bins[id].is_left_out = true
+      Peers.bins[id].refusal = 404
+    }
+
+    wait(3s)
+    expect log_of(process).count(line => line.contains("its bin is gone")) == 3
+    since = checkpoint()
+    if were_running {
+      expect stop(process, 100ms) == 1 and named_as_running(process).sorted() == ["north", "south"]
+    } else {
+      expect stop(process, 100ms) == 0
+    }
+
+    expect log_of(process).has("all fans are off") != were_running
+    expect since.outgoing_calls("POST /switch").is_empty()
   })
 }
 
