@@ -991,7 +991,7 @@ test "a 404 for a bin that's listed confirms nothing" {
   })
 }
 
-type Mishap = left_out | garbled | removed | restored | started_by_hand | jammed | next_stop
+type Mishap = left_out | garbled | removed | restored | started_by_hand | jammed | stuck | next_stop
 type Mishaps = List<(Mishap, Milliseconds)> where it.size <= 8
 
 // Each mishap is followed by a pause.
@@ -1007,6 +1007,7 @@ fn befall(id: Str, mishaps: Mishaps) {
         :removed => _ = Peers.bins.swap_remove(id)
         :started_by_hand => Peers.switch_on_by_hand(id)
         :jammed => Peers.bins[id].refusal = 503
+        :stuck => Peers.bins[id].stops_to_ignore = Size.largest()
         else => wait_for_next_order()
       }
     }
@@ -1036,14 +1037,24 @@ test "whatever becomes of a bin, a shutdown stops every fan that it can, and nam
 
     // A start by hand that no report shows gets no minimum run.
     Peers.short_runs.retain(stopped => stopped != id)
-    is_jammed = Peers.bins.get(id)?.refusal is not none
-    match stop(process, 8s) {
-      some(0) => expect Peers.running().is_empty()
-      some(1) => {
-        expect is_jammed and Peers.running().all(running => running == id)
-        expect log_of(process).last() == "fan {id}: may still be running"
-      }
-      else => panic("the shutdown didn't end")
+    code = stop(process, 8s)
+    expect Peers.running().all(running => running == id)
+    expect (code, log_of(process).last()) == (0, "all fans are off")
+      or (code, log_of(process).last()) == (1, "fan {id}: may still be running")
+
+    bin = Peers.bins.get(id) else {
+      gone = log_of(process).filter(line => line.starts_with("fan {id}: its bin is gone"))
+      expect (code == 1) == gone[gone.size - 1].ends_with("last known to be running")
+      return
+    }
+
+    // A stuck fan that the reports don't show is the only one that can be missed.
+    is_running = bin.running_since is not none
+    if bin.refusal is none {
+      expect not is_running or bin.stops_to_ignore > 0
+      expect (code == 1) == (is_running and not bin.is_left_out and bin.garbled is none)
+    } else if is_running {
+      expect code == 1
     }
   })
 }
