@@ -11,13 +11,14 @@
 5. A working fan that should run gets its turn, and one that shouldn't is switched off unless it's manual, whatever is wrong with another bin, and even if the bin service takes one call at a time.
 6. When I stop the worker, it switches the fans off, or tells me that some may still be running. It names each manual fan that may be running, which doesn't hold it up or change its exit code.
 7. No fan starts on a weather reading once the service has given a broken one after it.
-8. The worker never says that all fans are off while it's in doubt about a bin that isn't gone.
+8. The worker never says that all fans are off while its latest report shows one running that isn't manual, while it's in doubt about such a fan, or while a gone bin's fan was last known to be running.
 9. Whether anyone reads the log makes no difference to the fans.
 10. A manual bin never gets an order.
 11. No fan is started on a weather reading that's below `--min-air`.
 
 ## Other rules
 - A shutdown switches every fan but the manual ones off at once, even one that hasn't had its minimum run.
+- A shutdown that gets no report in time names each readable fan whose confirmed stop is still unchecked, even if that stop came before the shutdown.
 - Stale readings count as changed conditions, so a running fan is switched off once it has had its minimum run.
 - The worker takes over every fan that it finds running, unless it's manual. So it may switch off one that the farmer started, even if its bin isn't in the plan.
 - There's one worker for each bin service. Nothing stops a second, and two can start their fans together. A start by anyone else only delays the worker's next once a poll has shown it.

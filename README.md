@@ -66,8 +66,8 @@ A check or a run refuses a bad plan before any request. It exits with 2, and a m
 - **Frost.** Air that's below `--min-air` doesn't qualify, and air that's exactly at it does. It's one limit for all auto bins, so a plan has no column for it. A reading that's too cold cancels the queued starts at once, and stops each fan that has had its minimum run. **Any other fan finishes its minimum run first,** so on a night that's getting colder, leave a margin in `--min-air` or shorten `--min-run`. That includes a fan whose start was already on its way. A bin only cools to about `--min-air` plus its `min_cooling`. A lower target is no error, but it may never be reached.
 - **Stops.** After its minimum run, an auto bin's fan is switched off if its readings expire or stop qualifying. A fan that's found running is treated as if it had just started.
 - **A busy bin service.** The stops that are due go all at once. If one is still unanswered after half a timeout, the worker makes an extra `GET /bins`, just to see whether it's answered first. If not, and the stop times out, the service is swamped, as happens when it takes one call at a time. The worker then lets it catch up, and sends the rest one or two at a time. The bin that seemed to hold it up goes last, after a pause of 2.5 s for polls and starts. Stops go all at once again when those are done, or when the service shows that it does take calls together.
-- **Missing bins.** A bin that was reported before, and that the latest report leaves out, is treated like one whose fan can't be read. It isn't started, and its fan may be running, so unless it's manual, it's ordered off after a minimum run or at a shutdown. If that stop gets a 404 while the bin is still left out, the bin is gone. The log says so once, and whether its fan was last known to be running. It gets no more orders and holds up no shutdown, unless a later report lists it again.
-- **Shutdown.** SIGTERM, SIGHUP or Ctrl-C switches off every fan that isn't manual, even one that hasn't had its minimum run. It only says that they're off once a fresh poll has answered, and it takes the service's word for a stop that's confirmed during the shutdown. A poll in the worker's first two timeouts doesn't count, as an earlier run's start may still be on its way. The worker keeps trying for five timeouts and 5 s, which is 30 s by default. Each manual fan that may be running is logged as "left alone, and may be running", and "all fans are off" then becomes "all other fans are off". A second Ctrl-C ends it at once, without saying which fans are still running.
+- **Missing bins.** A bin that was reported before, and that the latest report leaves out, is treated like one whose fan can't be read. It isn't started, and its fan may be running, so unless it's manual, it's ordered off after a minimum run or at a shutdown. If that stop gets a 404 while the bin is still left out, the bin is gone. The log says so once, and whether its fan was last known to be running. It gets no more orders and holds up no shutdown, unless a later report lists it again. Until then, if its fan was last known to be running, a shutdown names it and exits with 1.
+- **Shutdown.** SIGTERM, SIGHUP or Ctrl-C switches off every fan that isn't manual, even one that hasn't had its minimum run. It only says that they're off once a fresh poll has answered. A confirmed stop has to be checked by a report that's asked for afterwards, and is sent again while the reports show the fan running. If they can't read that fan, or leave it out, a stop that's confirmed during the shutdown is enough. A poll in the worker's first two timeouts doesn't count, as an earlier run's start may still be on its way. The worker keeps trying for five timeouts and 5 s, which is 30 s by default, and then logs each fan that's left as "may still be running". Each manual fan that may be running is logged as "left alone, and may be running", and "all fans are off" then becomes "all other fans are off". A second Ctrl-C ends it at once, without saying which fans are still running.
 - **A blocked log.** The worker carries on while its log can't be written, as after Ctrl-S or with a full pipe. Up to 10,000 lines wait, and come out in order, with their own times. Any more are dropped, and one line in their place says how many. A shutdown waits up to 5 s more for a blocked log, and has the same exit code.
 
 It exits with 0 if the fans are off, with 1 if some may still be running, which it logs, and with 2 if it couldn't begin. Manual fans don't count.

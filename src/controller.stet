@@ -30,11 +30,19 @@ spec fn may_run(bin: Bin) -> Bool { bin.fan is :on | :unknown(_) }
 // A fan that a shutdown has to switch off.
 spec fn holds_up_shutdown(bin: Bin) -> Bool { may_run(bin) and bin.plan?.mode != :manual }
 
+// A fan that a shutdown can't call off. If the reports can read it, a confirmed stop isn't enough,
+// and one that was asked for afterwards has to show it off.
+spec fn is_in_doubt(bin: Bin, latest: ServiceClock) -> Bool {
+  is_checked = bin.is_shown_on == false and latest.asked >= bin.stopped_by
+  bin.plan?.mode != :manual and (may_run(bin) or not (is_checked or bin.is_shown_on is none))
+}
+
 pub data Bin {
   plan: BinPlan?,
   grain: Grain? = none,
   is_cooled: Bool = false,
   fan: Fan = :off,
+  is_shown_on: Bool? = none,                                 // by the latest report
   objection: Objection? = none,                              // as of the last review
   started_by: MonotonicTime = MonotonicTime.distant_past(),  // the latest that it may have started
   stopped_by: MonotonicTime = MonotonicTime.distant_past(),  // when a stop was last confirmed
@@ -91,6 +99,11 @@ fn Bin.running_since(self) -> MonotonicTime? {
 fn Bin.is_manual(self) -> Bool { @plan?.mode == :manual }
 fn Bin.is_ours_to_stop(self) -> Bool { @running_since() is not none and not @is_manual() }
 
+fn Bin.is_unaccounted_for(self, latest: ServiceClock) -> Bool {
+  needs_report = @is_shown_on is some(is_on) and (is_on or latest.asked < @stopped_by)
+  @is_ours_to_stop() or (needs_report and not @is_manual())
+}
+
 fn Bin.order(
   edit self,
   id: Str,
@@ -125,6 +138,7 @@ pub type Controller {
   pub readonly air: Air? = none,
   pub readonly bins: Map<Text, Bin> = Map(),
   pub readonly started_by: MonotonicTime,  // the latest that any fan may have started
+  pub readonly lost: Set<Text> = Set(),    // the gone bins that were last known to be running
   clock: ServiceClock? = none,
   settled_at: MonotonicTime,  // the latest that an earlier run's order may arrive
 }
@@ -135,15 +149,20 @@ pub type Controller {
   claim every method { @started_by >= old @started_by and @rules == old @rules }
   claim every method { @settled_at == old @settled_at }
 
-  // Nor is a bin that the latest report lists.
+  // Nor is a bin that the latest report lists, or a fan that was running.
   claim every method {
     every id, was in old @bins {
       if @bins.get(id) is some(bin) {
         bin.started_by >= was.started_by
       } else {
-        was.left_out_since is not none
+        was.left_out_since is not none and (was.fan != :on or @lost.has(id))
       }
     }
+  }
+
+  // A bin that's lost stays so until it's back.
+  claim every method {
+    every id in old @lost { @lost.has(id) or @bins.has(id) }
   }
 
 // An earlier run may have ordered a start just before it ended, so the first start waits as if one
@@ -197,6 +216,7 @@ spec fn is_only_reviewed(was: Bin, bin: Bin) -> Bool {
   bin.plan == was.plan
     and bin.grain == was.grain
     and bin.is_cooled == was.is_cooled
+    and bin.is_shown_on == was.is_shown_on
     and bin.started_by == was.started_by
     and bin.stopped_by == was.stopped_by
     and bin.is_shut_down == was.is_shut_down
@@ -308,10 +328,10 @@ spec fn heeds(was: Bin, bin: Bin, id: Str, report: Report, rewarm: Cooling) -> B
     bin.fan == :on
   }
 
-  // One that the report is silent on counts as perhaps running. Only a stop can vouch for it, until
-  // that stop's deadline, and it has to be a shutdown's or newer than the report.
+  // One that the report is silent on counts as perhaps running. Only a shutdown's stop can vouch
+  // for it, or until its deadline, a stop that's newer than the report.
   is_doubted = if is_silent_on(report, id) and not may_run(bin) {
-    clock.asked <= was.settled_at and (was.is_shut_down or clock.asked < was.stopped_by)
+    was.is_shut_down or (clock.asked <= was.settled_at and clock.asked < was.stopped_by)
   }
 
   is_absence_noted = if report.bins.has(id) {
@@ -340,6 +360,7 @@ spec fn heeds(was: Bin, bin: Bin, id: Str, report: Report, rewarm: Cooling) -> B
     and follows_target(was, bin, rewarm, clock.received)
     and bin.plan == was.plan
     and bin.grain == report.bins.get(id)?.grain
+    and bin.is_shown_on == report.bins.get(id)?.is_fan_on
     and bin.stopped_by == was.stopped_by
     and bin.is_shut_down == was.is_shut_down
     and bin.settled_at == was.settled_at
@@ -364,15 +385,16 @@ fn Bin.hear(edit self, id: Str, report: Report, rewarm: Cooling) -> Change? {
 
   status = report.bins.get(id)
   @grain = status?.grain
+  @is_shown_on = status?.is_fan_on
   @check_target(rewarm, report.clock.received)
   @left_out_since = if status is none { @left_out_since else report.clock.received } else { none }
 
-  // A shutdown's stop is trusted until another can be sent, or each poll would undo its work.
+  // A shutdown's stop is trusted, or the polls that check other fans would undo its work.
   is_vouched_for =
-    report.clock.asked <= @settled_at and (@is_shut_down or report.clock.asked < @stopped_by)
+    @is_shut_down or (report.clock.asked <= @settled_at and report.clock.asked < @stopped_by)
 
   // Only a confirmed stop can make "on" out of date, and only a start can do that to "off".
-  match (@fan, status?.is_fan_on) {
+  match (@fan, @is_shown_on) {
     (:off | :queued(_) | :unknown(_), some(true)) if report.clock.asked >= @stopped_by => {
       @fan = :on
       @started_by = max(@started_by, report.clock.received)
@@ -390,17 +412,23 @@ fn Bin.hear(edit self, id: Str, report: Report, rewarm: Cooling) -> Change? {
   }
 }
 
-// Adds the bins that haven't been reported before.
+// Adds the bins that haven't been reported before, or were gone.
 fn Controller.add_bins(edit self, report: Report) {
   claim every id, _ in report.bins { @bins.has(id) }
   claim every id, _ in old @bins { @bins.has(id) }
   claim every id, bin in @bins { bin == known(old @bins, @rules.plan, id) }
+  claim every id: Text {
+    @lost.has(id) == ((old @lost).has(id) and not report.bins.has(id))
+  }
+
   claim @air == old @air and @clock == old @clock
   claim @started_by == old @started_by and @rules == old @rules and @settled_at == old @settled_at
 
   for id, _ in report.bins {
     _ = @bins.get_or_insert(id, Bin { plan: @rules.plan.for_bin(id) })
   }
+
+  @lost.retain(id => not report.bins.has(id))
 }
 
 fn Controller.update_bins(edit self, report: Report) -> List<Event> {
@@ -456,6 +484,9 @@ pub fn Controller.hear_bins(edit self, report: Report) -> List<Event> {
   }
 
   claim @clock == report.clock
+  claim every id: Text {
+    @lost.has(id) == ((old @lost).has(id) and not report.bins.has(id))
+  }
 
   // **No needless wait.** Only a fan that's newly found running puts off the next start.
   claim if finds_no_start(old @bins, report) { @started_by == old @started_by }
@@ -717,8 +748,8 @@ pub fn Controller.confirm_stop(edit self, order: Order, now: MonotonicTime) {
 }
 
 // Records that the service has just answered an order by saying that it has no such bin. If that
-// was a stop, and the reports have left the bin out since it was issued, the bin is gone and is
-// forgotten.
+// was a stop, and the reports have left the bin out since it was issued, the bin is gone. All
+// that's kept is whether its fan was running.
 pub fn Controller.hear_no_such_bin(edit self, order: Order) -> Event? {
   claim (result is not none)
     == (order.action is not :start
@@ -728,6 +759,10 @@ pub fn Controller.hear_no_such_bin(edit self, order: Order) -> Event? {
   claim if result is some(event) {
     event == Event { bin: order.bin, change: :gone((old @bins)[order.bin].fan == :on) }
       and not @bins.has(order.bin)
+  }
+
+  claim every id: Text {
+    @lost.has(id) == ((old @lost).has(id) or (id == order.bin and result?.change == :gone(true)))
   }
 
   // Nothing else changes.
@@ -741,6 +776,7 @@ pub fn Controller.hear_no_such_bin(edit self, order: Order) -> Event? {
   bin = try @bins.get(order.bin)
   if order.action is :start or (try bin.left_out_since) > order.issued { return none }
   was_running = bin.fan is :on
+  if was_running { @lost.add(order.bin) }
   @bins.retain((id, _) => id != order.bin)
   Event { bin: order.bin, change: :gone(was_running) }
 }
@@ -807,12 +843,14 @@ pub fn Controller.shutdown_stops(
 // said what bins it has.
 pub fn Controller.maybe_running(self) -> List<Text>? {
   claim (result is none) == (@clock is none)
-  claim if result is some(ids) {
-    every id, bin in @bins { ids.has(id) == holds_up_shutdown(bin) }
+  claim if result is some(ids) and @clock is some(clock) {
+    every id: Text {
+      ids.has(id) == (@lost.has(id) or (@bins.get(id) is some(bin) and is_in_doubt(bin, clock)))
+    }
   }
 
-  if @clock is none { return none }
-  @bins.keys().filter(id => @bins[id].is_ours_to_stop())
+  latest = try @clock
+  @lost.keys() + @bins.keys().filter(id => @bins[id].is_unaccounted_for(latest))
 }
 
 // The manual bins whose fans may be running.
@@ -830,13 +868,28 @@ pub fn Controller.has_report_since(self, time: MonotonicTime) -> Bool {
   @clock is some(clock) and clock.asked >= time and clock.asked > @settled_at
 }
 
-// Whether a shutdown that began at `began` is done.
-pub fn Controller.are_all_off(self, began: MonotonicTime) -> Bool {
+// Whether a shutdown that began at `began` has nothing more to wait for.
+pub fn Controller.is_shutdown_over(self, began: MonotonicTime) -> Bool {
   claim result
     == (@clock is some(clock)
       and clock.asked >= began
       and clock.asked > @settled_at
-      and every _, bin in @bins { not holds_up_shutdown(bin) })
+      and every _, bin in @bins { not is_in_doubt(bin, clock) })
 
-  @has_report_since(began) and @bins.all((_, bin) => not bin.is_ours_to_stop())
+  latest = @clock else return false
+  @has_report_since(began) and @bins.all((_, bin) => not bin.is_unaccounted_for(latest))
+}
+
+// Whether that shutdown has succeeded.
+pub fn Controller.are_all_off(self, began: MonotonicTime) -> Bool {
+  claim result == (@is_shutdown_over(began) and @lost.is_empty())
+
+  // **No false comfort.** The latest report shows no fan running but the manual ones.
+  claim if result {
+    every id, bin in @bins {
+      bin.is_shown_on != true or @rules.plan.for_bin(id)?.mode == :manual
+    }
+  }
+
+  @is_shutdown_over(began) and @lost.is_empty()
 }

@@ -287,10 +287,11 @@ test "a bin is gone once its stop gets a 404, and comes back as a new one" {
   var fans = with_north_running()
   _ = fans.poll(70s, [("south", 12)])
   expect fans.hear_no_such_bin(fans.due_stops(at(185s))[0]) == event("north", :gone(true))
-  expect fans.due_stops(at(10m)).is_empty() and fans.maybe_running() == []
+  expect fans.due_stops(at(10m)).is_empty() and fans.maybe_running() == ["north"]
 
   _ = fans.weather(10m)
   _ = fans.poll(10m, [("north", 20), ("south", 20)])
+  expect fans.maybe_running() == []
   expect fans.next_start(at(10m))?.bin == "south"
   expect fans.next_start(at(11m))?.bin == "north"
 }
@@ -432,5 +433,23 @@ test "a shutdown stops a fan as soon as its start can't arrive" {
   expect stops == [Order { bin: "north", action: :shut_down, issued: at(65s), deadline: at(70s) }]
   expect fans.maybe_running() == ["north"]
   fans.confirm_stop(stops[0], at(65s))
+  _ = fans.poll(66s, [("north", 20)])
   expect fans.maybe_running() == []
+}
+
+test "a confirmed stop is only checked by a report that's asked for after it" {
+  running: List<Str> = if each(false, true) { ["north"] } else { [] }
+  var fans = with_north_running()
+  fans.confirm_stop(fans.shutdown_stops(at(70s))[0], at(71s))
+  _ = fans.poll(72s, [("north", 20)], running, took: 2s)
+  expect not fans.is_shutdown_over(at(70s)) and fans.maybe_running() == ["north"]
+  _ = fans.poll(73s, [("north", 20)], running)
+  expect fans.are_all_off(at(70s)) == running.is_empty()
+}
+
+test "a shutdown's stop of a fan that can't be read stands, however long the others take" {
+  var fans = with_north_running()
+  fans.confirm_stop(fans.shutdown_stops(at(70s))[0], at(70s))
+  _ = fans.poll(90s, [], unreadable: ["north"])
+  expect fans.are_all_off(at(70s))
 }

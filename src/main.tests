@@ -942,7 +942,8 @@ test "a bin that's removed gets one stop, holds up no shutdown, and is used agai
       expect Peers.running().has(id)
     }
 
-    expect stop(process, 2s) == 0 and Peers.running().is_empty()
+    code = if id == "south" and not does_return { 1 } else { 0 }
+    expect stop(process, 2s) == code and Peers.running().is_empty()
     expect log_of(process).filter(logged => logged.contains("gone")) == [line]
   })
 }

@@ -29,6 +29,7 @@ shared port Fans = Controller {
   maybe_running,
   left_alone,
   has_report_since,
+  is_shutdown_over,
   are_all_off,
 }
 
@@ -249,15 +250,15 @@ fn Worker.switch_all_off(self, began: MonotonicTime) {
   )
 }
 
-// A poll finds any fan that has come on since the last, and any whose stop lost its reply.
+// A poll finds any fan that has come on since the last, and shows whether each stop worked.
 fn Worker.poll_until_all_off(self, began: MonotonicTime) {
   loop {
     // The queue no longer matters, so its events aren't logged.
     log_events(@poll_bins().filter(event => event.change is :not_reported))
-    if Fans.are_all_off(began) or tasks.sleep(1s) is not :woke { return }
+    if Fans.is_shutdown_over(began) or tasks.sleep(1s) is not :woke { return }
 
-    // Another poll would put a fan that can't be read back in doubt, though its stop was confirmed.
-    if Fans.are_all_off(began) { return }
+    // The stop of a fan that can't be read needs no poll.
+    if Fans.is_shutdown_over(began) { return }
   }
 }
 
