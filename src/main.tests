@@ -1310,6 +1310,29 @@ test "an off bin that can't be read, or is left out, is first ordered off a mini
   })
 }
 
+// Shed's mode is off, and its fan is stuck on.
+fn start_worker_with_stuck_shed(poll: Duration) -> HostProcess {
+  write_file("plan.csv", "bin,mode\nnorth,auto\nsouth,auto\nshed,off\n")
+  Peers.start_delay = 2s
+  Peers.min_run = 2s
+  Peers.bins["south"].temperature = 18.0
+  Peers.bins["shed"].mode = :off
+  Peers.bins["shed"].stops_to_ignore = Size.largest()
+  Peers.switch_on_by_hand("shed")
+  start_worker(timeout: 500ms, poll: poll, options: "--plan plan.csv")
+}
+
+test "a stuck fan doesn't keep the others from starting, and keeps getting stops" {
+  on_the_farm(() => {
+    _ = start_worker_with_stuck_shed(poll: 1s)
+    wait(15s)
+    expect Peers.starts == ["north", "south"]
+    since = checkpoint()
+    wait(5s)
+    expect since.outgoing_calls("POST /switch").size == 5
+  })
+}
+
 const dryer_left_alone = "fan dryer: left alone, and may be running"
 
 test "a manual fan delays the next start, gets no order, and is named if it may be running" {
