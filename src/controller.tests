@@ -216,6 +216,41 @@ test "a fan that came back on just after its stop delays the next start" {
   expect fans.next_start(at(223s))?.bin == "south"
 }
 
+type Interlude = nothing | unreadable | shown_off | started_by_worker
+
+test "a fan that outlasts a stop delays the next start once, until it's shown off or started" (
+  interludes: List<Interlude>,
+) {
+  var fans = new_controller(), has_delayed = false
+  _ = fans.poll(0s, [("north", 20)], running: ["north"])
+  for turn, interlude in interludes {
+    time = 10m * (turn + 1)
+    _ = fans.poll(time, [("north", 20)], running: ["north"])
+    fans.confirm_stop(fans.due_stops(at(time))[0], at(time))
+    match interlude {
+      :nothing => {}
+      :unreadable => _ = fans.poll(time + 1s, [], unreadable: ["north"])
+      :shown_off => _ = fans.poll(time + 1s, [("north", 20)])
+      :started_by_worker => {
+        _ = fans.weather(time)
+        expect fans.next_start(at(time + 5s)) is not none
+        _ = fans.weather(time + 6s, humidity: 90)
+        fans.confirm_stop(fans.due_stops(at(time + 3m))[0], at(time + 3m))
+      }
+    }
+
+    found = time + 4m
+    _ = fans.poll(found, [("north", 20)], running: ["north"])
+    does_delay = not has_delayed or interlude is :shown_off | :started_by_worker
+    expect (fans.started_by == at(found)) == does_delay
+    has_delayed = interlude is not :shown_off
+
+    // Either way, it gets a whole minimum run.
+    expect fans.due_bins(at(found + 2m - 1ms)).is_empty()
+    expect fans.due_bins(at(found + 2m)) == ["north"]
+  }
+}
+
 test "a fan that didn't start goes to the back of the queue" {
   var fans = with_north_running()
   _ = fans.poll(62s, [("north", 30), ("south", 20)])

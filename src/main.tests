@@ -1333,6 +1333,25 @@ test "a stuck fan doesn't keep the others from starting, and keeps getting stops
   })
 }
 
+test "however often a stuck fan is polled, and however it's reported, the others get their turn" (
+  pause: Milliseconds,
+) {
+  set_time_limit(120s)
+  flicker: Mishap? = each(none, some(Mishap.left_out), some(Mishap.garbled))
+  on_the_farm(() => {
+    _ = start_worker_with_stuck_shed(poll: 100ms + 1ms * pause)
+    for second in 0..20 {
+      is_hidden = second % 2 == 1
+      Peers.bins["shed"].is_left_out = is_hidden and flicker == :left_out
+      Peers.bins["shed"].garbled = none
+      if is_hidden and flicker == :garbled { Peers.bins["shed"].garbled = ("fan_on", "null") }
+      wait(1s)
+    }
+
+    expect Peers.starts == ["north", "south"]
+  })
+}
+
 const dryer_left_alone = "fan dryer: left alone, and may be running"
 
 test "a manual fan delays the next start, gets no order, and is named if it may be running" {
