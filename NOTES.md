@@ -2,9 +2,10 @@
 
 ## Open questions about the spec
 - **Should air that's too cold cut a minimum run short?** The ticket for `--min-air` says to switch the running fans off as soon as a reading is too cold. SPEC.md and rule 4 say that changing conditions wait for the minimum run, and the ticket doesn't mention that. So rule 4 stands: a fan that has had its minimum run is stopped at once, and any other when it has. Frosty air can therefore be blown in for up to `--min-run`, which is 30 minutes by default. If frost should come first, rule 4 needs an exception, and a fan could then cycle with each poll while the air is near the limit.
+- **Does a start by hand use up a fan's one delay, if a report showed it off first?** I took it that a report that shows a fan off begins the count again. So that start delays the next one, and so does the first time that the fan then outlasts a confirmed stop. That's the safer reading for the motors, and costs the queue one more start delay at most.
 
 ## Rules that must always hold
-1. The worker never starts a fan within the start delay of the one before, even if a reply is lost, a request arrives late or the worker is restarted.
+1. The worker never starts a fan within the start delay of the one before, even if a reply is lost, a request arrives late or the worker is restarted. The one exception is a restart by hand that looks like a stuck fan, as README.md's limits say.
 2. A fan is only started for an auto bin that isn't cooled, when the air is dry enough and enough cooler than its grain, by that bin's own limits.
 3. No fan is started on readings that have expired. A queued start is canceled when its readings expire or stop qualifying.
 4. Changing conditions never switch a fan off before it has had its minimum run time.
@@ -22,7 +23,7 @@
 - Stale readings count as changed conditions, so a running fan is switched off once it has had its minimum run.
 - The worker takes over every fan that it finds running, unless it's manual. So it may switch off one that the farmer started, even if its bin isn't in the plan.
 - There's one worker for each bin service. Nothing stops a second, and two can start their fans together. A start by anyone else only delays the worker's next once a poll has shown it.
-- Each time that a fan is found running delays the next start, as rule 1 outranks rule 5. So one that comes on by itself more often than the start delay holds up the queue.
+- A fan that's found running after a report has shown it off always delays the next start, as rule 1 outranks rule 5. So one that the reports show coming on more often than the start delay holds up the queue.
 - The worker saves nothing, so rule 1 supposes that an earlier run's `--timeout` was no longer than its own. README.md gives the wait before a shorter one.
 - Rule 3 supposes that the worker's clock or the bin service's shows any pause. README.md says what a paused virtual machine can miss.
 - Readings are rounded to hundredths. One that's exactly at a limit qualifies, and one that's exactly `--max-age` old has expired.

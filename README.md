@@ -75,6 +75,7 @@ It exits with 0 if the fans are off, with 1 if some may still be running, which 
 ## Limits
 
 - **A restart with a shorter `--timeout`.** The worker saves nothing, so it takes it that the earlier run's timeout was no longer than its own. To shorten it after a kill, or any end but an exit with 0, first wait for two of the old timeouts, which is 10 s by default. Otherwise a late start from the earlier run can come within the start delay of the new one's first.
+- **A stuck fan looks like one that's restarted by hand.** The first time that a fan is found running after a confirmed stop, it delays the next start. It doesn't do so again until a report has shown it off or the worker has started it. So if you restart it by hand a second time before a report has shown it off, another motor can start within the start delay. Its own stops and minimum runs are like any other fan's.
 - **A bin service that takes one call at a time.** The first stops still go all at once, so most fans need two, and stopping them can take twice their switches' time. At 1 s a switch, a default shutdown has time for 16 fans. For more, or for several dead relays, lengthen `--timeout`. A service that answers `GET /bins` ahead of switches that are waiting counts as taking many calls at once, so it needs a `--timeout` in which it can stop every fan.
 - **A paused virtual machine.** If the machine's own clocks miss a pause, only the bin service's clock shows it, by gaining more than 5 s between two polls. So the worker misses a shorter pause, or one before that service's first answer, and it still trusts a weather reading that was on its way during one. A fan can then start on weather that's older than `--max-age`.
 

@@ -25,6 +25,12 @@ pub data Rules {
 // one, but it doesn't count as a start, or one broken bin could hold up the queue for good.
 pub type Fan = off | queued(since: MonotonicTime) | on | unknown(since: MonotonicTime)
 
+// What decides whether a report that shows a fan running counts as its motor starting.
+pub type History =
+  | plain
+  | stopped  // A stop was confirmed, and no report has said whether it worked.
+  | stuck    // It was then found running, and hasn't been shown off or ordered on since.
+
 spec fn may_run(bin: Bin) -> Bool { bin.fan is :on | :unknown(_) }
 
 // A fan that a shutdown has to switch off.
@@ -49,6 +55,10 @@ pub data Bin {
 
   // Whether that stop was a shutdown's, and too late for an earlier run's start to undo.
   is_shut_down: Bool = false,
+
+  // Like `started_by`, but for the start delay, so it leaves out the times that it was stuck.
+  surged_by: MonotonicTime = MonotonicTime.distant_past(),
+  history: History = :plain,
 
   // When the reports began to leave it out, or none if the latest lists it.
   left_out_since: MonotonicTime? = none,
@@ -137,12 +147,12 @@ pub type Controller {
   pub readonly rules: Rules,
   pub readonly air: Air? = none,
   pub readonly bins: Map<Text, Bin> = Map(),
-  pub readonly started_by: MonotonicTime,  // the latest that any fan may have started
+  pub readonly started_by: MonotonicTime,  // the latest that any motor may have started
   pub readonly lost: Set<Text> = Set(),    // the gone bins that were last known to be running
   clock: ServiceClock? = none,
   settled_at: MonotonicTime,  // the latest that an earlier run's order may arrive
 }
-  claim every _, bin in @bins { bin.started_by <= @started_by }
+  claim every _, bin in @bins { bin.surged_by <= @started_by }
   claim every id, bin in @bins { bin.plan == @rules.plan.for_bin(id) }
 
   // No start is ever forgotten.
@@ -218,6 +228,8 @@ spec fn is_only_reviewed(was: Bin, bin: Bin) -> Bool {
     and bin.is_cooled == was.is_cooled
     and bin.is_shown_on == was.is_shown_on
     and bin.started_by == was.started_by
+    and bin.surged_by == was.surged_by
+    and bin.history == was.history
     and bin.stopped_by == was.stopped_by
     and bin.is_shut_down == was.is_shut_down
     and bin.left_out_since == was.left_out_since
@@ -293,7 +305,9 @@ spec fn known(bins: Map<Text, Bin>, plan: Plan, id: Str) -> Bin {
 }
 
 spec fn finds_no_start(bins: Map<Text, Bin>, report: Report) -> Bool {
-  every id, status in report.bins { status.is_fan_on != true or bins.get(id)?.fan == :on }
+  every id, status in report.bins {
+    status.is_fan_on != true or bins.get(id)?.fan == :on or bins.get(id)?.history == :stuck
+  }
 }
 
 // Only a fresh reading changes whether a bin is cooled, and not one that's in between the target
@@ -341,7 +355,8 @@ spec fn heeds(was: Bin, bin: Bin, id: Str, report: Report, rewarm: Cooling) -> B
   }
 
   // A fan that's newly found gets a whole minimum run, and no other's is begun again.
-  is_timed_right = if bin.fan == :on and was.fan != :on {
+  is_newly_found = bin.fan == :on and was.fan != :on
+  is_timed_right = if is_newly_found {
     shows(report, id, true) and bin.started_by == max(was.started_by, clock.received)
   } else if bin.fan is :unknown(since) and bin.fan != was.fan {
     is_silent_on(report, id)
@@ -352,11 +367,28 @@ spec fn heeds(was: Bin, bin: Bin, id: Str, report: Report, rewarm: Cooling) -> B
     bin.started_by == was.started_by
   }
 
+  // It also delays the next start, unless it's stuck.
+  is_surge_counted = if is_newly_found and was.history != :stuck {
+    bin.surged_by == max(was.surged_by, clock.received)
+  } else {
+    bin.surged_by == was.surged_by
+  }
+
+  is_history_kept = if shows(report, id, false) {
+    bin.history == :plain
+  } else if is_newly_found and was.history == :stopped {
+    bin.history == :stuck
+  } else {
+    bin.history == was.history
+  }
+
   is_never_written_off
     and is_never_overlooked
     and is_doubted
     and is_absence_noted
     and is_timed_right
+    and is_surge_counted
+    and is_history_kept
     and follows_target(was, bin, rewarm, clock.received)
     and bin.plan == was.plan
     and bin.grain == report.bins.get(id)?.grain
@@ -386,6 +418,7 @@ fn Bin.hear(edit self, id: Str, report: Report, rewarm: Cooling) -> Change? {
   status = report.bins.get(id)
   @grain = status?.grain
   @is_shown_on = status?.is_fan_on
+  if @is_shown_on == false { @history = :plain }
   @check_target(rewarm, report.clock.received)
   @left_out_since = if status is none { @left_out_since else report.clock.received } else { none }
 
@@ -398,6 +431,8 @@ fn Bin.hear(edit self, id: Str, report: Report, rewarm: Cooling) -> Change? {
     (:off | :queued(_) | :unknown(_), some(true)) if report.clock.asked >= @stopped_by => {
       @fan = :on
       @started_by = max(@started_by, report.clock.received)
+      if @history is not :stuck { @surged_by = max(@surged_by, report.clock.received) }
+      if @history is :stopped { @history = :stuck }
       :found_on
     }
     (:on | :unknown(_), some(false)) if report.clock.asked > @started_by => {
@@ -456,7 +491,7 @@ fn Controller.update_bins(edit self, report: Report) -> List<Event> {
 
     was_queued = bin.fan is :queued(_)
     change = bin.hear(id, report, @rules.rewarm) else continue
-    @started_by = max(@started_by, bin.started_by)
+    @started_by = max(@started_by, bin.surged_by)
     if was_queued and change is :unreadable {
       events.push(Event { bin: id, change: :canceled(:no_grain) })
     }
@@ -488,7 +523,8 @@ pub fn Controller.hear_bins(edit self, report: Report) -> List<Event> {
     @lost.has(id) == ((old @lost).has(id) and not report.bins.has(id))
   }
 
-  // **No needless wait.** Only a fan that's newly found running puts off the next start.
+  // **No needless wait.** Only a fan that's newly found running, and isn't stuck, puts off the next
+  // start.
   claim if finds_no_start(old @bins, report) { @started_by == old @started_by }
 
   // If our clock has missed some time, the weather has expired.
@@ -611,7 +647,14 @@ pub fn Controller.next_start(edit self, now: MonotonicTime) -> Order? {
   claim every id, was in old @bins {
     @bins[id]
       == if result is some(order) and order.bin == id {
-        Bin { ..was, fan: :on, started_by: order.deadline, settled_at: order.deadline }
+        Bin {
+          ..was,
+          fan: :on,
+          started_by: order.deadline,
+          surged_by: order.deadline,
+          history: :plain,
+          settled_at: order.deadline,
+        }
       } else {
         was
       }
@@ -629,6 +672,8 @@ pub fn Controller.next_start(edit self, now: MonotonicTime) -> Order? {
   edit bin = @bins[first.bin]
   bin.fan = :on
   bin.started_by = deadline
+  bin.surged_by = deadline
+  bin.history = :plain
   bin.order(first.bin, :start, now, deadline)
 }
 
@@ -734,6 +779,7 @@ pub fn Controller.confirm_stop(edit self, order: Order, now: MonotonicTime) {
           ..was,
           fan: :off,
           stopped_by: now,
+          history: if was.history == :stuck { :stuck } else { :stopped },
           is_shut_down: order.action == :shut_down and order.issued > @settled_at,
         })
   }
@@ -743,6 +789,7 @@ pub fn Controller.confirm_stop(edit self, order: Order, now: MonotonicTime) {
   if order.action is not :start and is_news and bin.running_since() is not none {
     bin.fan = :off
     bin.stopped_by = now
+    if bin.history is not :stuck { bin.history = :stopped }
     bin.is_shut_down = order.action is :shut_down and order.issued > @settled_at
   }
 }
