@@ -414,6 +414,32 @@ test "a start whose reply is lost still delays the next, and gets its minimum ru
   })
 }
 
+// North's start is sent at 7 s, and gets this response. Returns at 7.3 s.
+fn start_worker_with_failed_start(poll: Duration, response: scenarios.PeerResponse) {
+  Peers.start_delay = 6s
+  Peers.min_run = 6s
+  Peers.bins["south"].temperature = 18.0
+  set_peer_behavior("bins", Behavior { path: "/switch", response })
+  _ = start_worker(timeout: 500ms, poll: poll)
+  wait(7300ms)
+  set_peer_behavior("bins", Behavior { path: "/switch" })
+}
+
+test "after a failed start, the delay and the minimum run count from the report that shows the fan" {
+  does_rain = each(false, true)
+  on_the_farm(() => {
+    start_worker_with_failed_start(10s, :status(500))
+    wait(1700ms)
+    Peers.switch_on_by_hand("north")
+    if does_rain { Peers.humidity = 95.0 }
+    wait(6990ms)
+    expect Peers.running() == ["north"]
+    wait(500ms)
+    running: List<Text> = if does_rain { [] } else { ["north", "south"] }
+    expect Peers.running() == running
+  })
+}
+
 test "a start that's held up past its deadline is refused, and tried again in its turn" {
   on_the_farm(() => {
     set_peer_behavior("bins", Behavior { path: "/switch", response: :late(11s) })
