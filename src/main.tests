@@ -440,6 +440,25 @@ test "after a failed start, the delay and the minimum run count from the report 
   })
 }
 
+test "however a start fails, one by hand that a poll shows gets its delay and its minimum run" (
+  pause: Milliseconds,
+  time_off: Milliseconds,
+  does_rain: Bool,
+) {
+  set_time_limit(120s)
+  response = each(scenarios.PeerResponse.status(500), :status(404), :status(202), :stall)
+  shortest_poll = each(100ms, 9400ms)  // A report may show the fan off first, or none does.
+  on_the_farm(() => {
+    start_worker_with_failed_start(shortest_poll + 2ms * pause, response)
+    wait(1ms * time_off)
+    Peers.switch_on_by_hand("north")
+    if does_rain { Peers.humidity = 95.0 }
+    wait(11s)
+    running: List<Text> = if does_rain { [] } else { ["north", "south"] }
+    expect Peers.running() == running and Peers.short_runs.is_empty()
+  })
+}
+
 test "a start that's held up past its deadline is refused, and tried again in its turn" {
   on_the_farm(() => {
     set_peer_behavior("bins", Behavior { path: "/switch", response: :late(11s) })
