@@ -61,7 +61,7 @@ A check or a run refuses a bad plan before any request. It exits with 2, and a m
 
 - **The queue.** The fan that has waited longest goes first, and of those that joined together, the one with the warmest grain. A start is canceled if its readings expire or stop qualifying. A fan that's canceled, or that a poll shows didn't start, joins again at the back.
 - **Broken weather.** If the weather service answers 200 with anything but a usable reading, such as a humidity of 100.5, the last reading stops counting at once. A start that has already been sent can't be called back. After an error status or no whole answer, the last reading stands until it expires.
-- **Starts.** An order has `--timeout` to arrive. Its deadline is later than that by as long as the last poll of the bins took, up to another `--timeout`, and the bin service refuses it after that. The start delay and the minimum run count from the deadline, whatever the reply was, so on a quick link starts are about 35 s apart by default. The first start waits for the delay and two timeouts, which is 40 s, in case an earlier run had just ordered one.
+- **Starts.** An order has `--timeout` to arrive. Its deadline is later than that by as long as the last poll of the bins took, up to another `--timeout`, and the bin service refuses it after that. The start delay and the minimum run count from the deadline, whatever the reply was, so on a quick link starts are about 35 s apart by default. If the start isn't confirmed, they count from the first report that shows the fan running, if that's later, since it may have been started by hand. The queue doesn't wait for that report. The first start waits for the delay and two timeouts, which is 40 s, in case an earlier run had just ordered one.
 - **Targets.** An auto bin is cooled once a fresh reading is at or below its target, and until one is at least `--rewarm` above it. A cooled bin doesn't qualify, and the log says that it has reached its target. Missing, broken or expired readings change nothing. A bin begins as not cooled, also after a restart or after being gone.
 - **Frost.** Air that's below `--min-air` doesn't qualify, and air that's exactly at it does. It's one limit for all auto bins, so a plan has no column for it. A reading that's too cold cancels the queued starts at once, and stops each fan that has had its minimum run. **Any other fan finishes its minimum run first,** so on a night that's getting colder, leave a margin in `--min-air` or shorten `--min-run`. That includes a fan whose start was already on its way. A bin only cools to about `--min-air` plus its `min_cooling`. A lower target is no error, but it may never be reached.
 - **Stops.** After its minimum run, an auto bin's fan is switched off if its readings expire or stop qualifying. A fan that's found running is treated as if it had just started.

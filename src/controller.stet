@@ -3,7 +3,8 @@
 //
 // Every order has a deadline, after which the bin service won't carry it out. A fan that was
 // ordered to start is taken to have started as late as that, whatever the reply was. So a lost
-// reply or a late request can't shorten a delay.
+// reply or a late request can't shorten a delay. If the start wasn't confirmed, someone may have
+// started the fan later still, so the first report that shows it running counts too.
 import ./conditions { Air, Celsius, Cooling, Grain, Objection, qualifies }
 import ./plan { BinPlan, Plan }
 import ./service_clock { ServiceClock, leaves_time }
@@ -28,8 +29,9 @@ pub type Fan = off | queued(since: MonotonicTime) | on | unknown(since: Monotoni
 // What decides whether a report that shows a fan running counts as its motor starting.
 pub type History =
   | plain
-  | stopped  // A stop was confirmed, and no report has said whether it worked.
-  | stuck    // It was then found running, and hasn't been shown off or ordered on since.
+  | ordered_on  // Its start isn't confirmed, and no report has said whether it worked.
+  | stopped     // A stop was confirmed, and no report has said whether it worked.
+  | stuck       // It was then found running, and hasn't been shown off or ordered on since.
 
 spec fn may_run(bin: Bin) -> Bool { bin.fan is :on | :unknown(_) }
 
@@ -306,7 +308,9 @@ spec fn known(bins: Map<Text, Bin>, plan: Plan, id: Str) -> Bin {
 
 spec fn finds_no_start(bins: Map<Text, Bin>, report: Report) -> Bool {
   every id, status in report.bins {
-    status.is_fan_on != true or bins.get(id)?.fan == :on or bins.get(id)?.history == :stuck
+    status.is_fan_on != true
+      or (bins.get(id) is some(bin)
+        and (bin.history == :stuck or (bin.fan == :on and bin.history != :ordered_on)))
   }
 }
 
@@ -354,8 +358,10 @@ spec fn heeds(was: Bin, bin: Bin, id: Str, report: Report, rewarm: Cooling) -> B
     bin.left_out_since == (was.left_out_since else clock.received)
   }
 
-  // A fan that's newly found gets a whole minimum run, and no other's is begun again.
-  is_newly_found = bin.fan == :on and was.fan != :on
+  // A fan that's newly found gets a whole minimum run, and no other's is begun again. That includes
+  // one whose start wasn't confirmed.
+  is_newly_found =
+    bin.fan == :on and (was.fan != :on or (was.history == :ordered_on and shows(report, id, true)))
   is_timed_right = if is_newly_found {
     shows(report, id, true) and bin.started_by == max(was.started_by, clock.received)
   } else if bin.fan is :unknown(since) and bin.fan != was.fan {
@@ -374,7 +380,11 @@ spec fn heeds(was: Bin, bin: Bin, id: Str, report: Report, rewarm: Cooling) -> B
     bin.surged_by == was.surged_by
   }
 
-  is_history_kept = if shows(report, id, false) {
+  is_history_kept = if was.history == :ordered_on {
+    is_settled = (shows(report, id, true) and clock.asked >= was.stopped_by)
+      or (shows(report, id, false) and clock.asked > was.started_by)
+    bin.history == if is_settled { :plain } else { :ordered_on }
+  } else if shows(report, id, false) {
     bin.history == :plain
   } else if is_newly_found and was.history == :stopped {
     bin.history == :stuck
@@ -410,6 +420,19 @@ fn Bin.check_target(edit self, rewarm: Cooling, now: MonotonicTime) {
   }
 }
 
+// It's no news for the log if its start may have been on its way until now.
+fn Bin.find_running(edit self, clock: ServiceClock) -> Change? {
+  is_news = @fan is not :on or clock.received > @started_by
+  @fan = :on
+  @started_by = max(@started_by, clock.received)
+  if @history is not :stuck { @surged_by = max(@surged_by, clock.received) }
+  if @history is :stopped { @history = :stuck }
+
+  // An older report may be showing the run before.
+  if @history is :ordered_on and clock.asked >= @stopped_by { @history = :plain }
+  if is_news { :found_on } else { none }
+}
+
 // A bin that the report leaves out is like one whose fan can't be read.
 fn Bin.hear(edit self, id: Str, report: Report, rewarm: Cooling) -> Change? {
   claim heeds(old self, self, id, report, rewarm)
@@ -418,7 +441,6 @@ fn Bin.hear(edit self, id: Str, report: Report, rewarm: Cooling) -> Change? {
   status = report.bins.get(id)
   @grain = status?.grain
   @is_shown_on = status?.is_fan_on
-  if @is_shown_on == false { @history = :plain }
   @check_target(rewarm, report.clock.received)
   @left_out_since = if status is none { @left_out_since else report.clock.received } else { none }
 
@@ -426,15 +448,15 @@ fn Bin.hear(edit self, id: Str, report: Report, rewarm: Cooling) -> Change? {
   is_vouched_for =
     @is_shut_down or (report.clock.asked <= @settled_at and report.clock.asked < @stopped_by)
 
+  may_yet_start = @history is :ordered_on and report.clock.asked <= @started_by
+  if @is_shown_on == false and not may_yet_start { @history = :plain }
+
   // Only a confirmed stop can make "on" out of date, and only a start can do that to "off".
   match (@fan, @is_shown_on) {
     (:off | :queued(_) | :unknown(_), some(true)) if report.clock.asked >= @stopped_by => {
-      @fan = :on
-      @started_by = max(@started_by, report.clock.received)
-      if @history is not :stuck { @surged_by = max(@surged_by, report.clock.received) }
-      if @history is :stopped { @history = :stuck }
-      :found_on
+      @find_running(report.clock)
     }
+    (:on, some(true)) if @history is :ordered_on => @find_running(report.clock)
     (:on | :unknown(_), some(false)) if report.clock.asked > @started_by => {
       @fan = :off
       :found_off
@@ -652,7 +674,7 @@ pub fn Controller.next_start(edit self, now: MonotonicTime) -> Order? {
           fan: :on,
           started_by: order.deadline,
           surged_by: order.deadline,
-          history: :plain,
+          history: :ordered_on,
           settled_at: order.deadline,
         }
       } else {
@@ -673,8 +695,23 @@ pub fn Controller.next_start(edit self, now: MonotonicTime) -> Order? {
   bin.fan = :on
   bin.started_by = deadline
   bin.surged_by = deadline
-  bin.history = :plain
+  bin.history = :ordered_on
   bin.order(first.bin, :start, now, deadline)
+}
+
+// Records that the service has confirmed the last start, which therefore came by its deadline.
+pub fn Controller.confirm_start(edit self, order: Order) {
+  claim @air == old @air and @started_by == old @started_by
+  claim every id, was in old @bins {
+    @bins[id]
+      == if id == order.bin and was.history == :ordered_on {
+        Bin { ..was, history: :plain }
+      } else {
+        was
+      }
+  }
+
+  if edit @bins.get(order.bin) is some(bin) and bin.history is :ordered_on { bin.history = :plain }
 }
 
 // ## Stops

@@ -149,7 +149,7 @@ test "a start can't be carried out after its readings expire" {
 // The fan may have started as late as 65 s, so its minimum run lasts until 185 s.
 fn with_north_running() -> Controller {
   var fans = with_north_queued()
-  _ = fans.next_start(at(1m))
+  fans.confirm_start(fans.next_start(at(1m)) else panic("north is due"))
   fans
 }
 
@@ -214,6 +214,23 @@ test "a fan that came back on just after its stop delays the next start" {
   _ = fans.poll(193s, [("north", 12), ("south", 20)], running: ["north"])
   expect fans.next_start(at(222s)) is none
   expect fans.next_start(at(223s))?.bin == "south"
+}
+
+test "only the first report to show a fan running moves its start, and only if it wasn't confirmed" {
+  (is_confirmed, shown, start) = each((false, 80s, 80s), (false, 64s, 65s), (true, 80s, 65s))
+  var fans = with_north_queued()
+  order = fans.next_start(at(1m)) else panic("north is due")
+  if is_confirmed { fans.confirm_start(order) }
+  _ = fans.poll(61s, [("north", 12), ("south", 20)])
+  _ = fans.poll(62s, [("south", 20)], unreadable: ["north"])
+  for time in [shown, 90s] {
+    _ = fans.poll(time, [("north", 12), ("south", 20)], running: ["north"])
+  }
+
+  expect fans.next_start(at(start + 30s - 1ms)) is none
+  expect fans.next_start(at(start + 30s))?.bin == "south"
+  expect fans.due_bins(at(start + 2m - 1ms)).is_empty()
+  expect fans.due_bins(at(start + 2m)) == ["north"]
 }
 
 type Interlude = nothing | unreadable | shown_off | started_by_worker
@@ -293,7 +310,9 @@ test "a running fan whose bin is no longer reported is stopped after its minimum
 test "a fan that can't be read delays no start, and is stopped after a minimum run" {
   var fans = with_north_queued()
   expect fans.poll(1m, [("north", 20)], unreadable: ["south"]) == [event("south", :unreadable)]
-  expect fans.next_start(at(1m))?.bin == "north"
+  start = fans.next_start(at(1m)) else panic("north is due")
+  expect start.bin == "north"
+  fans.confirm_start(start)
   expect fans.poll(2m, [("north", 20)], running: ["north"], unreadable: ["south"]).is_empty()
   expect fans.maybe_running() == ["north", "south"]
   expect fans.due_stops(at(179s)).is_empty()

@@ -404,7 +404,7 @@ test "a start whose reply is lost still delays the next, and gets its minimum ru
   on_the_farm(() => {
     set_peer_behavior("bins", switch)
     process = start_worker()
-    wait(29s)
+    wait(31s)  // The report that first shows south running may be at 18 s.
     expect Peers.starts == ["south", "north"]
     expect log_of(process).any(line => line.starts_with("fan south: start not confirmed"))
 
@@ -453,7 +453,7 @@ test "however a start fails, one by hand that a poll shows gets its delay and it
     wait(1ms * time_off)
     Peers.switch_on_by_hand("north")
     if does_rain { Peers.humidity = 95.0 }
-    wait(11s)
+    wait(12500ms)  // The report may come as late as 13.4 s.
     running: List<Text> = if does_rain { [] } else { ["north", "south"] }
     expect Peers.running() == running and Peers.short_runs.is_empty()
   })

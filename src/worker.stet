@@ -19,6 +19,7 @@ shared port Fans = Controller {
   hear_weather,
   hear_bins,
   next_start,
+  confirm_start,
   due_bins,
   due_stops,
   confirm_stop,
@@ -44,6 +45,7 @@ pub fn Worker.run(self) -> Bool {
 
   // Every order goes through `carry_out`.
   claim never uses BinService.send except [Worker.carry_out]
+  claim never uses Fans.confirm_start except [Worker.carry_out]
   claim never uses Fans.confirm_stop except [Worker.carry_out]
   claim never uses Fans.hear_no_such_bin except [Worker.carry_out]
 
@@ -203,6 +205,10 @@ fn Worker.carry_out(self, order: Order) -> Bool {
   // An order is sent once, as it is, and only counts as carried out if the service said so.
   claim BinService.send.calls.size == 1
   claim before BinService.send(_, sent, _) { sent == order }
+  claim before Fans.confirm_start(confirmed) {
+    confirmed.action == :start and BinService.send(order: confirmed) returned :switched
+  }
+
   claim before Fans.confirm_stop(confirmed, _) {
     BinService.send(order: confirmed) returned :switched
   }
@@ -226,7 +232,12 @@ fn Worker.carry_out(self, order: Order) -> Bool {
     return true
   }
 
-  if order.action is not :start { Fans.confirm_stop(order, uptime.now()) }
+  if order.action is :start {
+    Fans.confirm_start(order)
+  } else {
+    Fans.confirm_stop(order, uptime.now())
+  }
+
   match order.action {
     :start => log("fan {order.bin}: started")
     :stop(objection) => log("fan {order.bin}: stopped, as {objection.message}")
