@@ -8,6 +8,7 @@ import ./plan { Mode }
 const max_humidity = 70.0
 const min_cooling = 5.0
 
+// A garbled value such as "<nan>" is sent as a bare word.
 pub data FarmBin {
   temperature: F64,
   mode: Mode = :auto,  // in the worker's plan
@@ -65,7 +66,7 @@ pub Farm is Peers {
     match (request.peer[..], request.route[..]) {
       ("weather", ["GET", "current"]) => FakeResponse { body: @current() }
       ("bins", ["GET", "bins"]) => FakeResponse {
-        body: json.encode(@listing()),
+        body: json.encode(@listing()).replace(`"<`, "").replace(`>"`, ""),
         delay_ms: (@backlog() + @report_delay).ms(),
       }
       ("bins", ["POST", "switch"]) => {

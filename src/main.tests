@@ -359,6 +359,23 @@ test "a fan whose entry is garbled gets its minimum run and is stopped, whoever 
   })
 }
 
+test "a dead sensor's bare word only stops its own bin's fan" {
+  word = each("nan", "-nan", "inf", "-INF")
+  on_the_farm(() => {
+    Peers.start_delay = 1s
+    Peers.min_run = 2s
+    Peers.max_age = 3s
+    Peers.bins["nan"] = FarmBin { temperature: 18.0 }
+    process = start_worker(timeout: 500ms, poll: 300ms)
+    wait(6s)
+    expect Peers.running() == ["north", "south", "nan"]
+    Peers.bins["south"].garbled = ("temperature", "\"<{word}>\"")
+    wait(12s)
+    expect Peers.running() == ["north", "nan"]
+    expect stop(process, 2s) == 0 and Peers.running().is_empty()
+  })
+}
+
 type Trouble = bad_temperature | bad_age | bad_fan_state | jammed | jammed_on | taken_away
 type Milliseconds = Int where 0 <= it < 1990  // inside the timeout
 
@@ -1600,6 +1617,11 @@ test "a plan is printed with its defaults filled in, without the services or the
       "bin,mode,target\nnorth,,-5\nshed,off,\n",
       "north,auto,-5.00,70.00,5.00\nshed,off,,70.00,5.00\n",
     ),
+    (
+      "",
+      "bin,mode,target\nnan,,10\nNaN,off,\ninf,manual,\n",
+      "nan,auto,10.00,70.00,5.00\nNaN,off,,70.00,5.00\ninf,manual,,70.00,5.00\n",
+    ),
   )
   scenarios.run(main, autostart: false, () => {
     write_file("plan.csv", file)
@@ -1614,6 +1636,10 @@ test "a bad plan is refused before any service is called" {
     ("bin,mode\nshed,off\nnorth,auto\nshed,auto\n", "line 4: bin shed is repeated"),
     ("bin,targte\nnorth,4\n", "line 1: column targte is unknown"),
     ("bin,min_air\nnorth,-2\n", "line 1: column min_air is unknown"),
+    (
+      "bin,target\nnorth,10\nsouth,nan\n",
+      "line 3: its target is nan, but has to be a number from -100 to 100, with two decimals at most",
+    ),
   )
   option = each("--check-plan", "")
   on_the_farm(() => {
@@ -1640,6 +1666,8 @@ test "a bad option is refused before any service is called" {
     ("--max-humidity 70 --min-cooling 5 --timeout 0s", "--timeout"),
     ("--max-humidity 70 --min-cooling 5 --target -100.01", "--target"),
     ("--max-humidity 70 --min-cooling 5 --target 4.001", "--target"),
+    ("--max-humidity 70 --min-cooling 5 --target nan", "--target"),
+    ("--max-humidity inf --min-cooling 5", "--max-humidity"),
     ("--max-humidity 70 --min-cooling 5 --min-air -100.01", "--min-air"),
     ("--max-humidity 70 --min-cooling 5 --min-air 100.01", "--min-air"),
     ("--max-humidity 70 --min-cooling 5 --min-air 0.125", "--min-air"),
