@@ -37,6 +37,58 @@ test "a broken sensor only costs its own bin a reading" {
   expect report.bins["south"] == BinStatus { grain: none, is_fan_on: true }
 }
 
+// Each bit of `capitals` is for one letter.
+fn each_non_number(capitals: u8) -> Text {
+  var word: Text = each("", "+", "-")
+  letters = each("nan", "inf", "infinity")
+  for at in 0..letters.size {
+    letter = letters[at..at + 1]
+    if ((capitals >> at) & 1) == 1 { word.add(letter.upper_ascii()) } else { word.add(letter) }
+  }
+
+  word
+}
+
+test "in a bin's entry, any spelling of nan or infinity counts as NaN does" (capitals: u8) {
+  word = each_non_number(capitals)
+  south = each(
+    `{"temperature":?,"age_seconds":0,"fan_on":true}`,
+    `{"temperature":20,"age_seconds": ? ,"fan_on":true}`,
+    `{"temperature":20,"age_seconds":0,"fan_on":?}`,
+    `{"temperature":20,"age_seconds":0,"fan_on":true,"probes":[?,{"top":?}]}`,
+    `{"note":"}}\"\\", /* " */ "temperature":?,"fan_on":true,}`,
+    `?`,
+  )
+  bins = `{"south":` + south + `,"north":{"temperature":18.5,"age_seconds":60,"fan_on":false}}`
+  report = poll_answered_by(bins.replace("?", word))
+  expect report.bins == poll_answered_by(bins.replace("?", "NaN")).bins
+  expect report.bins["north"].grain?.temperature == 18.5
+}
+
+test "such a word is left alone in a bin's name" (prefix: Text, suffix: Text) {
+  name = prefix + each("nan", `":inf,`, `\`) + suffix
+  report = poll_answered_by(`{` + json.encode(name) + `:{"temperature":nan,"fan_on":true}}`)
+  expect report.bins.keys() == [name] and report.bins[name].is_fan_on == true
+}
+
+test "any other answer that isn't JSON fails as a whole" {
+  bins = each(
+    `{"south":{"temperature":nano}}`,
+    `{"south":{"temperature":infinit}}`,
+    `{"south":{"temperature":--inf}}`,
+    `{"south":{"temperature":- inf}}`,
+    `{"south":{"temperature":1nan}}`,
+    `{"south":{"temperature":nan(ind)}}`,
+    `{"south":{"temperature":-null}}`,
+    `{"south":{nan:20}}`,
+    `{nan:{}}`,
+    `{"south":"\`,
+    `{},"load":nan`,
+    `{},"power":{"bins":{"volts":inf}}`,
+  )
+  expect poll_answered_by(bins) fails json.Error { .. }
+}
+
 test "a sensor that sends stray bytes only costs its own bin a reading" {
   body = listing(
     `{"north":{"temperature":18.5,"age_seconds":60.0,"fan_on":false},`
