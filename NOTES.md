@@ -28,6 +28,7 @@
 - Rule 3 supposes that the worker's clock or the bin service's shows any pause. README.md says what a paused virtual machine can miss.
 - Readings are rounded to hundredths. One that's exactly at a limit qualifies, and one that's exactly `--max-age` old has expired.
 - A temperature outside -100 to 100 °C, a humidity outside 0 to 100%, an age that's negative or isn't whole, or anything else that isn't a number is a broken sensor. That leaves the weather, or just the one bin, without a reading.
+- A bare `nan` or `inf` in place of a bin's whole entry only costs that bin. Outside `bins`, only `NaN`, `Infinity` and `-Infinity` are let pass.
 - Any 2xx from the weather service counts as a 200 does. If its answer gives no length, JSON that breaks off is no whole answer, and an empty body is a broken reading.
 - After a poll that gets an error status or no whole answer, the earlier readings stand until they expire. No failure of a service ends the worker.
 - A bin whose `fan_on` isn't plainly true or false, or that's listed twice, has no reading, so its fan isn't started. The fan may be running, so it's ordered off a minimum run after that was first seen, and again a minimum run after each stop, or at a shutdown. So one that the farmer starts meanwhile may be stopped sooner than a minimum run. It doesn't delay another fan's start.

@@ -89,7 +89,7 @@ Temperatures are in °C, and `age_seconds` is how long ago a reading was measure
 | Bins | `GET /bins` | `{"clock": "2027-01-06T09:00:00.000Z", "bins": {"north": {"temperature": 18.5, "age_seconds": 12, "fan_on": false}}}` |
 | Bins | `POST /switch` with `{"bin": "north", "on": true, "before": "2027-01-06T09:00:05.000Z"}` | 200 or 204 once the fan is in that state, even if it already was. 409 if it's too late, and 404 for an unknown bin |
 
-A bin whose sensor is broken has a null `temperature`. Whatever is wrong with one bin's entry, the others are still used, as long as the answer as a whole is JSON. `clock` is the bin service's own time, which needn't be right but mustn't go backward. Give it to the millisecond: a clock in whole seconds takes up to a second from an order's time, which a short `--timeout` can't spare. **The service must not switch a fan once its clock has reached `before`.** That's what keeps a delayed request from starting two motors together.
+A bin whose sensor is broken has a null `temperature`. Whatever is wrong with one bin's entry, the others are still used, as long as the answer as a whole is JSON. In an entry, a bare `nan`, `inf` or `infinity` counts as null, in any letter case, signed or not. `clock` is the bin service's own time, which needn't be right but mustn't go backward. Give it to the millisecond: a clock in whole seconds takes up to a second from an order's time, which a short `--timeout` can't spare. **The service must not switch a fan once its clock has reached `before`.** That's what keeps a delayed request from starting two motors together.
 
 ## What's proved
 

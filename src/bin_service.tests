@@ -37,6 +37,10 @@ test "a broken sensor only costs its own bin a reading" {
   expect report.bins["south"] == BinStatus { grain: none, is_fan_on: true }
 }
 
+fn parsed(bins: Str) -> json.Doc {
+  parse_listing(web.Response { status: 200, body: listing(bins).into_bytes() })
+}
+
 // Each bit of `capitals` is for one letter.
 fn each_non_number(capitals: u8) -> Text {
   var word: Text = each("", "+", "-")
@@ -60,15 +64,13 @@ test "in a bin's entry, any spelling of nan or infinity counts as NaN does" (cap
     `?`,
   )
   bins = `{"south":` + south + `,"north":{"temperature":18.5,"age_seconds":60,"fan_on":false}}`
-  report = poll_answered_by(bins.replace("?", word))
-  expect report.bins == poll_answered_by(bins.replace("?", "NaN")).bins
-  expect report.bins["north"].grain?.temperature == 18.5
+  expect parsed(bins.replace("?", word)).json() == parsed(bins.replace("?", "NaN")).json()
 }
 
 test "such a word is left alone in a bin's name" (prefix: Text, suffix: Text) {
   name = prefix + each("nan", `":inf,`, `\`) + suffix
-  report = poll_answered_by(`{` + json.encode(name) + `:{"temperature":nan,"fan_on":true}}`)
-  expect report.bins.keys() == [name] and report.bins[name].is_fan_on == true
+  answer = parsed(`{` + json.encode(name) + `:{"temperature":nan}}`)
+  expect answer.at("bins").at(name).json() == `{"temperature":null}`
 }
 
 test "any other answer that isn't JSON fails as a whole" {
