@@ -512,8 +512,9 @@ fn Controller.update_bins(edit self, report: Report) -> List<Event> {
     }
 
     was_queued = bin.fan is :queued(_)
-    change = bin.hear(id, report, @rules.rewarm) else continue
+    news = bin.hear(id, report, @rules.rewarm)
     @started_by = max(@started_by, bin.surged_by)
+    change = news else continue
     if was_queued and change is :unreadable {
       events.push(Event { bin: id, change: :canceled(:no_grain) })
     }
@@ -672,7 +673,7 @@ pub fn Controller.next_start(edit self, now: MonotonicTime) -> Order? {
         Bin {
           ..was,
           fan: :on,
-          started_by: order.deadline,
+          started_by: max(was.started_by, order.deadline),
           surged_by: order.deadline,
           history: :ordered_on,
           settled_at: order.deadline,
@@ -693,7 +694,7 @@ pub fn Controller.next_start(edit self, now: MonotonicTime) -> Order? {
   @started_by = deadline
   edit bin = @bins[first.bin]
   bin.fan = :on
-  bin.started_by = deadline
+  bin.started_by = max(bin.started_by, deadline)
   bin.surged_by = deadline
   bin.history = :ordered_on
   bin.order(first.bin, :start, now, deadline)
