@@ -6,11 +6,14 @@ import time
 
 
 @contextlib.contextmanager
-def worker(farm, options, stderr=None):
-    """The log goes to worker.log, unless stderr is given."""
-    url = f"http://127.0.0.1:{farm.server_port}"
+def worker(farm, options, stderr=None, weather=None):
+    """The log goes to worker.log, unless stderr is given. Another farm may play the weather."""
     command = [os.environ["PROGRAM"], "--max-humidity", "70", "--min-cooling", "5", *options.split()]
-    env = {**os.environ, "WEATHER_URL": url, "BINS_URL": url}
+    env = {
+        **os.environ,
+        "WEATHER_URL": f"http://127.0.0.1:{(weather or farm).server_port}",
+        "BINS_URL": f"http://127.0.0.1:{farm.server_port}",
+    }
     with open("worker.log", "w") as log:
         process = subprocess.Popen(command, env=env, stderr=stderr or log)
     try:
