@@ -1,14 +1,13 @@
 # Notes
 
 ## Open questions about the spec
-- **Should air that's too cold cut a minimum run short?** The ticket for `--min-air` says to switch the running fans off as soon as a reading is too cold. SPEC.md and rule 4 say that changing conditions wait for the minimum run, and the ticket doesn't mention that. So rule 4 stands: a fan that has had its minimum run is stopped at once, and any other when it has. Frosty air can therefore be blown in for up to `--min-run`, which is 30 minutes by default. If frost should come first, rule 4 needs an exception, and a fan could then cycle with each poll while the air is near the limit.
 - **Does a start by hand use up a fan's one delay, if a report showed it off first?** I took it that a report that shows a fan off begins the count again. So that start delays the next one, and so does the first time that the fan then outlasts a confirmed stop. That's the safer reading for the motors, and costs the queue one more start delay at most.
 
 ## Rules that must always hold
 1. The worker never starts a fan within the start delay of the one before, even if a reply is lost, a request arrives late or the worker is restarted. The one exception is a restart by hand that looks like a stuck fan, as README.md's limits say.
 2. A fan is only started for an auto bin that isn't cooled, when the air is dry enough and enough cooler than its grain, by that bin's own limits.
 3. No fan is started on readings that have expired. A queued start is canceled when its readings expire or stop qualifying.
-4. Changing conditions never switch a fan off before it has had its minimum run time.
+4. Changing conditions, even a frost, never switch a fan off before it has had its minimum run time.
 5. A working fan that should run gets its turn, and one that shouldn't is switched off unless it's manual, whatever is wrong with another bin, and even if the bin service takes one call at a time.
 6. When I stop the worker, it switches the fans off, or tells me that some may still be running. It names each manual fan that may be running, which doesn't hold it up or change its exit code.
 7. No fan starts on a weather reading once the service has given a broken one after it.
@@ -47,6 +46,6 @@
 - `--check-plan` needs the same options as a run, so `--max-humidity` and `--min-cooling` are required even if every row has its own. It exits with 2 if the plan can't be printed.
 - A reading counts toward a target if it's fresh when its report arrives, whatever the weather is and whether or not the fan is running.
 - The log gives a bin's mode, its missing row or its target as the reason ahead of anything about the readings. It only says that the air is too cold if no other reason applies.
-- Once a report has shown an `off` bin's fan running, its stop is repeated until it's known to be off, even if it then can't be read. Like any stop, it first waits for that bin's last order to run out, and for the replies to any stops that are on their way.
+- Once a report has shown an `off` bin's fan running, its stop is repeated until it's known to be off, even if it then can't be read. Like any stop, it first waits for that bin's last order to run out, for the replies to any stops that are on their way, and for its turn at a swamped service.
 - A manual fan may be running if it was last shown running, can't be read or is left out. It delays the next start again only if a report has shown it off in between.
 - A row whose bin has never been reported puts no fan in doubt, so a shutdown neither orders it off nor names it.

@@ -76,7 +76,7 @@ It exits with 0 if the fans are off, with 1 if some may still be running, which 
 
 - **A restart with a shorter `--timeout`.** The worker saves nothing, so it takes it that the earlier run's timeout was no longer than its own. To shorten it after a kill, or any end but an exit with 0, first wait for two of the old timeouts, which is 10 s by default. Otherwise a late start from the earlier run can come within the start delay of the new one's first.
 - **A stuck fan looks like one that's restarted by hand.** The first time that a fan is found running after a confirmed stop, it delays the next start. It doesn't do so again until a report has shown it off or the worker has started it. So if you restart it by hand a second time before a report has shown it off, another motor can start within the start delay. Its own stops and minimum runs are like any other fan's.
-- **A bin service that takes one call at a time.** The first stops still go all at once, so most fans need two, and stopping them can take twice their switches' time. At 1 s a switch, a default shutdown has time for 16 fans. For more, or for several dead relays, lengthen `--timeout`. A service that answers `GET /bins` ahead of switches that are waiting counts as taking many calls at once, so it needs a `--timeout` in which it can stop every fan.
+- **A bin service that takes one call at a time.** The first stops still go all at once, so most fans need two, and stopping them can take twice their switches' time. At 1 s a switch, a default shutdown has time for about 15 fans. For more, or for several dead relays, lengthen `--timeout`. A service that answers `GET /bins` ahead of switches that are waiting counts as taking many calls at once, so it needs a `--timeout` in which it can stop every fan.
 - **A paused virtual machine.** If the machine's own clocks miss a pause, only the bin service's clock shows it, by gaining more than 5 s between two polls. So the worker misses a shorter pause, or one before that service's first answer, and it still trusts a weather reading that was on its way during one. A fan can then start on weather that's older than `--max-age`.
 
 ## The services
@@ -98,7 +98,7 @@ These are proved of the code that decides, for any plan, readings and times that
 A fan *qualifies* if its bin is auto and isn't cooled, both readings are fresh, and the air is within that bin's own limits and not below `--min-air`. An order is *pending* until its deadline, even if it has been answered. Whether a fan *counts as* on or off is the worker's belief, which rests on the bin service's word.
 
 **Starts**
-- A start waits for the start delay after the deadline of every earlier start, and after any report that newly finds a fan running. No other report puts it off. The first start waits for the delay and two timeouts.
+- A start waits for the start delay after the deadline of every earlier start, and after any report that newly finds a fan running, which includes the first to show it after an unconfirmed start. No other report puts it off, and nor does a stuck fan after its first time. The first start waits for the delay and two timeouts.
 - A start is only ordered for a queued fan that qualifies, and never with air that would warm the grain. Its deadline is no later than its readings' expiry.
 - No start is ordered on a weather reading that's below `--min-air`, and one that's exactly at it is allowed.
 - Once the delay is over, a start is ordered if any queued fan qualifies and has no order pending. Of those, it's the one that has waited longest, or in a tie, the one with the warmest grain.
@@ -106,19 +106,20 @@ A fan *qualifies* if its bin is auto and isn't cooled, both readings are fresh, 
 
 **Stops**
 - No stop is ever ordered for a manual bin.
-- Any other fan that may be running is ordered off once it doesn't qualify, has had its minimum run and has no order pending. Only a shutdown orders it off sooner, and a frost doesn't.
+- Any other fan that may be running is due a stop once it doesn't qualify, has had its minimum run and has no order pending. Only a shutdown orders it off sooner, and a frost doesn't.
 - The minimum run counts from a start's deadline, or from when the fan was found running or unreadable. An `off` bin's fan that was found running gets none.
-- A shutdown orders off every fan that may be running, isn't manual and has no order pending.
+- At a shutdown, every fan is due a stop that may be running, isn't manual and has no order pending.
+- A stop that's due is ordered, unless it's held back for a swamped service. That it then gets its turn is only tested.
 
 **Whether a fan is on**
 - Unless its bin is gone, a fan that may be running comes to count as off in just two ways:
   - A report that was asked for after its start's deadline shows it off.
   - The service confirms a stop, and since that stop was ordered, the fan has had no other order and hasn't been newly found running.
 - A fan that a report shows running counts as on, unless its stop was confirmed after the report was asked for.
-- A fan that a report can't read, or leaves out, may be running. Until its last order's deadline, a confirmed stop outweighs that, if it was a shutdown's or is newer than the report.
-- A bin is forgotten as gone only when a stop has got a 404, and the reports have left it out since that stop was ordered. The other bins stay as they were.
+- A fan that a report can't read, or leaves out, may be running. Only a shutdown's confirmed stop outweighs that, or until the fan's last order's deadline, one that's newer than the report.
+- A bin is forgotten as gone only when a stop has got a 404, and the reports have left it out since that stop was ordered. The other bins stay as they were. If its fan counted as on, a shutdown's list of those that may be running has it until a report lists it again.
 - Once a report has been read, each bin gets the reading that it gives that bin.
-- A shutdown only succeeds if every fan whose bin isn't gone or manual counts as off. It also needs a report that was asked for after it began, and after the worker's first two timeouts. That report may be older than the stops. Every manual fan that may be running is on its list of those left alone.
+- A shutdown only succeeds if every fan whose bin isn't gone or manual counts as off. It also needs a report that was asked for after it began, and after the worker's first two timeouts. The latest report has to show each such fan off, and have been asked for after its stop was confirmed, unless it can't read that fan or leaves it out. No gone bin may be on that list of those that may be running. Every manual fan that may be running is on its list of those left alone.
 
 **Readings and orders**
 - A reading that's accepted is good until it's `--max-age` old and no longer, counting the age that it came with and the time since it was asked for.
@@ -136,10 +137,11 @@ A fan *qualifies* if its bin is auto and isn't cooled, both readings are fresh, 
 - Reading the services' answers: the JSON, keeping one bin's faults from the others, rounding, which readings count as broken, and which answers as whole.
 - Reading, refusing and printing a plan, finding a bin's row in it, and that a new bin begins as not cooled.
 - That the worker gives the deciding code the right options, times and clock, asks it often enough, and sends all the stops that it orders and no others. So it's only tested that a fan really gets its turn, and that a shutdown ends.
+- Noticing a swamped service, and which stops and starts wait for it.
 - That finding a fan running puts off the next start by no more than the start delay.
 - The last tie in the queue, counting the time that the computer was asleep or paused, retries, signals, restarts and the exit code.
 - What the log says, its order, its count of dropped lines, and that writing it never waits.
 
-The tests run the whole program against fake services with lost replies, late requests, slow links, garbled bins, outages and kills. In every such run, the fake checks that starts are spaced, that each was for an auto bin with fresh readings within the options' limits, that no manual bin got an order, and that only a shutdown or an `off` mode cut a run short. None of the runs with faults sets `--min-air`. Scripts run the built program against a real server, with up to 15,000 bins, and with its log on a full pipe, a closed one and a stopped terminal.
+The tests run the whole program against fake services with lost replies, late requests, slow links, garbled bins, stuck and dead relays, calls taken in turn, outages and kills. In every such run, the fake checks that starts are spaced, that each was for an auto bin with fresh readings within the options' limits, that no manual bin got an order, and that only a shutdown or an `off` mode cut a run short. None of the runs with faults sets `--min-air`. Scripts run the built program against a real server, with up to 15,000 bins or one call at a time, and with its log on a full pipe, a closed one and a stopped terminal.
 
 Nothing here can check that the real bin service honors `before`, or tells the truth about its fans.

@@ -1,5 +1,7 @@
 # Reviews
 
+Since these were written, the bug and cases 2, 3, 10 and 13 have been fixed. The owner has decided that the other cases stay as they are.
+
 ## 2027-01-06, of 43363e9 (after `--min-air`)
 
 **No bug found.** Some cases that could hurt a farmer are listed below, for the owner to decide.

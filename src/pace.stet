@@ -29,6 +29,7 @@ pub type Pace {
   unanswered: Set<Text> = Set(),                 // the bins whose last stop got no answer
   suspects: Set<Text> = Set(),                   // those of them that seemed to hold up the service
   is_trying_suspect: Bool = false,
+  last_outcome: Outcome = :answered,
   last_round: MonotonicTime = MonotonicTime.distant_past(),  // when it ended
   last_unanswered: MonotonicTime = MonotonicTime.distant_past(),
 }
@@ -89,9 +90,12 @@ pub fn Pace.end_round(edit self, attempts: [Attempt], outcome: Outcome, now: Mon
     :answered if @gear is :all_at_once or were_answered_together(attempts) => :all_at_once
     :answered | :caught_up => :in_turn
     :silent => :silent(@silent_rounds() + 1)
+    :canceled if @last_outcome is :overtaken => :all_at_once
     :canceled if attempts.count(attempt => attempt.took is none) > 1 => :in_turn
     :canceled => @gear
   }
+
+  @last_outcome = outcome
 }
 
 // In turn, one of a pair would have taken about twice as long as the other.

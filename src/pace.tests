@@ -47,3 +47,9 @@ test "stops go all at once again when the unanswered ones are no longer wanted" 
   expect pace.begin_round([], at(time)).is_empty()
   expect (pace.begin_round(bins, at(time)) == bins) == is_over
 }
+
+test "a shutdown isn't slowed by cutting short stops that are known not to swamp the service" {
+  var pace = after_unanswered_round(:overtaken)
+  pace.end_round(bins.map(id => attempt(id)), :canceled, at(11s))
+  expect pace.begin_round(bins, at(15s)) == bins
+}
