@@ -5,6 +5,7 @@ import settings
 import web
 import ./conditions { Celsius, Grain }
 import ./controller { BinStatus, Order, Report }
+import ./listing_json
 import ./polling
 import ./service_clock { ServiceClock }
 import ./uptime
@@ -43,62 +44,12 @@ fn read_bin(entry: json.Node, asked: MonotonicTime, max_age: Duration) -> BinSta
   BinStatus { grain: sensor.grain(asked, max_age), is_fan_on }
 }
 
-const word_bytes = ascii_set_where(c => c is 'a'..='z' | 'A'..='Z' | '0'..='9' | '+' | '-' | '.')
-
-// Where the string, the bare word or the single byte that begins at `start` ends.
-fn token_end(text: [u8], start: Size) -> Size {
-  require start < text.size
-  claim start < result <= text.size
-
-  if text[start] != '"' { return max(text.skip(start, word_bytes), start + 1) }
-  var at = start + 1
-  while at < text.size {
-    if text[at] == '"' { return at + 1 }
-    at += if text[at] == '\\' { 2 } else { 1 }
-  }
-
-  text.size
-}
-
-fn is_non_number(token: [u8]) -> Bool {
-  word = if token.first() is some('+' | '-') { token[1..] } else { token }
-  ["nan", "inf", "infinity"].any(name => word.equals_no_case_ascii(name))
-}
-
-// Turns each bare word for a value that's no number into null, but only inside "bins".
-// `json.make_strict` knows just three spellings, and has to have dropped any comments already.
-fn null_non_numbers(text: [u8]) -> List<u8> {
-  var mended = List<u8>(), at = 0, depth = 0, is_in_bins = false
-  while at < text.size {
-    token = text[at..token_end(text, at)]
-    at += token.size
-    match token[0] {
-      '{' | '[' => depth += 1
-      '}' | ']' => depth -= 1
-      '"' if depth == 1 => is_in_bins = json.try_decode<Text>(token.utf8_lossy()) == "bins"
-      else => {}
-    }
-
-    mended.extend(
-      if depth > 1 and is_in_bins and is_non_number(token) { "null".bytes } else { token }
-    )
-  }
-
-  mended
-}
-
-// A dead sensor can put NaN or stray bytes in its entry, and strict JSON has neither. Nor does it
-// let a bin be listed twice.
-fn parse_listing(response: web.Response) -> json.Doc {
-  options = json.Options { allow_duplicates: true, keep_deeper_raw: true }
-  json.parse_with(null_non_numbers(json.make_strict(response.lossy_text(), :null)), options)
-}
-
+// Asks for every bin's reading and fan. Fails if the answer as a whole is no use.
 pub fn BinService.poll(self) -> Report {
   asked = uptime.now()
   response = @api.request("/bins", polling.request())
   received = uptime.now()
-  listing = parse_listing(response)
+  listing = listing_json.parse(response)
 
   var bins = Map<Text, BinStatus>()
   for entry in listing.at("bins").entries() {
