@@ -11,6 +11,7 @@ pub type Cooling = Quantity where 0 < it <= 200
 pub data Air { temperature: Celsius, humidity: Percent, expires: MonotonicTime }
 pub data Grain { temperature: Celsius, expires: MonotonicTime }
 
+// A bin's own limits. The frost limit, `min_air`, is the whole farm's, so it's passed beside them.
 pub data Limits { max_humidity: Percent, min_cooling: Cooling }
 
 // Why a fan shouldn't run.
@@ -29,18 +30,31 @@ pub table Objection | message: LogLine {
 }
 
 // The rule in the farmer's words, for claims.
-pub spec fn qualifies(limits: Limits, outside: Air?, inside: Grain?, now: MonotonicTime) -> Bool {
+pub spec fn qualifies(
+  limits: Limits,
+  min_air: Celsius?,
+  outside: Air?,
+  inside: Grain?,
+  now: MonotonicTime,
+) -> Bool {
   outside is some(air)
     and inside is some(grain)
     and now < air.expires
     and now < grain.expires
     and air.humidity <= limits.max_humidity
     and air.temperature + limits.min_cooling <= grain.temperature
+    and if min_air is some(coldest) { air.temperature >= coldest }
 }
 
 // Returns none if the readings allow the fan to run.
-pub fn Limits.objection(self, outside: Air?, inside: Grain?, now: MonotonicTime) -> Objection? {
-  claim (result is none) == qualifies(self, outside, inside, now)
+pub fn Limits.objection(
+  self,
+  min_air: Celsius?,
+  outside: Air?,
+  inside: Grain?,
+  now: MonotonicTime,
+) -> Objection? {
+  claim (result is none) == qualifies(self, min_air, outside, inside, now)
 
   // Whatever the limits are, a fan is never approved that would warm the grain.
   claim if result is none {
@@ -53,5 +67,6 @@ pub fn Limits.objection(self, outside: Air?, inside: Grain?, now: MonotonicTime)
   if now >= grain.expires { return :stale_grain }
   if air.humidity > @max_humidity { return :too_humid }
   if grain.temperature - air.temperature < @min_cooling { return :too_warm }
+  if min_air is some(coldest) and air.temperature < coldest { return :too_cold }
   none
 }

@@ -77,10 +77,7 @@ spec fn should_run(rules: Rules, bin: Bin, air: Air?, now: MonotonicTime) -> Boo
   bin.plan is some(own)
     and own.mode == :auto
     and not bin.is_cooled
-    and qualifies(own.limits, air, bin.grain, now)
-    and if rules.min_air is some(coldest) and air is some(outside) {
-      outside.temperature >= coldest
-    }
+    and qualifies(own.limits, rules.min_air, air, bin.grain, now)
 }
 
 fn Bin.objection_at(self, rules: Rules, air: Air?, now: MonotonicTime) -> Objection? {
@@ -91,12 +88,8 @@ fn Bin.objection_at(self, rules: Rules, air: Air?, now: MonotonicTime) -> Object
     :off => :kept_off
     :manual => :manual
     :auto if @is_cooled => :cooled
-    :auto => own.limits.objection(air, @grain, now) else rules.frost_objection(air)
+    :auto => own.limits.objection(rules.min_air, air, @grain, now)
   }
-}
-
-fn Rules.frost_objection(self, air: Air?) -> Objection? {
-  if (try air).temperature < (try @min_air) { :too_cold } else { none }
 }
 
 // When its minimum run began, or none if the fan is known to be off.
