@@ -36,7 +36,7 @@ pub type History =
 spec fn may_run(bin: Bin) -> Bool { bin.fan is :on | :unknown(_) }
 
 // A fan that a shutdown has to switch off.
-spec fn holds_up_shutdown(bin: Bin) -> Bool { may_run(bin) and bin.plan?.mode != :manual }
+spec fn needs_shutdown_stop(bin: Bin) -> Bool { may_run(bin) and bin.plan?.mode != :manual }
 
 // A fan that a shutdown can't call off. If the reports can read it, a confirmed stop isn't enough,
 // and one that was asked for afterwards has to show it off.
@@ -710,7 +710,10 @@ pub fn Controller.confirm_start(edit self, order: Order) {
 
 // ## Stops
 
-// The rule for switching off, for claims.
+// A shutdown stops every fan that isn't manual, however long it has run.
+pub type Phase = routine | shutdown
+
+// The rules for switching off, for claims.
 spec fn should_stop(rules: Rules, air: Air?, bin: Bin, now: MonotonicTime) -> Bool {
   has_had_its_run = now >= bin.started_by + rules.min_run
     and not (bin.fan is :unknown(since) and now < since + rules.min_run)
@@ -722,9 +725,19 @@ spec fn should_stop(rules: Rules, air: Air?, bin: Bin, now: MonotonicTime) -> Bo
     and not should_run(rules, bin, air, now)
 }
 
-fn Bin.stop_action(self, rules: Rules, air: Air?, now: MonotonicTime) -> Action? {
+spec fn is_due_a_stop(phase: Phase, rules: Rules, air: Air?, bin: Bin, now: MonotonicTime) -> Bool {
+  match phase {
+    :routine => should_stop(rules, air, bin, now)
+    :shutdown => needs_shutdown_stop(bin) and now >= bin.settled_at
+  }
+}
+
+// Even at a shutdown, a fan whose start may still arrive has to wait, or that start could undo its
+// stop.
+fn Bin.stop_action(self, phase: Phase, rules: Rules, air: Air?, now: MonotonicTime) -> Action? {
   since = try @running_since()
   if @is_manual() or now < @settled_at { return none }
+  if phase is :shutdown { return :shut_down }
 
   // The worker never starts this fan, so it only counts as on if a report has shown it running.
   if @plan?.mode == :off and @fan is :on { return :stop(:kept_off) }
@@ -732,41 +745,48 @@ fn Bin.stop_action(self, rules: Rules, air: Air?, now: MonotonicTime) -> Action?
   :stop(try @objection_at(rules, air, now))
 }
 
-// The bins that `due_stops` has an order for.
-pub fn Controller.due_bins(self, now: MonotonicTime) -> List<Text> {
-  claim every id, bin in @bins { result.has(id) == should_stop(@rules, @air, bin, now) }
+// The bins whose fans are due a stop.
+pub fn Controller.due_bins(self, phase: Phase, now: MonotonicTime) -> List<Text> {
+  claim every id, bin in @bins {
+    result.has(id) == is_due_a_stop(phase, @rules, @air, bin, now)
+  }
 
-  @bins.keys().filter(id => @bins[id].stop_action(@rules, @air, now) is not none)
+  @bins.keys().filter(id => @bins[id].stop_action(phase, @rules, @air, now) is not none)
 }
 
-// Returns the stops to send now, apart from those that are `held` for a later round. Each fan
-// counts as on until its stop is confirmed, and is ordered again if the deadline passes first.
-pub fn Controller.due_stops(edit self, now: MonotonicTime, held: Set<Text> = Set()) -> List<Order> {
-  claim @air == old @air
-
-  // **Hands off.** A manual bin gets no order.
+// Returns the stops to send now, for those of the `chosen` bins that are due one. Each fan counts
+// as on until its stop is confirmed, and is due another if the deadline passes first.
+pub fn Controller.order_stops(
+  edit self,
+  phase: Phase,
+  chosen: Set<Text>,
+  now: MonotonicTime,
+) -> List<Order> {
+  // **Hands off.** A manual bin gets no order, even at a shutdown.
   claim every order in result { @rules.plan.for_bin(order.bin)?.mode != :manual }
 
-  // **A full run.** Only an `off` bin's fan is stopped early, and none is left out that's due.
+  // **A full run.** Before a shutdown, only an `off` bin's fan is stopped early.
   claim every order in result {
     order.action is not :start
+      and (order.action == :shut_down) == (phase == :shutdown)
       and (old @bins).get(order.bin) is some(bin)
-      and should_stop(@rules, @air, bin, now)
+      and is_due_a_stop(phase, @rules, @air, bin, now)
       and order.issued == now
       and order.deadline == @deadline(now)
   }
 
+  // None is left out that's due and chosen.
   claim every id, bin in old @bins {
-    if should_stop(@rules, @air, bin, now) and not held.has(id) {
-      result.any(order => order.bin == id) and @bins[id].settled_at == @deadline(now)
+    if chosen.has(id) and is_due_a_stop(phase, @rules, @air, bin, now) {
+      result.any(order => order.bin == id)
     }
   }
 
   // A fan still counts as it did, and gets no other order until this one's deadline.
-  claim @started_by == old @started_by
+  claim @air == old @air and @started_by == old @started_by
   claim every id, was in old @bins {
     @bins[id]
-      == if should_stop(@rules, @air, was, now) and not held.has(id) {
+      == if chosen.has(id) and is_due_a_stop(phase, @rules, @air, was, now) {
         Bin { ..was, settled_at: @deadline(now) }
       } else {
         was
@@ -776,8 +796,8 @@ pub fn Controller.due_stops(edit self, now: MonotonicTime, held: Set<Text> = Set
   deadline = @deadline(now)
   var orders = List<Order>()
   for id, edit bin in @bins {
-    if held.has(id) { continue }
-    action = bin.stop_action(@rules, @air, now) else continue
+    if not chosen.has(id) { continue }
+    action = bin.stop_action(phase, @rules, @air, now) else continue
     orders.push(bin.order(id, action, now, deadline))
   }
 
@@ -861,62 +881,6 @@ pub fn Controller.hear_no_such_bin(edit self, order: Order) -> Event? {
 
 // ## Shutdown
 
-// The bins that `shutdown_stops` has an order for.
-pub fn Controller.shutdown_bins(self, now: MonotonicTime) -> List<Text> {
-  claim every id, bin in @bins {
-    result.has(id) == (holds_up_shutdown(bin) and now >= bin.settled_at)
-  }
-
-  @bins.keys().filter(id => @bins[id].is_ours_to_stop() and now >= @bins[id].settled_at)
-}
-
-// Like `due_stops`, for every fan that isn't manual, however long it has run. A fan whose start may
-// still arrive has to wait, or that start could undo its stop.
-pub fn Controller.shutdown_stops(
-  edit self,
-  now: MonotonicTime,
-  held: Set<Text> = Set(),
-) -> List<Order> {
-  // **Hands off.** A manual bin gets no order, even now.
-  claim every order in result { @rules.plan.for_bin(order.bin)?.mode != :manual }
-
-  claim every order in result {
-    order.action == :shut_down
-      and (old @bins).get(order.bin) is some(bin)
-      and holds_up_shutdown(bin)
-      and now >= bin.settled_at
-      and order.issued == now
-      and order.deadline == @deadline(now)
-  }
-
-  claim every id, bin in old @bins {
-    if holds_up_shutdown(bin) and now >= bin.settled_at and not held.has(id) {
-      result.any(order => order.bin == id)
-    }
-  }
-
-  // A fan still counts as it did, and gets no other order until this one's deadline.
-  claim @started_by == old @started_by
-  claim every id, was in old @bins {
-    @bins[id]
-      == if holds_up_shutdown(was) and now >= was.settled_at and not held.has(id) {
-        Bin { ..was, settled_at: @deadline(now) }
-      } else {
-        was
-      }
-  }
-
-  deadline = @deadline(now)
-  var orders = List<Order>()
-  for id, edit bin in @bins {
-    if bin.is_ours_to_stop() and now >= bin.settled_at and not held.has(id) {
-      orders.push(bin.order(id, :shut_down, now, deadline))
-    }
-  }
-
-  orders
-}
-
 // The bins whose fans may be running, apart from the manual ones, or none if the service has never
 // said what bins it has.
 pub fn Controller.maybe_running(self) -> List<Text>? {
@@ -934,7 +898,7 @@ pub fn Controller.maybe_running(self) -> List<Text>? {
 // The manual bins whose fans may be running.
 pub fn Controller.left_alone(self) -> List<Text> {
   claim every id, bin in @bins {
-    result.has(id) == (may_run(bin) and not holds_up_shutdown(bin))
+    result.has(id) == (may_run(bin) and not needs_shutdown_stop(bin))
   }
 
   @bins.keys().filter(id => @bins[id].is_manual() and @bins[id].running_since() is not none)

@@ -44,6 +44,15 @@ fn Controller.poll(
   @hear_bins(Report { bins: statuses, clock })
 }
 
+// Orders every stop that's due, with none held back.
+fn Controller.due_stops(edit self, now: MonotonicTime) -> List<Order> {
+  @order_stops(:routine, Set.of(@bins.keys()), now)
+}
+
+fn Controller.shutdown_stops(edit self, now: MonotonicTime) -> List<Order> {
+  @order_stops(:shutdown, Set.of(@bins.keys()), now)
+}
+
 fn event(bin: Str, change: Change) -> Event { Event { bin, change } }
 
 // ## The queue
@@ -182,6 +191,14 @@ test "a stop is ordered again at each deadline, until it's confirmed" {
   expect fans.due_stops(at(310s)).is_empty()
 }
 
+test "a stop that isn't chosen stays due" {
+  phase = each(Phase.all)
+  var fans = new_controller()
+  _ = fans.poll(0s, [("north", 20), ("south", 20)], running: ["north", "south"])
+  expect fans.order_stops(phase, Set.of(["south"]), at(2m)).map(order => order.bin) == ["south"]
+  expect fans.due_bins(phase, at(2m)) == ["north"]
+}
+
 test "a fan isn't started again while a stop may still arrive" {
   var fans = with_north_running()
   _ = fans.weather(190s, humidity: 90)
@@ -229,8 +246,8 @@ test "only the first report to show a fan running moves its start, and only if i
 
   expect fans.next_start(at(start + 30s - 1ms)) is none
   expect fans.next_start(at(start + 30s))?.bin == "south"
-  expect fans.due_bins(at(start + 2m - 1ms)).is_empty()
-  expect fans.due_bins(at(start + 2m)) == ["north"]
+  expect fans.due_bins(:routine, at(start + 2m - 1ms)).is_empty()
+  expect fans.due_bins(:routine, at(start + 2m)) == ["north"]
 }
 
 type Interlude = nothing | unreadable | shown_off | started_by_worker
@@ -263,8 +280,8 @@ test "a fan that outlasts a stop delays the next start once, until it's shown of
     has_delayed = interlude is not :shown_off
 
     // Either way, it gets a whole minimum run.
-    expect fans.due_bins(at(found + 2m - 1ms)).is_empty()
-    expect fans.due_bins(at(found + 2m)) == ["north"]
+    expect fans.due_bins(:routine, at(found + 2m - 1ms)).is_empty()
+    expect fans.due_bins(:routine, at(found + 2m)) == ["north"]
   }
 }
 

@@ -6,7 +6,7 @@ import sockets { Signals }
 import tasks
 import ./backlog
 import ./bin_service { BinService, NoAnswer }
-import ./controller { Controller, Event, Order, Rules }
+import ./controller { Controller, Event, Order, Phase, Rules }
 import ./pace { Attempt, Outcome, Pace }
 import ./uptime
 import ./weather { Weather }
@@ -21,12 +21,10 @@ shared port Fans = Controller {
   next_start,
   confirm_start,
   due_bins,
-  due_stops,
+  order_stops,
   confirm_stop,
   hear_no_such_bin,
   service_clock,
-  shutdown_bins,
-  shutdown_stops,
   maybe_running,
   left_alone,
   has_report_since,
@@ -75,13 +73,13 @@ fn wait_for_signal(level: Int) {
 
 fn Worker.run_until_canceled(self) {
   // Only a shutdown can cut a run short.
-  claim Fans.shutdown_stops never called
+  claim before Fans.order_stops(phase, _, _) { phase == :routine }
 
   _ = tasks.all(
     () => repeat(@poll_interval, () => log_events(@poll_weather())),
     () => repeat(@poll_interval, () => log_events(@poll_bins())),
     () => @keep_starting(),
-    () => @keep_stopping(now => Fans.due_bins(now), (now, held) => Fans.due_stops(now, held)),
+    () => @keep_stopping(:routine),
   )
 }
 
@@ -143,20 +141,14 @@ fn Worker.keep_starting(self) {
   }
 }
 
-// `order_stops` is given the bins to hold for a later round.
-fn Worker.keep_stopping(
-  self,
-  due_bins: fn(MonotonicTime) -> List<Text>,
-  order_stops: fn(MonotonicTime, Set<Text>) -> List<Order>,
-) {
+fn Worker.keep_stopping(self, phase: Phase) {
   while not tasks.is_canceled() {
     now = uptime.now()
-    due = due_bins(now)
-    chosen = Rounds.begin_round(due, now)
+    chosen = Rounds.begin_round(Fans.due_bins(phase, now), now)
     if chosen.is_empty() {
       if tasks.sleep(tick) is not :woke { return }
     } else {
-      @send_round(order_stops(now, Set.of(due).difference(Set.of(chosen))))
+      @send_round(Fans.order_stops(phase, Set.of(chosen), now))
     }
   }
 }
@@ -252,13 +244,7 @@ fn Worker.carry_out(self, order: Order) -> Bool {
 fn Worker.switch_all_off(self, began: MonotonicTime) {
   claim Fans.next_start never called
 
-  _ = tasks.race(
-    () => @poll_until_all_off(began),
-    () => @keep_stopping(
-      now => Fans.shutdown_bins(now),
-      (now, held) => Fans.shutdown_stops(now, held),
-    ),
-  )
+  _ = tasks.race(() => @poll_until_all_off(began), () => @keep_stopping(:shutdown))
 }
 
 // A poll finds any fan that has come on since the last, and shows whether each stop worked.
