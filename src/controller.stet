@@ -66,7 +66,7 @@ pub data Bin {
   left_out_since: MonotonicTime? = none,
 
   // The deadline of its last order. It gets no other until then, so orders can't overtake.
-  settled_at: MonotonicTime = MonotonicTime.distant_past(),
+  last_deadline: MonotonicTime = MonotonicTime.distant_past(),
 }
 
 pub data Order { bin: Text, action: Action, issued: MonotonicTime, deadline: MonotonicTime }
@@ -116,7 +116,7 @@ fn Bin.order(
   now: MonotonicTime,
   deadline: MonotonicTime,
 ) -> Order {
-  @settled_at = deadline
+  @last_deadline = deadline
   Order { bin: id, action, issued: now, deadline }
 }
 
@@ -142,17 +142,17 @@ pub type Controller {
   pub readonly rules: Rules,
   pub readonly air: Air? = none,
   pub readonly bins: Map<Text, Bin> = Map(),
-  pub readonly started_by: MonotonicTime,  // the latest that any motor may have started
-  pub readonly lost: Set<Text> = Set(),    // the gone bins that were last known to be running
+  pub readonly surged_by: MonotonicTime,  // the latest of any fan's, for the start delay
+  pub readonly lost: Set<Text> = Set(),   // the gone bins that were last known to be running
   clock: ServiceClock? = none,
-  settled_at: MonotonicTime,  // the latest that an earlier run's order may arrive
+  earlier_run_deadline: MonotonicTime,  // the latest that an earlier run's order may arrive
 }
-  claim every _, bin in @bins { bin.surged_by <= @started_by }
+  claim every _, bin in @bins { bin.surged_by <= @surged_by }
   claim every id, bin in @bins { bin.plan == @rules.plan.for_bin(id) }
 
   // No start is ever forgotten.
-  claim every method { @started_by >= old @started_by and @rules == old @rules }
-  claim every method { @settled_at == old @settled_at }
+  claim every method { @surged_by >= old @surged_by and @rules == old @rules }
+  claim every method { @earlier_run_deadline == old @earlier_run_deadline }
 
   // Nor is a bin that the latest report lists, or a fan that was running.
   claim every method {
@@ -173,10 +173,10 @@ pub type Controller {
 // An earlier run may have ordered a start just before it ended, so the first start waits as if one
 // had been ordered now, with the longest deadline that an order can have.
 pub fn Controller.new(rules: Rules, now: MonotonicTime) -> Controller {
-  claim result.started_by == result.settled_at == now + rules.timeout * 2
+  claim result.surged_by == result.earlier_run_deadline == now + rules.timeout * 2
 
-  settled_at = now + rules.timeout * 2
-  Controller { rules, started_by: settled_at, settled_at }
+  deadline = now + rules.timeout * 2
+  Controller { rules, surged_by: deadline, earlier_run_deadline: deadline }
 }
 
 // The bin service's clock, as of its latest report.
@@ -228,7 +228,7 @@ spec fn is_only_reviewed(was: Bin, bin: Bin) -> Bool {
     and bin.stopped_by == was.stopped_by
     and bin.is_shut_down == was.is_shut_down
     and bin.left_out_since == was.left_out_since
-    and bin.settled_at == was.settled_at
+    and bin.last_deadline == was.last_deadline
     and if may_run(was) { bin.fan == was.fan } else { not may_run(bin) }
 }
 
@@ -250,7 +250,7 @@ pub fn Controller.review(edit self, now: MonotonicTime) -> List<Event> {
   claim every id, was in old @bins { is_only_reviewed(was, @bins[id]) }
   claim every id, was in old @bins { has_its_place(@rules, was, @bins[id], @air, now) }
   claim every id, _ in @bins { (old @bins).has(id) }
-  claim @air == old @air and @clock == old @clock and @started_by == old @started_by
+  claim @air == old @air and @clock == old @clock and @surged_by == old @surged_by
 
   var events = List<Event>()
   for id, edit bin in @bins {
@@ -266,7 +266,7 @@ pub fn Controller.review(edit self, now: MonotonicTime) -> List<Event> {
 
 // A broken reading is none, and replaces the last one like any other.
 pub fn Controller.hear_weather(edit self, air: Air?, now: MonotonicTime) -> List<Event> {
-  claim @air == air and @started_by == old @started_by
+  claim @air == air and @surged_by == old @surged_by
   claim every id, was in old @bins { is_only_reviewed(was, @bins[id]) }
   claim every id, was in old @bins { has_its_place(@rules, was, @bins[id], old @air, now) }
 
@@ -342,7 +342,7 @@ spec fn heeds(was: Bin, bin: Bin, id: Str, report: Report, rewarm: Cooling) -> B
   // One that the report is silent on counts as perhaps running. Only a shutdown's stop can vouch
   // for it, or until its deadline, a stop that's newer than the report.
   is_doubted = if is_silent_on(report, id) and not may_run(bin) {
-    was.is_shut_down or (clock.asked <= was.settled_at and clock.asked < was.stopped_by)
+    was.is_shut_down or (clock.asked <= was.last_deadline and clock.asked < was.stopped_by)
   }
 
   is_absence_noted = if report.bins.has(id) {
@@ -398,7 +398,7 @@ spec fn heeds(was: Bin, bin: Bin, id: Str, report: Report, rewarm: Cooling) -> B
     and bin.is_shown_on == report.bins.get(id)?.is_fan_on
     and bin.stopped_by == was.stopped_by
     and bin.is_shut_down == was.is_shut_down
-    and bin.settled_at == was.settled_at
+    and bin.last_deadline == was.last_deadline
 }
 
 // Only a review moves a fan that's known to be off into or out of the queue.
@@ -439,7 +439,7 @@ fn Bin.hear(edit self, id: Str, report: Report, rewarm: Cooling) -> Change? {
 
   // A shutdown's stop is trusted, or the polls that check other fans would undo its work.
   is_vouched_for =
-    @is_shut_down or (report.clock.asked <= @settled_at and report.clock.asked < @stopped_by)
+    @is_shut_down or (report.clock.asked <= @last_deadline and report.clock.asked < @stopped_by)
 
   may_yet_start = @history is :ordered_on and report.clock.asked <= @started_by
   if @is_shown_on == false and not may_yet_start { @history = :plain }
@@ -472,7 +472,9 @@ fn Controller.add_bins(edit self, report: Report) {
   }
 
   claim @air == old @air and @clock == old @clock
-  claim @started_by == old @started_by and @rules == old @rules and @settled_at == old @settled_at
+  claim @surged_by == old @surged_by
+    and @rules == old @rules
+    and @earlier_run_deadline == old @earlier_run_deadline
 
   for id, _ in report.bins {
     _ = @bins.get_or_insert(id, Bin { plan: @rules.plan.for_bin(id) })
@@ -489,10 +491,10 @@ fn Controller.update_bins(edit self, report: Report) -> List<Event> {
       and is_unreviewed(was, bin)
   }
 
-  claim @started_by >= old @started_by
-  claim if finds_no_start(old @bins, report) { @started_by == old @started_by }
+  claim @surged_by >= old @surged_by
+  claim if finds_no_start(old @bins, report) { @surged_by == old @surged_by }
   claim @air == old @air and @clock == old @clock
-  claim @rules == old @rules and @settled_at == old @settled_at
+  claim @rules == old @rules and @earlier_run_deadline == old @earlier_run_deadline
 
   var events = List<Event>()
   for id, edit bin in @bins {
@@ -506,7 +508,7 @@ fn Controller.update_bins(edit self, report: Report) -> List<Event> {
 
     was_queued = bin.fan is :queued(_)
     news = bin.hear(id, report, @rules.rewarm)
-    @started_by = max(@started_by, bin.surged_by)
+    @surged_by = max(@surged_by, bin.surged_by)
     change = news else continue
     if was_queued and change is :unreadable {
       events.push(Event { bin: id, change: :canceled(:no_grain) })
@@ -541,7 +543,7 @@ pub fn Controller.hear_bins(edit self, report: Report) -> List<Event> {
 
   // **No needless wait.** Only a fan that's newly found running, and isn't stuck, puts off the next
   // start.
-  claim if finds_no_start(old @bins, report) { @started_by == old @started_by }
+  claim if finds_no_start(old @bins, report) { @surged_by == old @surged_by }
 
   // If our clock has missed some time, the weather has expired.
   claim if old @clock is some(earlier) and report.clock.has_jumped_since(earlier) {
@@ -577,7 +579,7 @@ data Candidate { bin: Text, since: MonotonicTime, temperature: Celsius, expires:
 
 fn Controller.candidate(self, id: Str, bin: Bin, now: MonotonicTime) -> Candidate? {
   :queued(since) = bin.fan else return none
-  if now < bin.settled_at { return none }
+  if now < bin.last_deadline { return none }
   if bin.objection_at(@rules, @air, now) is not none { return none }
   air = try @air
   grain = try bin.grain
@@ -598,7 +600,7 @@ fn Controller.first_in_queue(self, now: MonotonicTime) -> Candidate? {
 
 // The rules of the queue, for claims.
 spec fn is_ready(rules: Rules, air: Air?, bin: Bin, now: MonotonicTime) -> Bool {
-  bin.fan is :queued(_) and now >= bin.settled_at and should_run(rules, bin, air, now)
+  bin.fan is :queued(_) and now >= bin.last_deadline and should_run(rules, bin, air, now)
 }
 
 spec fn is_ahead(one: Bin, other: Bin) -> Bool {
@@ -612,7 +614,7 @@ spec fn is_ahead(one: Bin, other: Bin) -> Bool {
 pub fn Controller.next_start(edit self, now: MonotonicTime) -> Order? {
   // **One at a time.** A start comes a full delay after the deadline of every earlier one.
   claim if result is some(order) {
-    now >= old @started_by + @rules.start_delay and @started_by >= order.deadline
+    now >= old @surged_by + @rules.start_delay and @surged_by >= order.deadline
   }
 
   // **Good readings.** The fan qualifies now, and the order runs out before its readings do.
@@ -628,7 +630,7 @@ pub fn Controller.next_start(edit self, now: MonotonicTime) -> Order? {
 
   claim if result is some(order) {
     order.action == :start
-      and now >= (old @bins)[order.bin].settled_at
+      and now >= (old @bins)[order.bin].last_deadline
       and @bins[order.bin].fan == :on
       and @bins[order.bin].started_by >= order.deadline
   }
@@ -659,7 +661,7 @@ pub fn Controller.next_start(edit self, now: MonotonicTime) -> Order? {
   }
 
   // Nothing else changes.
-  claim @air == old @air and @started_by == (result?.deadline else old @started_by)
+  claim @air == old @air and @surged_by == (result?.deadline else old @surged_by)
   claim every id, was in old @bins {
     @bins[id]
       == if result is some(order) and order.bin == id {
@@ -669,7 +671,7 @@ pub fn Controller.next_start(edit self, now: MonotonicTime) -> Order? {
           started_by: max(was.started_by, order.deadline),
           surged_by: order.deadline,
           history: :ordered_on,
-          settled_at: order.deadline,
+          last_deadline: order.deadline,
         }
       } else {
         was
@@ -677,14 +679,14 @@ pub fn Controller.next_start(edit self, now: MonotonicTime) -> Order? {
   }
 
   // **No needless wait.** Once the delay is over, a queued fan that qualifies means a start.
-  claim if result is none and now >= old @started_by + @rules.start_delay {
+  claim if result is none and now >= old @surged_by + @rules.start_delay {
     every _, bin in old @bins { not is_ready(@rules, @air, bin, now) }
   }
 
-  if now < @started_by + @rules.start_delay { return none }
+  if now < @surged_by + @rules.start_delay { return none }
   first = try @first_in_queue(now)
   deadline = min(@deadline(now), first.expires)
-  @started_by = deadline
+  @surged_by = deadline
   edit bin = @bins[first.bin]
   bin.fan = :on
   bin.started_by = max(bin.started_by, deadline)
@@ -695,7 +697,7 @@ pub fn Controller.next_start(edit self, now: MonotonicTime) -> Order? {
 
 // Records that the service has confirmed the last start, which therefore came by its deadline.
 pub fn Controller.confirm_start(edit self, order: Order) {
-  claim @air == old @air and @started_by == old @started_by
+  claim @air == old @air and @surged_by == old @surged_by
   claim every id, was in old @bins {
     @bins[id]
       == if id == order.bin and was.history == :ordered_on {
@@ -720,7 +722,7 @@ spec fn should_stop(rules: Rules, air: Air?, bin: Bin, now: MonotonicTime) -> Bo
 
   may_run(bin)
     and bin.plan?.mode != :manual
-    and now >= bin.settled_at
+    and now >= bin.last_deadline
     and (has_had_its_run or (bin.plan?.mode == :off and bin.fan == :on))
     and not should_run(rules, bin, air, now)
 }
@@ -728,7 +730,7 @@ spec fn should_stop(rules: Rules, air: Air?, bin: Bin, now: MonotonicTime) -> Bo
 spec fn is_due_a_stop(phase: Phase, rules: Rules, air: Air?, bin: Bin, now: MonotonicTime) -> Bool {
   match phase {
     :routine => should_stop(rules, air, bin, now)
-    :shutdown => needs_shutdown_stop(bin) and now >= bin.settled_at
+    :shutdown => needs_shutdown_stop(bin) and now >= bin.last_deadline
   }
 }
 
@@ -736,7 +738,7 @@ spec fn is_due_a_stop(phase: Phase, rules: Rules, air: Air?, bin: Bin, now: Mono
 // stop.
 fn Bin.stop_action(self, phase: Phase, rules: Rules, air: Air?, now: MonotonicTime) -> Action? {
   since = try @running_since()
-  if @is_manual() or now < @settled_at { return none }
+  if @is_manual() or now < @last_deadline { return none }
   if phase is :shutdown { return :shut_down }
 
   // The worker never starts this fan, so it only counts as on if a report has shown it running.
@@ -783,11 +785,11 @@ pub fn Controller.order_stops(
   }
 
   // A fan still counts as it did, and gets no other order until this one's deadline.
-  claim @air == old @air and @started_by == old @started_by
+  claim @air == old @air and @surged_by == old @surged_by
   claim every id, was in old @bins {
     @bins[id]
       == if chosen.has(id) and is_due_a_stop(phase, @rules, @air, was, now) {
-        Bin { ..was, settled_at: @deadline(now) }
+        Bin { ..was, last_deadline: @deadline(now) }
       } else {
         was
       }
@@ -810,18 +812,18 @@ pub fn Controller.confirm_stop(edit self, order: Order, now: MonotonicTime) {
   // **Never written off.** The fan only counts as off if it can't have started since that stop.
   claim if may_run((old @bins)[order.bin]) and not may_run(@bins[order.bin]) {
     order.action is not :start
-      and @bins[order.bin].settled_at == order.deadline
+      and @bins[order.bin].last_deadline == order.deadline
       and @bins[order.bin].started_by <= order.issued
   }
 
   claim if order.action is not :start and (old @bins).get(order.bin) is some(was) {
-    if was.started_by <= order.issued and was.settled_at == order.deadline {
+    if was.started_by <= order.issued and was.last_deadline == order.deadline {
       not may_run(@bins[order.bin])
     }
   }
 
   // Nothing else changes.
-  claim @air == old @air and @started_by == old @started_by
+  claim @air == old @air and @surged_by == old @surged_by
   claim every id, was in old @bins {
     @bins[id] == was
       or (id == order.bin
@@ -831,17 +833,17 @@ pub fn Controller.confirm_stop(edit self, order: Order, now: MonotonicTime) {
           fan: :off,
           stopped_by: now,
           history: if was.history == :stuck { :stuck } else { :stopped },
-          is_shut_down: order.action == :shut_down and order.issued > @settled_at,
+          is_shut_down: order.action == :shut_down and order.issued > @earlier_run_deadline,
         })
   }
 
   edit bin = @bins.get(order.bin) else panic("a bin is only forgotten once its stop is answered")
-  is_news = bin.settled_at == order.deadline and bin.started_by <= order.issued
+  is_news = bin.last_deadline == order.deadline and bin.started_by <= order.issued
   if order.action is not :start and is_news and bin.running_since() is not none {
     bin.fan = :off
     bin.stopped_by = now
     if bin.history is not :stuck { bin.history = :stopped }
-    bin.is_shut_down = order.action is :shut_down and order.issued > @settled_at
+    bin.is_shut_down = order.action is :shut_down and order.issued > @earlier_run_deadline
   }
 }
 
@@ -864,7 +866,7 @@ pub fn Controller.hear_no_such_bin(edit self, order: Order) -> Event? {
   }
 
   // Nothing else changes.
-  claim @air == old @air and @clock == old @clock and @started_by == old @started_by
+  claim @air == old @air and @clock == old @clock and @surged_by == old @surged_by
   claim every id, was in old @bins {
     (result is not none and id == order.bin) or @bins.get(id) == was
   }
@@ -907,7 +909,7 @@ pub fn Controller.left_alone(self) -> List<Text> {
 // Whether the last report would have shown a fan that came on before `time`, or that an earlier run
 // had ordered on.
 pub fn Controller.has_report_since(self, time: MonotonicTime) -> Bool {
-  @clock is some(clock) and clock.asked >= time and clock.asked > @settled_at
+  @clock is some(clock) and clock.asked >= time and clock.asked > @earlier_run_deadline
 }
 
 // Whether a shutdown that began at `began` has nothing more to wait for.
@@ -915,7 +917,7 @@ pub fn Controller.is_shutdown_over(self, began: MonotonicTime) -> Bool {
   claim result
     == (@clock is some(clock)
       and clock.asked >= began
-      and clock.asked > @settled_at
+      and clock.asked > @earlier_run_deadline
       and every _, bin in @bins { not is_in_doubt(bin, clock) })
 
   latest = @clock else return false

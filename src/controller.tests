@@ -276,7 +276,7 @@ test "a fan that outlasts a stop delays the next start once, until it's shown of
     found = time + 4m
     _ = fans.poll(found, [("north", 20)], running: ["north"])
     does_delay = not has_delayed or interlude is :shown_off | :started_by_worker
-    expect (fans.started_by == at(found)) == does_delay
+    expect (fans.surged_by == at(found)) == does_delay
     has_delayed = interlude is not :shown_off
 
     // Either way, it gets a whole minimum run.
