@@ -4,8 +4,8 @@ import json { Json }
 import settings
 import web
 import ./conditions { Celsius, Grain }
-import ./controller { BinStatus, Order, Report }
 import ./listing_json
+import ./messages { BinStatus, Order, Report }
 import ./polling
 import ./service_clock { ServiceClock }
 import ./uptime

@@ -6,20 +6,10 @@
 // reply or a late request can't shorten a delay. If the start wasn't confirmed, someone may have
 // started the fan later still, so the first report that shows it running counts too.
 import ./conditions { Air, Celsius, Cooling, Grain, Objection, qualifies }
+import ./messages { Action, Change, Event, Order, Report }
 import ./plan { BinPlan, Plan }
+import ./rules { Rules }
 import ./service_clock { ServiceClock, leaves_time }
-
-pub type Period = Duration where it > 0s, "has to be more than zero"
-
-// `timeout` is the time limit for a request, so it's how long an order may take to arrive.
-pub data Rules {
-  plan: Plan,
-  min_air: Celsius?,
-  rewarm: Cooling,
-  start_delay: Period,
-  min_run: Period,
-  timeout: Period,
-}
 
 // A fan counts as on from when its start is ordered until it's known to be off. It's unknown if it
 // was off, and then a report couldn't say or left it out. Such a fan is switched off like a running
@@ -69,9 +59,6 @@ pub data Bin {
   last_deadline: MonotonicTime = MonotonicTime.distant_past(),
 }
 
-pub data Order { bin: Text, action: Action, issued: MonotonicTime, deadline: MonotonicTime }
-pub type Action = start | stop(Objection) | shut_down
-
 // The rule for which bins qualify, for claims.
 spec fn should_run(rules: Rules, bin: Bin, air: Air?, now: MonotonicTime) -> Bool {
   bin.plan is some(own)
@@ -119,24 +106,6 @@ fn Bin.order(
   @last_deadline = deadline
   Order { bin: id, action, issued: now, deadline }
 }
-
-// The bin service's answer to a poll.
-pub data Report { bins: Map<Text, BinStatus>, clock: ServiceClock }
-pub data BinStatus { grain: Grain?, is_fan_on: Bool? }
-
-// Something for the farmer's log.
-pub data Event { bin: Text, change: Change }
-
-pub type Change =
-  | idle(Objection)
-  | queued
-  | canceled(Objection)
-  | reached_target
-  | found_on
-  | found_off
-  | unreadable
-  | not_reported
-  | gone(was_running: Bool)
 
 pub type Controller {
   pub readonly rules: Rules,

@@ -1,8 +1,9 @@
 import ./conditions { Limits, Percent }
+import ./messages { BinStatus }
 
 const limits = Limits { max_humidity: 70, min_cooling: 5 }
 
-const rules = Rules {
+const usual_rules = Rules {
   plan: :all_alike(BinPlan { limits }),
   min_air: none,
   rewarm: 2,
@@ -16,7 +17,7 @@ const max_age = 5m
 // Times in these tests count from when the worker began.
 fn at(elapsed: Duration) -> MonotonicTime { MonotonicTime.distant_past() + 24h + elapsed }
 
-fn new_controller() -> Controller { Controller.new(rules, at(0s)) }
+fn new_controller() -> Controller { Controller.new(usual_rules, at(0s)) }
 
 // The air is at 10 °C.
 fn Controller.weather(edit self, time: Duration, humidity: Percent = 50) -> List<Event> {
@@ -388,7 +389,7 @@ test "a start's 404 doesn't show that its bin is gone" {
 // ## Plans
 
 fn with_plan(rows: [(Text, BinPlan)]) -> Controller {
-  Controller.new(Rules { ..rules, plan: :rows(Map.of_pairs(rows)) }, at(0s))
+  Controller.new(Rules { ..usual_rules, plan: :rows(Map.of_pairs(rows)) }, at(0s))
 }
 
 test "a bin's own limits may be looser, and the plan's order isn't the queue's" {
@@ -462,7 +463,7 @@ test "any other reason comes before air that's too cold" {
     ("shed", BinPlan { mode: :off, limits }),
     ("dryer", BinPlan { mode: :manual, limits }),
   ]))
-  var fans = Controller.new(Rules { ..rules, plan, min_air: 10.01 }, at(0s))
+  var fans = Controller.new(Rules { ..usual_rules, plan, min_air: 10.01 }, at(0s))
   _ = fans.weather(0s)
   bins: [(Str, Celsius)] = [
     ("north", 20),

@@ -8,9 +8,9 @@ import unix { Process }
 import ./backlog { Backlog, LogStream }
 import ./bin_service
 import ./conditions { Celsius, Cooling, Limits, Percent }
-import ./controller { Period, Rules }
 import ./plan { BinPlan, Plan }
 import ./plan_file
+import ./rules { Period, Rules }
 import ./weather
 import ./worker { Worker }
 

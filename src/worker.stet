@@ -6,8 +6,10 @@ import sockets { Signals }
 import tasks
 import ./backlog
 import ./bin_service { BinService, NoAnswer }
-import ./controller { Controller, Event, Order, Phase, Rules }
+import ./controller { Controller, Phase }
+import ./messages { Event, Order }
 import ./pace { Attempt, Outcome, Pace }
+import ./rules { Rules }
 import ./uptime
 import ./weather { Weather }
 
