@@ -1,62 +1,35 @@
 // Decides when each fan starts and stops. It's given the readings and the time, and calls no server
 // itself.
-//
-// Every order has a deadline, after which the bin service won't carry it out. A fan that was
-// ordered to start is taken to have started as late as that, whatever the reply was. So a lost
-// reply or a late request can't shorten a delay. If the start wasn't confirmed, someone may have
-// started the fan later still, so the first report that shows it running counts too.
 import ./conditions { Air, Celsius, Cooling, Grain, Objection, qualifies }
+import ./fan {
+  Fan, Stop, heeds_report, is_only_requeued, is_unreviewed, may_run, with_start_confirmed,
+  with_start_ordered, with_stop_confirmed, with_stop_ordered,
+}
 import ./messages { Action, Change, Event, Order, Report }
 import ./plan { BinPlan, Plan }
 import ./rules { Rules }
 import ./service_clock { ServiceClock, leaves_time }
 
-// A fan counts as on from when its start is ordered until it's known to be off. It's unknown if it
-// was off, and then a report couldn't say or left it out. Such a fan is switched off like a running
-// one, but it doesn't count as a start, or one broken bin could hold up the queue for good.
-pub type Fan = off | queued(since: MonotonicTime) | on | unknown(since: MonotonicTime)
-
-// What decides whether a report that shows a fan running counts as its motor starting.
-pub type History =
-  | plain
-  | ordered_on  // Its start isn't confirmed, and no report has said whether it worked.
-  | stopped     // A stop was confirmed, and no report has said whether it worked.
-  | stuck       // It was then found running, and hasn't been shown off or ordered on since.
-
-spec fn may_run(bin: Bin) -> Bool { bin.fan is :on | :unknown(_) }
-
 // A fan that a shutdown has to switch off.
-spec fn needs_shutdown_stop(bin: Bin) -> Bool { may_run(bin) and bin.plan?.mode != :manual }
+spec fn needs_shutdown_stop(bin: Bin) -> Bool { may_run(bin.fan) and bin.plan?.mode != :manual }
 
 // A fan that a shutdown can't call off. If the reports can read it, a confirmed stop isn't enough,
 // and one that was asked for afterwards has to show it off.
 spec fn is_in_doubt(bin: Bin, latest: ServiceClock) -> Bool {
-  is_checked = bin.is_shown_on == false and latest.asked >= bin.stopped_by
-  bin.plan?.mode != :manual and (may_run(bin) or not (is_checked or bin.is_shown_on is none))
+  is_checked = bin.fan.is_shown_on == false and latest.asked >= bin.fan.last_stop.confirmed
+  bin.plan?.mode != :manual
+    and (may_run(bin.fan) or not (is_checked or bin.fan.is_shown_on is none))
 }
 
 pub data Bin {
   plan: BinPlan?,
+  fan: Fan = Fan.new(),
   grain: Grain? = none,
   is_cooled: Bool = false,
-  fan: Fan = :off,
-  is_shown_on: Bool? = none,                                 // by the latest report
-  objection: Objection? = none,                              // as of the last review
-  started_by: MonotonicTime = MonotonicTime.distant_past(),  // the latest that it may have started
-  stopped_by: MonotonicTime = MonotonicTime.distant_past(),  // when a stop was last confirmed
-
-  // Whether that stop was a shutdown's, and too late for an earlier run's start to undo.
-  is_shut_down: Bool = false,
-
-  // Like `started_by`, but for the start delay, so it leaves out the times that it was stuck.
-  surged_by: MonotonicTime = MonotonicTime.distant_past(),
-  history: History = :plain,
+  objection: Objection? = none,  // as of the last review
 
   // When the reports began to leave it out, or none if the latest lists it.
   left_out_since: MonotonicTime? = none,
-
-  // The deadline of its last order. It gets no other until then, so orders can't overtake.
-  last_deadline: MonotonicTime = MonotonicTime.distant_past(),
 }
 
 // The rule for which bins qualify, for claims.
@@ -79,32 +52,13 @@ fn Bin.objection_at(self, rules: Rules, air: Air?, now: MonotonicTime) -> Object
   }
 }
 
-// When its minimum run began, or none if the fan is known to be off.
-fn Bin.running_since(self) -> MonotonicTime? {
-  match @fan {
-    :off | :queued(_) => none
-    :on => @started_by
-    :unknown(since) => max(since, @started_by)
-  }
-}
-
 fn Bin.is_manual(self) -> Bool { @plan?.mode == :manual }
-fn Bin.is_ours_to_stop(self) -> Bool { @running_since() is not none and not @is_manual() }
+fn Bin.is_ours_to_stop(self) -> Bool { @fan.running_since() is not none and not @is_manual() }
 
 fn Bin.is_unaccounted_for(self, latest: ServiceClock) -> Bool {
-  needs_report = @is_shown_on is some(is_on) and (is_on or latest.asked < @stopped_by)
+  needs_report =
+    @fan.is_shown_on is some(is_on) and (is_on or latest.asked < @fan.last_stop.confirmed)
   @is_ours_to_stop() or (needs_report and not @is_manual())
-}
-
-fn Bin.order(
-  edit self,
-  id: Str,
-  action: Action,
-  now: MonotonicTime,
-  deadline: MonotonicTime,
-) -> Order {
-  @last_deadline = deadline
-  Order { bin: id, action, issued: now, deadline }
 }
 
 pub type Controller {
@@ -116,7 +70,7 @@ pub type Controller {
   clock: ServiceClock? = none,
   earlier_run_deadline: MonotonicTime,  // the latest that an earlier run's order may arrive
 }
-  claim every _, bin in @bins { bin.surged_by <= @surged_by }
+  claim every _, bin in @bins { bin.fan.surged_by <= @surged_by }
   claim every id, bin in @bins { bin.plan == @rules.plan.for_bin(id) }
 
   // No start is ever forgotten.
@@ -127,9 +81,9 @@ pub type Controller {
   claim every method {
     every id, was in old @bins {
       if @bins.get(id) is some(bin) {
-        bin.started_by >= was.started_by
+        bin.fan.started_by >= was.fan.started_by
       } else {
-        was.left_out_since is not none and (was.fan != :on or @lost.has(id))
+        was.left_out_since is not none and (was.fan.state != :on or @lost.has(id))
       }
     }
   }
@@ -166,13 +120,13 @@ fn Controller.deadline(self, now: MonotonicTime) -> MonotonicTime {
 
 fn Bin.review(edit self, rules: Rules, air: Air?, now: MonotonicTime) -> Change? {
   earlier = replace(edit @objection, @objection_at(rules, air, now))
-  match (@fan, @objection) {
+  match (@fan.state, @objection) {
     (:off, none) => {
-      @fan = :queued(now)
+      @fan.join_queue(now)
       :queued
     }
     (:queued(_), some(objection)) => {
-      @fan = :off
+      @fan.leave_queue()
       :canceled(objection)
     }
 
@@ -187,33 +141,23 @@ fn Bin.review(edit self, rules: Rules, air: Air?, now: MonotonicTime) -> Change?
 
 // Whether a bin is as it was, apart from joining or leaving the queue.
 spec fn is_only_reviewed(was: Bin, bin: Bin) -> Bool {
-  bin.plan == was.plan
-    and bin.grain == was.grain
-    and bin.is_cooled == was.is_cooled
-    and bin.is_shown_on == was.is_shown_on
-    and bin.started_by == was.started_by
-    and bin.surged_by == was.surged_by
-    and bin.history == was.history
-    and bin.stopped_by == was.stopped_by
-    and bin.is_shut_down == was.is_shut_down
-    and bin.left_out_since == was.left_out_since
-    and bin.last_deadline == was.last_deadline
-    and if may_run(was) { bin.fan == was.fan } else { not may_run(bin) }
+  bin == Bin { ..was, fan: bin.fan, objection: bin.objection }
+    and is_only_requeued(was.fan, bin.fan)
 }
 
 // A fan keeps its place in the queue if it still qualified at `now`, by `air` and the grain reading
 // that it had. Any other that's queued has joined at the back.
 spec fn has_its_place(rules: Rules, was: Bin, bin: Bin, air: Air?, now: MonotonicTime) -> Bool {
-  has_waited = was.fan is :queued(_) and should_run(rules, was, air, now)
-  if bin.fan is :queued(since) {
-    if has_waited { bin.fan == was.fan } else { since == now }
+  has_waited = was.fan.state is :queued(_) and should_run(rules, was, air, now)
+  if bin.fan.state is :queued(since) {
+    if has_waited { bin.fan.state == was.fan.state } else { since == now }
   }
 }
 
 // Queues the fans that qualify, and cancels the starts that no longer do.
 pub fn Controller.review(edit self, now: MonotonicTime) -> List<Event> {
   claim every _, bin in @bins {
-    may_run(bin) or (bin.fan is :queued(_)) == should_run(@rules, bin, @air, now)
+    may_run(bin.fan) or (bin.fan.state is :queued(_)) == should_run(@rules, bin, @air, now)
   }
 
   claim every id, was in old @bins { is_only_reviewed(was, @bins[id]) }
@@ -241,27 +185,19 @@ pub fn Controller.hear_weather(edit self, air: Air?, now: MonotonicTime) -> List
 
   // **No start in fog.** A broken reading empties the queue at once.
   claim if air is none {
-    every _, bin in @bins { bin.fan is not :queued(_) }
+    every _, bin in @bins { bin.fan.state is not :queued(_) }
   }
 
   // So does one that's too cold.
   claim if air is some(outside)
       and @rules.min_air is some(coldest)
       and outside.temperature < coldest {
-    every _, bin in @bins { bin.fan is not :queued(_) }
+    every _, bin in @bins { bin.fan.state is not :queued(_) }
   }
 
   events = @review(now)
   @air = air
   events + @review(now)
-}
-
-spec fn shows(report: Report, id: Str, is_fan_on: Bool?) -> Bool {
-  report.bins.get(id) is some(status) and status.is_fan_on == is_fan_on
-}
-
-spec fn is_silent_on(report: Report, id: Str) -> Bool {
-  not shows(report, id, true) and not shows(report, id, false)
 }
 
 spec fn known(bins: Map<Text, Bin>, plan: Plan, id: Str) -> Bin {
@@ -272,7 +208,8 @@ spec fn finds_no_start(bins: Map<Text, Bin>, report: Report) -> Bool {
   every id, status in report.bins {
     status.is_fan_on != true
       or (bins.get(id) is some(bin)
-        and (bin.history == :stuck or (bin.fan == :on and bin.history != :ordered_on)))
+        and (bin.fan.history == :stuck
+          or (bin.fan.state == :on and bin.fan.history != :ordered_on)))
   }
 }
 
@@ -294,85 +231,18 @@ spec fn follows_target(was: Bin, bin: Bin, rewarm: Cooling, now: MonotonicTime) 
 
 // The rules for what a report does to one bin, for claims. None depends on any other bin.
 spec fn heeds(was: Bin, bin: Bin, id: Str, report: Report, rewarm: Cooling) -> Bool {
-  clock = report.clock
-
-  // A fan that may be running counts as off just if the report says so, and was asked for when its
-  // start could no longer arrive.
-  is_never_written_off = if may_run(was) {
-    may_run(bin) != (shows(report, id, false) and clock.asked > was.started_by)
-  }
-
-  // A fan that's shown running counts as on, unless a stop has been confirmed since the report was
-  // asked for.
-  is_never_overlooked = if shows(report, id, true) and clock.asked >= was.stopped_by {
-    bin.fan == :on
-  }
-
-  // One that the report is silent on counts as perhaps running. Only a shutdown's stop can vouch
-  // for it, or until its deadline, a stop that's newer than the report.
-  is_doubted = if is_silent_on(report, id) and not may_run(bin) {
-    was.is_shut_down or (clock.asked <= was.last_deadline and clock.asked < was.stopped_by)
-  }
-
-  is_absence_noted = if report.bins.has(id) {
+  status = report.bins.get(id)
+  is_absence_noted = if status is none {
+    bin.left_out_since == (was.left_out_since else report.clock.received)
+  } else {
     bin.left_out_since is none
-  } else {
-    bin.left_out_since == (was.left_out_since else clock.received)
   }
 
-  // A fan that's newly found gets a whole minimum run, and no other's is begun again. That includes
-  // one whose start wasn't confirmed.
-  is_newly_found =
-    bin.fan == :on and (was.fan != :on or (was.history == :ordered_on and shows(report, id, true)))
-  is_timed_right = if is_newly_found {
-    shows(report, id, true) and bin.started_by == max(was.started_by, clock.received)
-  } else if bin.fan is :unknown(since) and bin.fan != was.fan {
-    is_silent_on(report, id)
-      and not may_run(was)
-      and since == clock.received
-      and bin.started_by == was.started_by
-  } else {
-    bin.started_by == was.started_by
-  }
-
-  // It also delays the next start, unless it's stuck.
-  is_surge_counted = if is_newly_found and was.history != :stuck {
-    bin.surged_by == max(was.surged_by, clock.received)
-  } else {
-    bin.surged_by == was.surged_by
-  }
-
-  is_history_kept = if was.history == :ordered_on {
-    is_settled = (shows(report, id, true) and clock.asked >= was.stopped_by)
-      or (shows(report, id, false) and clock.asked > was.started_by)
-    bin.history == if is_settled { :plain } else { :ordered_on }
-  } else if shows(report, id, false) {
-    bin.history == :plain
-  } else if is_newly_found and was.history == :stopped {
-    bin.history == :stuck
-  } else {
-    bin.history == was.history
-  }
-
-  is_never_written_off
-    and is_never_overlooked
-    and is_doubted
+  heeds_report(was.fan, bin.fan, status?.is_fan_on, report.clock)
     and is_absence_noted
-    and is_timed_right
-    and is_surge_counted
-    and is_history_kept
-    and follows_target(was, bin, rewarm, clock.received)
+    and follows_target(was, bin, rewarm, report.clock.received)
     and bin.plan == was.plan
-    and bin.grain == report.bins.get(id)?.grain
-    and bin.is_shown_on == report.bins.get(id)?.is_fan_on
-    and bin.stopped_by == was.stopped_by
-    and bin.is_shut_down == was.is_shut_down
-    and bin.last_deadline == was.last_deadline
-}
-
-// Only a review moves a fan that's known to be off into or out of the queue.
-spec fn is_unreviewed(was: Bin, bin: Bin) -> Bool {
-  may_run(bin) or bin.fan == if may_run(was) { :off } else { was.fan }
+    and bin.grain == status?.grain
 }
 
 fn Bin.check_target(edit self, rewarm: Cooling, now: MonotonicTime) {
@@ -382,53 +252,16 @@ fn Bin.check_target(edit self, rewarm: Cooling, now: MonotonicTime) {
   }
 }
 
-// It's no news for the log if its start may have been on its way until now.
-fn Bin.find_running(edit self, clock: ServiceClock) -> Change? {
-  is_news = @fan is not :on or clock.received > @started_by
-  @fan = :on
-  @started_by = max(@started_by, clock.received)
-  if @history is not :stuck { @surged_by = max(@surged_by, clock.received) }
-  if @history is :stopped { @history = :stuck }
-
-  // An older report may be showing the run before.
-  if @history is :ordered_on and clock.asked >= @stopped_by { @history = :plain }
-  if is_news { :found_on } else { none }
-}
-
 // A bin that the report leaves out is like one whose fan can't be read.
 fn Bin.hear(edit self, id: Str, report: Report, rewarm: Cooling) -> Change? {
   claim heeds(old self, self, id, report, rewarm)
-  claim is_unreviewed(old self, self)
+  claim is_unreviewed(old @fan, @fan)
 
   status = report.bins.get(id)
   @grain = status?.grain
-  @is_shown_on = status?.is_fan_on
   @check_target(rewarm, report.clock.received)
   @left_out_since = if status is none { @left_out_since else report.clock.received } else { none }
-
-  // A shutdown's stop is trusted, or the polls that check other fans would undo its work.
-  is_vouched_for =
-    @is_shut_down or (report.clock.asked <= @last_deadline and report.clock.asked < @stopped_by)
-
-  may_yet_start = @history is :ordered_on and report.clock.asked <= @started_by
-  if @is_shown_on == false and not may_yet_start { @history = :plain }
-
-  // Only a confirmed stop can make "on" out of date, and only a start can do that to "off".
-  match (@fan, @is_shown_on) {
-    (:off | :queued(_) | :unknown(_), some(true)) if report.clock.asked >= @stopped_by => {
-      @find_running(report.clock)
-    }
-    (:on, some(true)) if @history is :ordered_on => @find_running(report.clock)
-    (:on | :unknown(_), some(false)) if report.clock.asked > @started_by => {
-      @fan = :off
-      :found_off
-    }
-    (:off | :queued(_), none) if not is_vouched_for => {
-      @fan = :unknown(report.clock.received)
-      :unreadable
-    }
-    else => none
-  }
+  @fan.hear(status?.is_fan_on, report.clock)
 }
 
 // Adds the bins that haven't been reported before, or were gone.
@@ -457,7 +290,7 @@ fn Controller.update_bins(edit self, report: Report) -> List<Event> {
   claim every id, bin in @bins {
     (old @bins).get(id) is some(was)
       and heeds(was, bin, id, report, @rules.rewarm)
-      and is_unreviewed(was, bin)
+      and is_unreviewed(was.fan, bin.fan)
   }
 
   claim @surged_by >= old @surged_by
@@ -471,13 +304,14 @@ fn Controller.update_bins(edit self, report: Report) -> List<Event> {
       if _rest.has(other) {
         @bins[other] == was
       } else {
-        heeds(was, @bins[other], other, report, @rules.rewarm) and is_unreviewed(was, @bins[other])
+        heeds(was, @bins[other], other, report, @rules.rewarm)
+          and is_unreviewed(was.fan, @bins[other].fan)
       }
     }
 
-    was_queued = bin.fan is :queued(_)
+    was_queued = bin.fan.state is :queued(_)
     news = bin.hear(id, report, @rules.rewarm)
-    @surged_by = max(@surged_by, bin.surged_by)
+    @surged_by = max(@surged_by, bin.fan.surged_by)
     change = news else continue
     if was_queued and change is :unreadable {
       events.push(Event { bin: id, change: :canceled(:no_grain) })
@@ -547,8 +381,8 @@ pub fn Controller.hear_bins(edit self, report: Report) -> List<Event> {
 data Candidate { bin: Text, since: MonotonicTime, temperature: Celsius, expires: MonotonicTime }
 
 fn Controller.candidate(self, id: Str, bin: Bin, now: MonotonicTime) -> Candidate? {
-  :queued(since) = bin.fan else return none
-  if now < bin.last_deadline { return none }
+  :queued(since) = bin.fan.state else return none
+  if now < bin.fan.last_deadline { return none }
   if bin.objection_at(@rules, @air, now) is not none { return none }
   air = try @air
   grain = try bin.grain
@@ -569,11 +403,11 @@ fn Controller.first_in_queue(self, now: MonotonicTime) -> Candidate? {
 
 // The rules of the queue, for claims.
 spec fn is_ready(rules: Rules, air: Air?, bin: Bin, now: MonotonicTime) -> Bool {
-  bin.fan is :queued(_) and now >= bin.last_deadline and should_run(rules, bin, air, now)
+  bin.fan.state is :queued(_) and now >= bin.fan.last_deadline and should_run(rules, bin, air, now)
 }
 
 spec fn is_ahead(one: Bin, other: Bin) -> Bool {
-  (one.fan, other.fan, one.grain, other.grain)
+  (one.fan.state, other.fan.state, one.grain, other.grain)
       is (:queued(since), :queued(other_since), some(grain), some(other_grain))
     and (since < other_since
       or (since == other_since and grain.temperature > other_grain.temperature))
@@ -589,7 +423,7 @@ pub fn Controller.next_start(edit self, now: MonotonicTime) -> Order? {
   // **Good readings.** The fan qualifies now, and the order runs out before its readings do.
   claim if result is some(order) {
     (old @bins).get(order.bin) is some(bin)
-      and bin.fan is :queued(_)
+      and bin.fan.state is :queued(_)
       and should_run(@rules, bin, @air, now)
       and @air is some(air)
       and order.deadline <= air.expires
@@ -599,9 +433,9 @@ pub fn Controller.next_start(edit self, now: MonotonicTime) -> Order? {
 
   claim if result is some(order) {
     order.action == :start
-      and now >= (old @bins)[order.bin].last_deadline
-      and @bins[order.bin].fan == :on
-      and @bins[order.bin].started_by >= order.deadline
+      and now >= (old @bins)[order.bin].fan.last_deadline
+      and @bins[order.bin].fan.state == :on
+      and @bins[order.bin].fan.started_by >= order.deadline
   }
 
   // **By the plan.** No air is blown through a bin that the farmer hasn't given to the worker, or
@@ -634,14 +468,7 @@ pub fn Controller.next_start(edit self, now: MonotonicTime) -> Order? {
   claim every id, was in old @bins {
     @bins[id]
       == if result is some(order) and order.bin == id {
-        Bin {
-          ..was,
-          fan: :on,
-          started_by: max(was.started_by, order.deadline),
-          surged_by: order.deadline,
-          history: :ordered_on,
-          last_deadline: order.deadline,
-        }
+        Bin { ..was, fan: with_start_ordered(was.fan, order.deadline) }
       } else {
         was
       }
@@ -656,12 +483,8 @@ pub fn Controller.next_start(edit self, now: MonotonicTime) -> Order? {
   first = try @first_in_queue(now)
   deadline = min(@deadline(now), first.expires)
   @surged_by = deadline
-  edit bin = @bins[first.bin]
-  bin.fan = :on
-  bin.started_by = max(bin.started_by, deadline)
-  bin.surged_by = deadline
-  bin.history = :ordered_on
-  bin.order(first.bin, :start, now, deadline)
+  @bins[first.bin].fan.order_start(deadline)
+  Order { bin: first.bin, action: :start, issued: now, deadline }
 }
 
 // Records that the service has confirmed the last start, which therefore came by its deadline.
@@ -669,14 +492,10 @@ pub fn Controller.confirm_start(edit self, order: Order) {
   claim @air == old @air and @surged_by == old @surged_by
   claim every id, was in old @bins {
     @bins[id]
-      == if id == order.bin and was.history == :ordered_on {
-        Bin { ..was, history: :plain }
-      } else {
-        was
-      }
+      == if id == order.bin { Bin { ..was, fan: with_start_confirmed(was.fan) } } else { was }
   }
 
-  if edit @bins.get(order.bin) is some(bin) and bin.history is :ordered_on { bin.history = :plain }
+  if edit @bins.get(order.bin) is some(bin) { bin.fan.confirm_start() }
 }
 
 // ## Stops
@@ -686,32 +505,32 @@ pub type Phase = routine | shutdown
 
 // The rules for switching off, for claims.
 spec fn should_stop(rules: Rules, air: Air?, bin: Bin, now: MonotonicTime) -> Bool {
-  has_had_its_run = now >= bin.started_by + rules.min_run
-    and not (bin.fan is :unknown(since) and now < since + rules.min_run)
+  has_had_its_run = now >= bin.fan.started_by + rules.min_run
+    and not (bin.fan.state is :unknown(since) and now < since + rules.min_run)
 
-  may_run(bin)
+  may_run(bin.fan)
     and bin.plan?.mode != :manual
-    and now >= bin.last_deadline
-    and (has_had_its_run or (bin.plan?.mode == :off and bin.fan == :on))
+    and now >= bin.fan.last_deadline
+    and (has_had_its_run or (bin.plan?.mode == :off and bin.fan.state == :on))
     and not should_run(rules, bin, air, now)
 }
 
 spec fn is_due_a_stop(phase: Phase, rules: Rules, air: Air?, bin: Bin, now: MonotonicTime) -> Bool {
   match phase {
     :routine => should_stop(rules, air, bin, now)
-    :shutdown => needs_shutdown_stop(bin) and now >= bin.last_deadline
+    :shutdown => needs_shutdown_stop(bin) and now >= bin.fan.last_deadline
   }
 }
 
 // Even at a shutdown, a fan whose start may still arrive has to wait, or that start could undo its
 // stop.
 fn Bin.stop_action(self, phase: Phase, rules: Rules, air: Air?, now: MonotonicTime) -> Action? {
-  since = try @running_since()
-  if @is_manual() or now < @last_deadline { return none }
+  since = try @fan.running_since()
+  if @is_manual() or now < @fan.last_deadline { return none }
   if phase is :shutdown { return :shut_down }
 
   // The worker never starts this fan, so it only counts as on if a report has shown it running.
-  if @plan?.mode == :off and @fan is :on { return :stop(:kept_off) }
+  if @plan?.mode == :off and @fan.state is :on { return :stop(:kept_off) }
   if now < since + rules.min_run { return none }
   :stop(try @objection_at(rules, air, now))
 }
@@ -758,7 +577,7 @@ pub fn Controller.order_stops(
   claim every id, was in old @bins {
     @bins[id]
       == if chosen.has(id) and is_due_a_stop(phase, @rules, @air, was, now) {
-        Bin { ..was, last_deadline: @deadline(now) }
+        Bin { ..was, fan: with_stop_ordered(was.fan, @deadline(now)) }
       } else {
         was
       }
@@ -769,7 +588,8 @@ pub fn Controller.order_stops(
   for id, edit bin in @bins {
     if not chosen.has(id) { continue }
     action = bin.stop_action(phase, @rules, @air, now) else continue
-    orders.push(bin.order(id, action, now, deadline))
+    bin.fan.order_stop(deadline)
+    orders.push(Order { bin: id, action, issued: now, deadline })
   }
 
   orders
@@ -779,41 +599,36 @@ pub fn Controller.order_stops(
 // order, or has been found running, since the stop was issued.
 pub fn Controller.confirm_stop(edit self, order: Order, now: MonotonicTime) {
   // **Never written off.** The fan only counts as off if it can't have started since that stop.
-  claim if may_run((old @bins)[order.bin]) and not may_run(@bins[order.bin]) {
+  claim if may_run((old @bins)[order.bin].fan) and not may_run(@bins[order.bin].fan) {
     order.action is not :start
-      and @bins[order.bin].last_deadline == order.deadline
-      and @bins[order.bin].started_by <= order.issued
+      and @bins[order.bin].fan.last_deadline == order.deadline
+      and @bins[order.bin].fan.started_by <= order.issued
   }
 
   claim if order.action is not :start and (old @bins).get(order.bin) is some(was) {
-    if was.started_by <= order.issued and was.last_deadline == order.deadline {
-      not may_run(@bins[order.bin])
+    if was.fan.started_by <= order.issued and was.fan.last_deadline == order.deadline {
+      not may_run(@bins[order.bin].fan)
     }
   }
 
   // Nothing else changes.
   claim @air == old @air and @surged_by == old @surged_by
   claim every id, was in old @bins {
+    stop = Stop {
+      confirmed: now,
+      is_final: order.action == :shut_down and order.issued > @earlier_run_deadline,
+    }
+
     @bins[id] == was
       or (id == order.bin
-        and may_run(was)
-        and @bins[id] == Bin {
-          ..was,
-          fan: :off,
-          stopped_by: now,
-          history: if was.history == :stuck { :stuck } else { :stopped },
-          is_shut_down: order.action == :shut_down and order.issued > @earlier_run_deadline,
-        })
+        and may_run(was.fan)
+        and @bins[id] == Bin { ..was, fan: with_stop_confirmed(was.fan, stop) })
   }
 
   edit bin = @bins.get(order.bin) else panic("a bin is only forgotten once its stop is answered")
-  is_news = bin.last_deadline == order.deadline and bin.started_by <= order.issued
-  if order.action is not :start and is_news and bin.running_since() is not none {
-    bin.fan = :off
-    bin.stopped_by = now
-    if bin.history is not :stuck { bin.history = :stopped }
-    bin.is_shut_down = order.action is :shut_down and order.issued > @earlier_run_deadline
-  }
+  if order.action is :start { return }
+  is_final = order.action is :shut_down and order.issued > @earlier_run_deadline
+  bin.fan.confirm_stop(order, Stop { confirmed: now, is_final })
 }
 
 // Records that the service has just answered an order by saying that it has no such bin. If that
@@ -826,7 +641,7 @@ pub fn Controller.hear_no_such_bin(edit self, order: Order) -> Event? {
       and since <= order.issued)
 
   claim if result is some(event) {
-    event == Event { bin: order.bin, change: :gone((old @bins)[order.bin].fan == :on) }
+    event == Event { bin: order.bin, change: :gone((old @bins)[order.bin].fan.state == :on) }
       and not @bins.has(order.bin)
   }
 
@@ -844,7 +659,7 @@ pub fn Controller.hear_no_such_bin(edit self, order: Order) -> Event? {
 
   bin = try @bins.get(order.bin)
   if order.action is :start or (try bin.left_out_since) > order.issued { return none }
-  was_running = bin.fan is :on
+  was_running = bin.fan.state is :on
   if was_running { @lost.add(order.bin) }
   @bins.retain((id, _) => id != order.bin)
   Event { bin: order.bin, change: :gone(was_running) }
@@ -869,10 +684,10 @@ pub fn Controller.maybe_running(self) -> List<Text>? {
 // The manual bins whose fans may be running.
 pub fn Controller.left_alone(self) -> List<Text> {
   claim every id, bin in @bins {
-    result.has(id) == (may_run(bin) and not needs_shutdown_stop(bin))
+    result.has(id) == (may_run(bin.fan) and not needs_shutdown_stop(bin))
   }
 
-  @bins.keys().filter(id => @bins[id].is_manual() and @bins[id].running_since() is not none)
+  @bins.keys().filter(id => @bins[id].is_manual() and @bins[id].fan.running_since() is not none)
 }
 
 // Whether the last report would have shown a fan that came on before `time`, or that an earlier run
@@ -900,7 +715,7 @@ pub fn Controller.are_all_off(self, began: MonotonicTime) -> Bool {
   // **No false comfort.** The latest report shows no fan running but the manual ones.
   claim if result {
     every id, bin in @bins {
-      bin.is_shown_on != true or @rules.plan.for_bin(id)?.mode == :manual
+      bin.fan.is_shown_on != true or @rules.plan.for_bin(id)?.mode == :manual
     }
   }
 

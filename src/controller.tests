@@ -63,7 +63,7 @@ test "a fan joins the queue once, when both of its readings qualify" {
   expect fans.poll(0s, [("north", 20), ("south", 12)]).is_empty()
   expect fans.weather(1s) == [event("north", :queued), event("south", :idle(:too_warm))]
   expect fans.poll(2s, [("north", 20), ("south", 12)]).is_empty()
-  expect fans.bins["north"].fan == :queued(at(1s))
+  expect fans.bins["north"].fan.state == :queued(at(1s))
 }
 
 fn with_north_queued() -> Controller {
@@ -210,7 +210,7 @@ test "a fan isn't started again while a stop may still arrive" {
   expect fans.next_start(at(195s))?.bin == "north"
 
   fans.confirm_stop(stop, at(195s))
-  expect fans.bins["north"].fan == :on
+  expect fans.bins["north"].fan.state == :on
 }
 
 // ## What the service says of the fans
@@ -298,14 +298,14 @@ test "a fan that didn't start goes to the back of the queue" {
 test "a slow report from before a start's deadline doesn't show that it failed" {
   var fans = with_north_running()
   expect fans.poll(70s, [("north", 20)], took: 6s).is_empty()
-  expect fans.bins["north"].fan == :on
+  expect fans.bins["north"].fan.state == :on
 }
 
 test "a slow report from before a stop doesn't show that the fan was started again" {
   var fans = with_north_running()
   fans.confirm_stop(fans.due_stops(at(300s))[0], at(300s))
   _ = fans.poll(306s, [("north", 20)], running: ["north"], took: 7s)
-  expect fans.bins["north"].fan == :off
+  expect fans.bins["north"].fan.state == :off
 }
 
 test "a stop that's confirmed late doesn't hide that the fan has been found running since" {
