@@ -1,5 +1,6 @@
-import ./conditions { Limits, Percent }
-import ./messages { BinStatus }
+import ./conditions { Grain, Limits, Percent }
+import ./messages { BinStatus, Change }
+import ./plan { BinPlan }
 
 const limits = Limits { max_humidity: 70, min_cooling: 5 }
 

@@ -11,6 +11,9 @@ pub data BinStatus { grain: Grain?, is_fan_on: Bool? }
 pub data Order { bin: Text, action: Action, issued: MonotonicTime, deadline: MonotonicTime }
 pub type Action = start | stop(Objection) | shut_down
 
+// A shutdown stops every fan that isn't manual, however long it has run.
+pub type Phase = routine | shutdown
+
 // Something for the farmer's log.
 pub data Event { bin: Text, change: Change }
 

@@ -6,8 +6,8 @@ import sockets { Signals }
 import tasks
 import ./backlog
 import ./bin_service { BinService, NoAnswer }
-import ./controller { Controller, Phase }
-import ./messages { Event, Order }
+import ./controller { Controller }
+import ./messages { Event, Order, Phase }
 import ./pace { Attempt, Outcome, Pace }
 import ./rules { Rules }
 import ./uptime
