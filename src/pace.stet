@@ -1,4 +1,5 @@
-// Decides which of the stops that are due to send together, as a round.
+// Decides when to send orders to a bin service that may be busy. The worker asks before each start
+// and each round of stops, and says afterwards how it went.
 //
 // Stops go all at once, which is quickest if the bin service takes many calls at once. But one that
 // takes them in turn goes on working through those that the worker has given up on, so sending them
@@ -9,11 +10,13 @@
 // this long. That lets a start through, and a shutdown's next poll even if it was pausing to retry.
 const rest = 2500ms
 
-// `took` is none if the stop got no answer.
+// How long an order took to succeed or fail, or none if the worker gave up waiting for an answer.
+// One that was refused has been answered too, so the service is no longer busy with it.
 pub data Attempt { bin: Text, took: Duration? }
 
+// How a round of stops ended.
 pub type Outcome =
-  | answered   // Every stop was.
+  | answered   // Every stop was answered.
   | overtaken  // A stop wasn't, but a later call was meanwhile, so the service isn't swamped.
   | caught_up  // The service only answered again once a stop had timed out.
   | silent     // It hasn't answered since.
@@ -22,8 +25,15 @@ pub type Outcome =
 // While the service is silent, it may still be working through earlier calls.
 type Gear = all_at_once | in_turn | silent(rounds: Size)
 
+// One start may just lose its reply. If the next does too, it may have waited behind the first, and
+// would then miss its turn every time. So the one after waits until the service answers a call.
+type StartGear = answered | missed_one | waiting_for_service
+
 pub type Pace {
   timeout: Duration,
+  starts: StartGear = :answered,
+
+  // The rest are about stops.
   gear: Gear = :all_at_once,
   last_turns: Map<Text, MonotonicTime> = Map(),  // when the service last got to each bin's stop
   unanswered: Set<Text> = Set(),                 // the bins whose last stop got no answer
@@ -36,13 +46,40 @@ pub type Pace {
 
 pub fn Pace.new(timeout: Duration) -> Pace { Pace { timeout } }
 
+// ## Starts
+
+pub type StartStep = go | hold | ask_service
+
+// A start is held if it would be likely to wait behind a stop until it was too late.
+pub fn Pace.start_step(self) -> StartStep {
+  if @starts is :waiting_for_service { return :ask_service }
+  if @is_trying_suspect or @gear is :silent(_) { :hold } else { :go }
+}
+
+pub fn Pace.end_start(edit self, attempt: Attempt) {
+  @starts = match (attempt.took, @starts) {
+    (some(_), _) => :answered
+    (none, :answered) => :missed_one
+    (none, :missed_one | :waiting_for_service) => :waiting_for_service
+  }
+}
+
+// The service has answered when it was asked. That's good for one start, which has to be answered
+// too.
+pub fn Pace.resume_starts(edit self) { @starts = :missed_one }
+
+// ## Stops
+
+// Lets the stops go all at once again, if the unanswered ones are over. An order runs out within
+// two timeouts, so one that isn't due again by then is no longer wanted.
+pub fn Pace.forget_old_stops(edit self, due: [Text], now: MonotonicTime) {
+  if now >= @last_unanswered + @timeout * 2 and not due.any(id => @unanswered.has(id)) {
+    self = Pace { timeout: @timeout, starts: @starts }
+  }
+}
+
 // Returns the bins for the next round, of those whose stops are due.
 pub fn Pace.begin_round(edit self, due: [Text], now: MonotonicTime) -> List<Text> {
-  // An order runs out within two timeouts, so an unanswered stop that isn't due by then is over.
-  if now >= @last_unanswered + @timeout * 2 and not due.any(id => @unanswered.has(id)) {
-    self = Pace.new(@timeout)
-  }
-
   line = due.sorted_by(id => {
     (@last_turns.get(id) else MonotonicTime.distant_past(), @suspects.has(id))
   })
@@ -78,8 +115,9 @@ pub fn Pace.end_round(edit self, attempts: [Attempt], outcome: Outcome, now: Mon
 
   // If the service was free, it got as far as the first stop that it didn't answer. The stops
   // behind that one haven't had their turn.
-  is_held_up = outcome is :caught_up | :silent and @gear is not :silent(_)
-  if is_held_up and attempts.first_where(attempt => attempt.took is none) is some(culprit) {
+  has_swamped_service = outcome is :caught_up | :silent and @gear is not :silent(_)
+  if has_swamped_service
+      and attempts.first_where(attempt => attempt.took is none) is some(culprit) {
     @suspects.add(culprit.bin)
     @last_turns[culprit.bin] = now
   }
@@ -112,6 +150,3 @@ pub fn Pace.patience(self) -> Int { 3 + @silent_rounds() }
 fn Pace.silent_rounds(self) -> Size {
   if @gear is :silent(rounds) { rounds } else { 0 }
 }
-
-// Whether a start that was sent now would be likely to wait behind a stop until it was too late.
-pub fn Pace.is_held_up(self) -> Bool { @is_trying_suspect or @gear is :silent(_) }

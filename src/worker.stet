@@ -34,7 +34,15 @@ shared port Fans = Controller {
   are_all_off,
 }
 
-shared port Rounds = Pace { begin_round, end_round, patience, is_held_up }
+shared port Pacing = Pace {
+  start_step,
+  end_start,
+  resume_starts,
+  forget_old_stops,
+  begin_round,
+  end_round,
+  patience,
+}
 
 pub data Worker { weather: Weather, bins: BinService, rules: Rules, poll_interval: Duration }
 
@@ -60,7 +68,7 @@ pub fn Worker.run(self) -> Bool {
   :held(level, _) = Signals.catch([:term, :int, :hup], false, time_limit.ms())
     else fail error.other("signals can't be caught, so it couldn't stop cleanly")
 
-  with Fans = Controller.new(@rules, uptime.now()), Rounds = Pace.new(@rules.timeout) {
+  with Fans = Controller.new(@rules, uptime.now()), Pacing = Pace.new(@rules.timeout) {
     tasks.cancel_when(() => @run_until_canceled(), () => wait_for_signal(level))
     log("shutting down")
     began = uptime.now()
@@ -126,17 +134,12 @@ fn Worker.poll_bins(self) -> List<Event> {
 fn Worker.keep_starting(self) {
   claim before Worker.carry_out(_, order) { last Fans.next_start returned some(order) }
 
-  var was_answered = true, is_service_free = true
   loop {
     log_events(Fans.review(uptime.now()))
-    if not is_service_free {
-      is_service_free = @bins.is_answering()
-    } else if not Rounds.is_held_up() and Fans.next_start(uptime.now()) is some(order) {
-      // One start may just lose its reply. If the next does too, it may have waited behind the
-      // first, and would then miss its turn every time.
-      is_answered = @carry_out(order)
-      is_service_free = is_answered or was_answered
-      was_answered = is_answered
+    match Pacing.start_step() {
+      :go => if Fans.next_start(uptime.now()) is some(order) { Pacing.end_start(@carry_out(order)) }
+      :hold => {}
+      :ask_service => if @bins.is_answering() { Pacing.resume_starts() }
     }
 
     if tasks.sleep(tick) is not :woke { return }
@@ -146,7 +149,9 @@ fn Worker.keep_starting(self) {
 fn Worker.keep_stopping(self, phase: Phase) {
   while not tasks.is_canceled() {
     now = uptime.now()
-    chosen = Rounds.begin_round(Fans.due_bins(phase, now), now)
+    due = Fans.due_bins(phase, now)
+    Pacing.forget_old_stops(due, now)
+    chosen = Pacing.begin_round(due, now)
     if chosen.is_empty() {
       if tasks.sleep(tick) is not :woke { return }
     } else {
@@ -157,7 +162,7 @@ fn Worker.keep_stopping(self, phase: Phase) {
 
 fn Worker.send_round(self, orders: [Order]) {
   (attempts, was_overtaken) =
-    tasks.race(() => tasks.map(orders, order => @attempt(order)), () => @try_to_overtake())
+    tasks.race(() => tasks.map(orders, order => @carry_out(order)), () => @try_to_overtake())
 
   outcome: Outcome = if attempts.all(attempt => attempt.took is not none) {
     :answered
@@ -171,31 +176,29 @@ fn Worker.send_round(self, orders: [Order]) {
     :silent
   }
 
-  Rounds.end_round(attempts, outcome, uptime.now())
+  Pacing.end_round(attempts, outcome, uptime.now())
 }
 
-fn Worker.attempt(self, order: Order) -> Attempt {
-  is_answered = @carry_out(order)
-  Attempt { bin: order.bin, took: if is_answered { uptime.now() - order.issued } else { none } }
-}
-
-// Runs until it's canceled, and returns whether a call from halfway through the round was answered.
+// Makes a call halfway through a round of stops, and returns whether it was answered in time.
 fn Worker.try_to_overtake(self) -> Bool {
   is_answered = tasks.sleep(@rules.timeout / 2) is :woke and @bins.is_answering()
+
+  // This waits for the round to end and cancel it. If it returned first, it would win the race in
+  // `send_round`, and the stops would be canceled.
   _ = tasks.sleep(forever)
   is_answered
 }
 
 fn Worker.wait_for_service(self) -> Bool {
-  for _ in 0..Rounds.patience() {
+  for _ in 0..Pacing.patience() {
     if @bins.is_answering() { return true }
   }
 
   false
 }
 
-// Returns false if the worker gave up waiting for an answer.
-fn Worker.carry_out(self, order: Order) -> Bool {
+// Sends an order, and tells the controller and the log what became of it.
+fn Worker.carry_out(self, order: Order) -> Attempt {
   // An order is sent once, as it is, and only counts as carried out if the service said so.
   claim BinService.send.calls.size == 1
   claim before BinService.send(_, sent, _) { sent == order }
@@ -214,7 +217,7 @@ fn Worker.carry_out(self, order: Order) -> Bool {
   clock = Fans.service_clock() else panic("a bin is only known from a report")
   reply = @bins.send(order, clock) catch e {
     log_unconfirmed(order, "{e}")
-    return e is not NoAnswer(_)
+    return if e is NoAnswer(_) { Attempt { bin: order.bin, took: none } } else { answered(order) }
   }
 
   if reply is :no_such_bin {
@@ -223,7 +226,7 @@ fn Worker.carry_out(self, order: Order) -> Bool {
       none => log_unconfirmed(order, "it answered 404")
     }
 
-    return true
+    return answered(order)
   }
 
   if order.action is :start {
@@ -238,7 +241,11 @@ fn Worker.carry_out(self, order: Order) -> Bool {
     :shut_down => log("fan {order.bin}: stopped for the shutdown")
   }
 
-  true
+  answered(order)
+}
+
+fn answered(order: Order) -> Attempt {
+  Attempt { bin: order.bin, took: uptime.now() - order.issued }
 }
 
 // ## Shutdown
