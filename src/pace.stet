@@ -41,10 +41,22 @@ pub type Pace {
   is_trying_suspect: Bool = false,
   last_outcome: Outcome = :answered,
   last_round: MonotonicTime = MonotonicTime.distant_past(),  // when it ended
-  last_unanswered: MonotonicTime = MonotonicTime.distant_past(),
-}
 
-pub fn Pace.new(timeout: Duration) -> Pace { Pace { timeout } }
+  // When a stop last went unanswered, or none if no stop has since the old ones were forgotten.
+  last_unanswered: MonotonicTime? = none,
+}
+  claim if @last_unanswered is none { @gear is :all_at_once and @suspects.is_empty() }
+
+  // Only a round of stops can leave one unanswered.
+  claim every method except [end_round] {
+    if old @last_unanswered is none { @last_unanswered is none }
+  }
+
+pub fn Pace.new(timeout: Duration) -> Pace {
+  claim result.last_unanswered is none
+
+  Pace { timeout }
+}
 
 // ## Starts
 
@@ -73,13 +85,19 @@ pub fn Pace.resume_starts(edit self) { @starts = :missed_one }
 // Lets the stops go all at once again, if the unanswered ones are over. An order runs out within
 // two timeouts, so one that isn't due again by then is no longer wanted.
 pub fn Pace.forget_old_stops(edit self, due: [Text], now: MonotonicTime) {
-  if now >= @last_unanswered + @timeout * 2 and not due.any(id => @unanswered.has(id)) {
+  since = @last_unanswered else MonotonicTime.distant_past()
+  if now >= since + @timeout * 2 and not due.any(id => @unanswered.has(id)) {
     self = Pace { timeout: @timeout, starts: @starts }
   }
 }
 
 // Returns the bins for the next round, of those whose stops are due.
 pub fn Pace.begin_round(edit self, due: [Text], now: MonotonicTime) -> List<Text> {
+  // **No needless wait.** No stop is held back unless one has gone unanswered.
+  claim if old @last_unanswered is none {
+    every id in due { result.has(id) }
+  }
+
   line = due.sorted_by(id => {
     (@last_turns.get(id) else MonotonicTime.distant_past(), @suspects.has(id))
   })
@@ -100,12 +118,14 @@ pub fn Pace.begin_round(edit self, due: [Text], now: MonotonicTime) -> List<Text
 }
 
 pub fn Pace.end_round(edit self, attempts: [Attempt], outcome: Outcome, now: MonotonicTime) {
+  claim if outcome is :answered { @last_unanswered == old @last_unanswered }
+
   @last_round = now
   @is_trying_suspect = false
+  if outcome is not :answered { @last_unanswered = now }
   for attempt in attempts {
     if attempt.took is none {
       @unanswered.add(attempt.bin)
-      @last_unanswered = now
     } else {
       @unanswered.swap_remove(attempt.bin)
       @suspects.swap_remove(attempt.bin)

@@ -147,6 +147,12 @@ fn Worker.keep_starting(self) {
 }
 
 fn Worker.keep_stopping(self, phase: Phase) {
+  // The pace chooses from every stop that's due, and all that it chooses are ordered.
+  claim before Pacing.begin_round(offered, _) { last Fans.due_bins returned due and offered == due }
+  claim after Pacing.begin_round(_, _) returned round {
+    round.is_empty() or any Fans.order_stops(_, chosen, _) returned _ { chosen == Set.of(round) }
+  }
+
   while not tasks.is_canceled() {
     now = uptime.now()
     due = Fans.due_bins(phase, now)
@@ -161,6 +167,11 @@ fn Worker.keep_stopping(self, phase: Phase) {
 }
 
 fn Worker.send_round(self, orders: [Order]) {
+  // A round only counts as unanswered if the worker gave up on one of its stops.
+  claim before Pacing.end_round(_, outcome, _) {
+    outcome is :answered or BinService.send failed NoAnswer
+  }
+
   (attempts, was_overtaken) =
     tasks.race(() => tasks.map(orders, order => @carry_out(order)), () => @try_to_overtake())
 
@@ -213,6 +224,9 @@ fn Worker.carry_out(self, order: Order) -> Attempt {
   claim before Fans.hear_no_such_bin(refused) {
     BinService.send(order: refused) returned :no_such_bin
   }
+
+  // It only counts as unanswered if the worker gave up on it.
+  claim if result.took is none { BinService.send failed NoAnswer }
 
   clock = Fans.service_clock() else panic("a bin is only known from a report")
   reply = @bins.send(order, clock) catch e {
