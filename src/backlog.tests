@@ -1,23 +1,14 @@
-shared type Pipe { room: Size = 0, is_closed: Bool = false, written: List<u8> = [] }
+import unix { FakeStderr, Stderr }
+import ./fake_log { FakeLog }
 
-Pipe is LogStream {
-  fn write_some(edit self, bytes: [u8]) -> Int? {
-    if @is_closed { return none }
-    taken = bytes.first_items(@room)
-    @room -= taken.size
-    @written.extend(taken)
-    taken.size
-  }
-}
-
-with LogStream = Pipe {}
+with Stderr = FakeStderr.new(), LogStream = FakeLog { room: 0 }
 
 // Frees the log, and returns all that has come out of it.
 fn read_all(edit lines: Lines) -> List<Text> {
   LogStream.is_closed = false
   LogStream.room = Size.max_items()
   expect not lines.write_waiting()
-  LogStream.written.utf8_lossy().lines().map(line => copy line)
+  Stderr.bytes.utf8_lossy().lines().map(line => copy line)
 }
 
 type Step = log | make_room(u8) | close | reopen

@@ -14,13 +14,27 @@ pub data FarmBin {
   mode: Mode = :auto,  // in the worker's plan
   running_since: MonotonicTime? = none,
   garbled: (Text, Text)? = none,  // a field of its entry, and the JSON that's sent in its place
-  is_left_out: Bool = false,      // of the reports
-  refusal: Int? = none,           // the status that its orders get, and then do nothing
-  dead_for: Duration? = none,     // how long an order that's in time takes to get a 504
-  stops_to_ignore: Size = 0,      // They get a 204 all the same.
-  stopped_at: MonotonicTime = MonotonicTime.distant_past(),
+  is_left_out: Bool = false,  // of the reports
+  is_hanging: Bool = false,  // Its orders get no answer for a minute, and do nothing.
+  refusal: Int? = none,  // the status that its orders get, and then do nothing
+  dead_for: Duration? = none,  // how long an order that's in time takes to get a 504
+  stops_to_ignore: Size = 0,  // They get a 204 all the same.
   warm_until: Moment = Moment.epoch(),  // when its last warm enough reading expires
 }
+
+// What can happen to one bin.
+pub type Mishap =
+  | nothing
+  | bad_temperature
+  | bad_age
+  | bad_fan_state
+  | left_out
+  | removed
+  | hanging
+  | refusing
+  | stuck  // Its fan ignores stops.
+  | started_by_hand
+  | restored  // It's back with nothing wrong, and too cold for its fan to be started.
 
 pub shared type Farm {
   pub bins: Map<Text, FarmBin> = Map.of_pairs([
@@ -43,7 +57,6 @@ pub shared type Farm {
   pub weather_age_seconds: Int = 0,
   pub grain_age_seconds: Int = 0,
   pub report_delay: Duration = 0s,  // how long a report takes to come back, once it's made
-  pub jammed: Text? = none,         // a bin whose orders hang, and do nothing
   pub is_shutting_down: Bool = false,
   pub time_missed: Duration = 0s,  // how long the worker's computer was asleep or paused
   pub ordered: Set<Text> = Set(),  // the bins that have had an order of any kind
@@ -73,7 +86,10 @@ pub Farm is Peers {
         order = json.try_decode<Switch>(request.body) else panic("the order can't be read")
         expect @bins.get(order.bin)?.mode != :manual
         @ordered.add(order.bin)
-        if order.bin == @jammed { return FakeResponse { status: 500, delay_ms: 60_000 } }
+        if @bins.get(order.bin)?.is_hanging == true {
+          return FakeResponse { status: 500, delay_ms: 60_000 }
+        }
+
         if @turn_time is some(time) { @work_for(time) }
         status = @switch(order)
         FakeResponse { status, delay_ms: @backlog().ms() }
@@ -84,13 +100,33 @@ pub Farm is Peers {
 }
 
 pub fn Farm.running(self) -> List<Text> {
-  now = Clock.monotonic()
-  @bins.keys().filter(id => @bins[id].running_since is not none or now < @bins[id].stopped_at)
+  @bins.keys().filter(id => @bins[id].running_since is not none)
 }
 
 pub fn Farm.switch_on_by_hand(edit self, id: Str) {
   @last_start = Clock.monotonic()
   @bins[id].running_since = @last_start
+}
+
+// Nothing more can happen to a bin that has been removed, until it's restored.
+pub fn Farm.befall(edit self, id: Str, mishap: Mishap) {
+  if not @bins.has(id) and mishap is not :restored { return }
+  match mishap {
+    :nothing => {}
+    :bad_temperature => @bins[id].garbled = ("temperature", `"ERR"`)
+    :bad_age => @bins[id].garbled = ("age_seconds", "1.5")
+    :bad_fan_state => @bins[id].garbled = ("fan_on", "null")
+    :left_out => @bins[id].is_left_out = true
+    :removed => _ = @bins.swap_remove(id)
+    :hanging => @bins[id].is_hanging = true
+    :refusing => @bins[id].refusal = 503
+    :stuck => @bins[id].stops_to_ignore = Size.largest()
+    :started_by_hand => @switch_on_by_hand(id)
+    :restored => {
+      running_since = @bins.get(id)?.running_since
+      @bins[id] = FarmBin { temperature: 5.0, running_since }
+    }
+  }
 }
 
 fn Farm.backlog(self) -> Duration { max(@busy_until - Clock.monotonic(), 0s) }

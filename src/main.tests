@@ -7,7 +7,7 @@ import server/scenarios {
   set_peer_behavior, set_peer_deadline, start_command, wait, write_file,
 }
 import ./fake_log { FakeLog }
-import ./farm { Farm, FarmBin }
+import ./farm { Farm, FarmBin, Mishap }
 
 with scenarios
 with Peers = Farm {}
@@ -327,14 +327,12 @@ test "nothing is started on readings from before a pause that only the bin servi
 
 // ## A broken bin
 
-fn each_garbled_field() -> (Text, Text) {
-  each(("temperature", `"ERR"`), ("age_seconds", "1.5"), ("fan_on", "null"))
-}
+fn each_garbling() -> Mishap { each(Mishap.bad_temperature, :bad_age, :bad_fan_state) }
 
 test "a bin with a garbled entry doesn't keep another's fan from starting, running or stopping" {
-  garbled = each_garbled_field()
+  garbling = each_garbling()
   on_the_farm(() => {
-    Peers.bins["south"].garbled = garbled
+    Peers.befall("south", garbling)
     _ = start_worker()
     wait(15s)
     expect Peers.starts == ["north"]
@@ -348,12 +346,12 @@ test "a bin with a garbled entry doesn't keep another's fan from starting, runni
 }
 
 test "a fan whose entry is garbled gets its minimum run and is stopped, whoever started it" {
-  garbled = each_garbled_field()
+  garbling = each_garbling()
   on_the_farm(() => {
     _ = start_worker()
     wait(30s)
     Peers.switch_on_by_hand("shed")
-    for id in ["south", "shed"] { Peers.bins[id].garbled = garbled }
+    for id in ["south", "shed"] { Peers.befall(id, garbling) }
     wait(70s)
     expect Peers.running() == ["north"]
   })
@@ -376,31 +374,27 @@ test "a dead sensor's bare word only stops its own bin's fan" {
   })
 }
 
-type Trouble = bad_temperature | bad_age | bad_fan_state | jammed | jammed_on | taken_away
+// The mishaps that keep a fan from being started.
+type Fault = Mishap where it is :bad_temperature | :bad_age | :bad_fan_state | :hanging | :removed
+
 type Milliseconds = Int where 0 <= it < 1990  // inside the timeout
 
 test "whatever is wrong with one bin and however slow the link, the others follow the weather" (
-  trouble: Trouble,
+  fault: Fault,
   report_delay: Milliseconds,
   order_delay: Milliseconds,
 ) {
   set_time_limit(120s)
+  is_left_on = fault is :hanging and each(false, true)
   on_the_farm(() => {
     Peers.report_delay = 1ms * report_delay
     set_peer_behavior("bins", Behavior { path: "/switch", response: :slow(1ms * order_delay) })
     Peers.bins["shed"].temperature = 30.0  // It's first in the queue.
     _ = start_worker()
     wait(5s)
-    match trouble {
-      :bad_temperature => Peers.bins["shed"].garbled = ("temperature", `"ERR"`)
-      :bad_age => Peers.bins["shed"].garbled = ("age_seconds", "1.5")
-      :bad_fan_state => Peers.bins["shed"].garbled = ("fan_on", "null")
-      :jammed | :jammed_on => Peers.jammed = "shed"
-      :taken_away => _ = Peers.bins.swap_remove("shed")
-    }
-
-    if trouble is :jammed_on { Peers.switch_on_by_hand("shed") }
-    stuck: List<Text> = if trouble is :jammed_on { ["shed"] } else { [] }
+    Peers.befall("shed", fault)
+    if is_left_on { Peers.switch_on_by_hand("shed") }
+    stuck: List<Text> = if is_left_on { ["shed"] } else { [] }
     wait(45s)
     expect Peers.running() == ["north", "south"] + stuck
 
@@ -516,7 +510,7 @@ test "a slow link starts and stops the fans, as long as each request is inside i
 
 test "a fan whose switch hangs doesn't keep the others from starting or stopping" {
   on_the_farm(() => {
-    Peers.jammed = "south"
+    Peers.befall("south", :hanging)
     _ = start_worker()
     wait(30s)
     expect Peers.starts == ["north"]
@@ -696,14 +690,14 @@ test "however soon a fan comes back on after its stop, a shutdown switches it of
 
 test "a shutdown switches off a fan that can't be read, or says that it may be running" {
   timeout = each(200ms, 2s)
-  is_jammed = each(false, true)
+  is_hanging = each(false, true)
   on_the_farm(() => {
-    Peers.bins["shed"].garbled = ("fan_on", "null")
+    Peers.befall("shed", :bad_fan_state)
     Peers.switch_on_by_hand("shed")
-    if is_jammed { Peers.jammed = "shed" }
+    if is_hanging { Peers.befall("shed", :hanging) }
     process = start_command("{limits} --timeout {timeout}")
     wait(5s)
-    if is_jammed {
+    if is_hanging {
       expect stop(process, 16s) == 1
       expect log_of(process).last() == "fan shed: may still be running"
     } else {
@@ -920,7 +914,9 @@ test "a dead relay's stops don't fall into step with the time that each takes" {
   check_rain_in_turns(11, 0, [(0, 0), (5, 60)])
 }
 
-test "nor do they keep the starts out that way" { check_starts_in_turns(each(56, 60), true) }
+test "a dead relay's stops don't keep the starts out by falling into step with them" {
+  check_starts_in_turns(each(56, 60), true)
+}
 
 // ## A bin service that takes many calls at once
 
@@ -929,7 +925,7 @@ test "slow stops all go at once, and again at their deadline, even if a relay ha
   are_lost_at_first = each(false, true)
   on_the_farm(() => {
     run_fans_by_hand(24)
-    Peers.jammed = "bin-0"
+    Peers.befall("bin-0", :hanging)
     process = start_unhurried_worker()
     Peers.humidity = 95.0
     if is_shutdown { wait(900ms) }
@@ -973,7 +969,7 @@ test "a shutdown stops the fan of a bin that's left out, or says that it may be 
   on_the_farm(() => {
     process = start_worker_with_shed()
     Peers.bins["shed"].is_left_out = true
-    if is_refused { Peers.bins["shed"].refusal = 503 }
+    if is_refused { Peers.befall("shed", :refusing) }
     wait(1s)
     Peers.switch_on_by_hand("shed")
     if is_refused {
@@ -1036,10 +1032,12 @@ test "a shutdown names the gone bins whose fans were running, and doesn't wait f
 }
 
 test "a shutdown doesn't trust an earlier stop of a fan that no report can speak for" {
-  mishap = each(Mishap.left_out, :garbled)
+  mishap = each(Mishap.left_out, :bad_fan_state)
   on_the_farm(() => {
     process = start_worker_with_shed()
-    befall("shed", [(mishap, 0), (:next_stop, 0), (:started_by_hand, 0)])
+    Peers.befall("shed", mishap)
+    wait_for_next_order()
+    Peers.switch_on_by_hand("shed")
     expect stop(process, 8s) == 0 and Peers.running().is_empty()
   })
 }
@@ -1054,26 +1052,15 @@ test "a 404 for a bin that's listed confirms nothing" {
   })
 }
 
-type Mishap = left_out | garbled | removed | restored | started_by_hand | jammed | stuck | next_stop
-type Mishaps = List<(Mishap, Milliseconds)> where it.size <= 8
+// The mishaps that bear on whether a fan is known to be off.
+type FanMishap = Mishap where it is not :bad_temperature | :bad_age | :hanging
+type Mishaps = List<(FanMishap, Milliseconds)> where it.size <= 8
 
-// Each mishap is followed by a pause.
-fn befall(id: Str, mishaps: Mishaps) {
+// Each mishap is followed by a pause, and `nothing` lasts until the worker's next order.
+fn play(id: Str, mishaps: Mishaps) {
   for (mishap, pause) in mishaps {
-    if mishap is :restored {
-      running_since = Peers.bins.get(id)?.running_since
-      Peers.bins[id] = FarmBin { temperature: 5.0, running_since }
-    } else if Peers.bins.has(id) {
-      match mishap {
-        :left_out => Peers.bins[id].is_left_out = true
-        :garbled => Peers.bins[id].garbled = ("fan_on", "null")
-        :removed => _ = Peers.bins.swap_remove(id)
-        :started_by_hand => Peers.switch_on_by_hand(id)
-        :jammed => Peers.bins[id].refusal = 503
-        :stuck => Peers.bins[id].stops_to_ignore = Size.largest()
-        else => wait_for_next_order()
-      }
-    }
+    Peers.befall(id, mishap)
+    if mishap is :nothing and Peers.bins.has(id) { wait_for_next_order() }
 
     // A bin that comes back has to be reported before the worker can know of it.
     wait(1ms * pause / 4 + if mishap is :restored { 400ms } else { 0s })
@@ -1095,7 +1082,7 @@ test "whatever becomes of a bin, a shutdown stops every fan that it can, and nam
   is_started_last = each(false, true)
   on_the_farm(() => {
     process = start_worker_with_shed()
-    befall(id, mishaps)
+    play(id, mishaps)
     if is_started_last and Peers.bins.has(id) { Peers.switch_on_by_hand(id) }
 
     // A start by hand that no report shows gets no minimum run.
@@ -1360,11 +1347,11 @@ test "an off bin's fan is stopped at once, and one that has no row after its min
 }
 
 test "an off bin that can't be read, or is left out, is first ordered off a minimum run later" {
-  mishap = each(Mishap.garbled, :left_out)
+  mishap = each(Mishap.bad_fan_state, :left_out)
   on_the_farm(() => {
     _ = start_planned_worker()
     wait(6s)
-    befall("shed", [(mishap, 0)])
+    Peers.befall("shed", mishap)
     wait(3900ms)
     expect not Peers.ordered.has("shed")
     wait(1s)
@@ -1379,7 +1366,7 @@ fn start_worker_with_stuck_shed(poll: Duration) -> HostProcess {
   Peers.min_run = 2s
   Peers.bins["south"].temperature = 18.0
   Peers.bins["shed"].mode = :off
-  Peers.bins["shed"].stops_to_ignore = Size.largest()
+  Peers.befall("shed", :stuck)
   Peers.switch_on_by_hand("shed")
   start_worker(timeout: 500ms, poll: poll, options: "--plan plan.csv")
 }
@@ -1399,14 +1386,13 @@ test "however often a stuck fan is polled, and however it's reported, the others
   pause: Milliseconds,
 ) {
   set_time_limit(120s)
-  flicker: Mishap? = each(none, some(Mishap.left_out), some(Mishap.garbled))
+  flicker = each(Mishap.nothing, :left_out, :bad_fan_state)
   on_the_farm(() => {
     _ = start_worker_with_stuck_shed(poll: 100ms + 1ms * pause)
     for second in 0..20 {
-      is_hidden = second % 2 == 1
-      Peers.bins["shed"].is_left_out = is_hidden and flicker == :left_out
+      Peers.bins["shed"].is_left_out = false
       Peers.bins["shed"].garbled = none
-      if is_hidden and flicker == :garbled { Peers.bins["shed"].garbled = ("fan_on", "null") }
+      if second % 2 == 1 { Peers.befall("shed", flicker) }
       wait(1s)
     }
 
@@ -1417,7 +1403,7 @@ test "however often a stuck fan is polled, and however it's reported, the others
 const dryer_left_alone = "fan dryer: left alone, and may be running"
 
 test "a manual fan delays the next start, gets no order, and is named if it may be running" {
-  mishap: Mishap? = each(none, some(Mishap.left_out), some(Mishap.garbled), some(Mishap.removed))
+  mishap = each(Mishap.nothing, :left_out, :bad_fan_state, :removed)
   is_switched_off = each(false, true)
   on_the_farm(() => {
     process = start_planned_worker()
@@ -1434,10 +1420,10 @@ test "a manual fan delays the next start, gets no order, and is named if it may 
 
     if is_switched_off { Peers.bins["dryer"].running_since = none }
     wait(1s)
-    if mishap is some(trouble) { befall("dryer", [(trouble, 0)]) }
+    Peers.befall("dryer", mishap)
     wait(6s)
     expect stop(process, 100ms) == 0 and not Peers.ordered.has("dryer")
-    if is_switched_off and mishap is none {
+    if is_switched_off and mishap is :nothing {
       expect log_of(process).last_items(2) == ["shutting down", "all fans are off"]
     } else {
       expect log_of(process).last_items(2) == [dryer_left_alone, "all other fans are off"]
@@ -1460,7 +1446,7 @@ test "a shutdown that fails names a manual fan apart from those that it couldn't
     process = start_planned_worker()
     wait(7s)
     Peers.switch_on_by_hand("dryer")
-    Peers.bins["south"].refusal = 503
+    Peers.befall("south", :refusing)
     expect stop(process, 8s) == 1
     expect log_of(process).last_items(2) == [dryer_left_alone, "fan south: may still be running"]
   })
