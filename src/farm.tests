@@ -43,11 +43,13 @@ pub shared type Farm {
     ("shed", FarmBin { temperature: 12.0 }),
   ]),
 
-  // These four are the worker's options.
+  // These six are the worker's options.
   pub start_delay: Duration = 10s,
   pub min_run: Duration = 1m,
   pub max_age: Duration = 30s,
   pub min_air: F64? = none,
+  pub timeout: Duration = 2s,
+  pub poll: Duration = 3s,
 
   pub dry_until: Moment = Moment.epoch(),   // when the last dry enough reading expires
   pub mild_until: Moment = Moment.epoch(),  // when the last one that isn't too cold expires

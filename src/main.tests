@@ -29,31 +29,84 @@ fn on_the_farm(story: fn()) {
   })
 }
 
-// With a timeout of 2 s, the starts come at about 14 s, 26 s and so on.
-fn start_worker(timeout: Duration = 2s, poll: Duration = 3s, options: Str = "") -> HostProcess {
-  start_command(
-    "{limits} --start-delay {Peers.start_delay} --min-run {Peers.min_run} --max-age {Peers.max_age} --poll {poll} --timeout {timeout} {options}"
-  )
-}
+// ## Farms
+// A test that sets up none of these gets a `Farm` as it comes, where south starts at about 14 s and
+// north at about 26 s.
 
-// A farm with two bins, in quick time. North starts at 3 s, and south before 6 s.
-fn start_quick_worker(min_run: Duration = 2s, options: Str = "") -> HostProcess {
+// Two bins, in quick time. North starts at 3 s, and south before 6 s.
+fn use_quick_farm() {
   Peers.start_delay = 2s
-  Peers.min_run = min_run
+  Peers.min_run = 2s
   Peers.max_age = 15m
+  Peers.timeout = 500ms
+  Peers.poll = 300ms
   Peers.air_temperature = 8.0
   Peers.humidity = 55.0
   Peers.bins = Map.of_pairs([
     ("north", FarmBin { temperature: 20.0 }),
     ("south", FarmBin { temperature: 18.0 }),
   ])
-  start_worker(timeout: 500ms, poll: 300ms, options: options)
+}
+
+const farm_plan = """
+  bin,mode,target,max_humidity,min_cooling
+  north,,10,,
+  south,,,60,8
+  shed,off,,,
+  dryer,manual,,,
+  East,auto,,,
+  """
+
+// The quick farm, with a minimum run of 4 s and three more bins that plan.csv doesn't let start.
+fn use_planned_farm() {
+  use_quick_farm()
+  write_file("plan.csv", farm_plan)
+  Peers.min_run = 4s
+  Peers.air_temperature = 2.0
+  Peers.bins["shed"] = FarmBin { temperature: 25.0, mode: :off }
+  Peers.bins["dryer"] = FarmBin { temperature: 30.0, mode: :manual }
+  Peers.bins["east"] = FarmBin { temperature: 22.0 }
+}
+
+// ## The worker
+
+// Starts it with the options that the farm checks it against, and then `more_options`.
+fn start_worker(more_options: Str = "") -> HostProcess {
+  var command = "{limits} --start-delay {Peers.start_delay} --min-run {Peers.min_run}"
+  command.add(" --max-age {Peers.max_age} --poll {Peers.poll} --timeout {Peers.timeout}")
+  if Peers.min_air is some(coldest) { command.add(" --min-air {coldest}") }
+  start_command("{command} {more_options}")
+}
+
+// Runs it on the quick farm until north and south are running. A third bin, shed, is too cold to.
+fn run_two_fans() -> HostProcess {
+  use_quick_farm()
+  Peers.bins["shed"] = FarmBin { temperature: 5.0 }
+  process = start_worker()
+  wait(7s)
+  expect Peers.running() == ["north", "south"]
+  process
+}
+
+// Returns the exit code, or none if it's still running after `time`.
+fn stop(process: HostProcess, time: Duration, signal: unix.SignalKind = :term) -> Int? {
+  Peers.is_shutting_down = true
+  process.signal(signal)
+  process.wait_for_exit(time)
 }
 
 // The log, without the time that begins each line.
 fn log_of(process: HostProcess) -> List<Text> {
   process.stderr().lines().map(line => copy (line.cut(' ').1 else panic("a line has no time")))
 }
+
+fn named_as_running(process: HostProcess) -> List<Text> {
+  log_of(process).filter_map(line => {
+    copy try (try line.strip_prefix("fan ")).strip_suffix(": may still be running")
+  })
+}
+
+// ## An ordinary night
 
 test "the fans that qualify start one at a time, and run their minimum when the weather turns" {
   on_the_farm(() => {
@@ -127,7 +180,8 @@ test "a broken weather reading cancels the queue, and stops a fan after its mini
     "<html>busy</html>",
   )
   on_the_farm(() => {
-    process = start_quick_worker()
+    use_quick_farm()
+    process = start_worker()
     wait(3100ms)
     Peers.broken_weather = body
     wait(10s)
@@ -195,7 +249,8 @@ test "however and whenever the weather breaks, no fan starts or runs on until it
 test "an error status or no answer leaves the last weather reading standing" {
   trouble = each(scenarios.PeerResponse.status(503), :status(404), :drop, :stall, :down)
   on_the_farm(() => {
-    _ = start_quick_worker()
+    use_quick_farm()
+    _ = start_worker()
     wait(3100ms)
     set_peer("weather", trouble)
     wait(10s)
@@ -360,11 +415,11 @@ test "a fan whose entry is garbled gets its minimum run and is stopped, whoever 
 test "a dead sensor's bare word only stops its own bin's fan" {
   word = each("nan", "-nan", "inf", "-INF")
   on_the_farm(() => {
+    use_quick_farm()
     Peers.start_delay = 1s
-    Peers.min_run = 2s
     Peers.max_age = 3s
     Peers.bins["nan"] = FarmBin { temperature: 18.0 }
-    process = start_worker(timeout: 500ms, poll: 300ms)
+    process = start_worker()
     wait(6s)
     expect Peers.running() == ["north", "south", "nan"]
     Peers.bins["south"].garbled = ("temperature", "\"<{word}>\"")
@@ -425,13 +480,17 @@ test "a start whose reply is lost still delays the next, and gets its minimum ru
   })
 }
 
-// North's start is sent at 7 s, and gets this response. Returns at 7.3 s.
-fn start_worker_with_failed_start(poll: Duration, response: scenarios.PeerResponse) {
+// The delay and the minimum run are 6 s, so north's start is sent at 7 s.
+fn use_slower_farm(poll: Duration) {
+  use_quick_farm()
   Peers.start_delay = 6s
   Peers.min_run = 6s
-  Peers.bins["south"].temperature = 18.0
+  Peers.poll = poll
+}
+
+// Gives that start this response, and returns at 7.3 s.
+fn fail_first_start(response: scenarios.PeerResponse) {
   set_peer_behavior("bins", Behavior { path: "/switch", response })
-  _ = start_worker(timeout: 500ms, poll: poll)
   wait(7300ms)
   set_peer_behavior("bins", Behavior { path: "/switch" })
 }
@@ -439,7 +498,9 @@ fn start_worker_with_failed_start(poll: Duration, response: scenarios.PeerRespon
 test "after a failed start, the delay and the minimum run count from the report that shows the fan" {
   does_rain = each(false, true)
   on_the_farm(() => {
-    start_worker_with_failed_start(10s, :status(500))
+    use_slower_farm(poll: 10s)
+    _ = start_worker()
+    fail_first_start(:status(500))
     wait(1700ms)
     Peers.switch_on_by_hand("north")
     if does_rain { Peers.humidity = 95.0 }
@@ -460,7 +521,9 @@ test "however a start fails, one by hand that a poll shows gets its delay and it
   response = each(scenarios.PeerResponse.status(500), :status(404), :status(202), :stall)
   shortest_poll = each(100ms, 9400ms)  // A report may show the fan off first, or none does.
   on_the_farm(() => {
-    start_worker_with_failed_start(shortest_poll + 2ms * pause, response)
+    use_slower_farm(poll: shortest_poll + 2ms * pause)
+    _ = start_worker()
+    fail_first_start(response)
     wait(1ms * time_off)
     Peers.switch_on_by_hand("north")
     if does_rain { Peers.humidity = 95.0 }
@@ -492,7 +555,8 @@ test "a slow link starts and stops the fans, as long as each request is inside i
       Peers.report_delay = report_delay
     }
 
-    process = start_worker(timeout: 800ms)
+    Peers.timeout = 800ms
+    process = start_worker()
     wait(30s)
     expect Peers.starts == ["south", "north"]
 
@@ -609,13 +673,6 @@ test "with flaky services and changing weather, a clean exit means that the fans
 
 // ## Shutdown
 
-// Returns the exit code, or none if it's still running after `time`.
-fn stop(process: HostProcess, time: Duration, signal: unix.SignalKind = :term) -> Int? {
-  Peers.is_shutting_down = true
-  process.signal(signal)
-  process.wait_for_exit(time)
-}
-
 test "a signal switches the running fans off, and starts no more" {
   signal = each(unix.SignalKind.term, :int, :hup)
   on_the_farm(() => {
@@ -718,7 +775,7 @@ test "a poll confirms a stop whose replies are all lost" {
 test "a shutdown keeps stopping a fan that's still shown running, and names it if time runs out" {
   is_stuck = each(true, false)
   on_the_farm(() => {
-    process = start_worker_with_shed()
+    process = run_two_fans()
     Peers.bins["south"].stops_to_ignore = if is_stuck { Size.largest() } else { 1 }
     if is_stuck {
       expect stop(process, 8s) == 1 and Peers.running() == ["south"]
@@ -779,36 +836,28 @@ test "a shutdown just after a restart undoes a start that the earlier run had se
 
 // ## A bin service that takes one call at a time
 
-// Fills the farm with bin-0, bin-1 and so on, whose fans are running.
-fn run_fans_by_hand(count: Int) {
+// The farm has bin-0, bin-1 and so on, whose fans are running. The timeout and the poll are the
+// defaults, so the second poll of the weather comes at 60 s.
+fn use_running_farm(count: Int) {
+  Peers.start_delay = 30s
   Peers.min_run = 10s
   Peers.max_age = 15m
+  Peers.timeout = 5s
+  Peers.poll = 1m
   Peers.bins = Map()
   for at in 0..count {
     Peers.bins["bin-{at}"] = FarmBin { temperature: 20.0, running_since: Clock.monotonic() }
   }
 }
 
-// With the default timeout and poll. Returns a second before the second poll of the weather.
-fn start_unhurried_worker() -> HostProcess {
-  process = start_command("{limits} --min-run 10s")
-  wait(59s)
-  process
-}
-
-fn named_as_running(process: HostProcess) -> List<Text> {
-  log_of(process).filter_map(line => {
-    copy try (try line.strip_prefix("fan ")).strip_suffix(": may still be running")
-  })
-}
-
 test "rain or a shutdown stops every fan through a service that takes one call at a time" {
   (count, turn_time) = each((10, 1s), (24, 500ms))
   is_shutdown = each(false, true)
   on_the_farm(() => {
-    run_fans_by_hand(count)
+    use_running_farm(count)
     Peers.turn_time = turn_time
-    process = start_unhurried_worker()
+    process = start_worker()
+    wait(59s)
     if is_shutdown {
       expect stop(process, 30s) == 0
     } else {
@@ -824,10 +873,11 @@ test "a dead relay that holds up the service doesn't keep the good fans running"
   dead = "bin-{each(0..3)}"
   does_rain = each(false, true)
   on_the_farm(() => {
-    run_fans_by_hand(3)
+    use_running_farm(3)
     Peers.turn_time = 0s
     Peers.bins[dead].dead_for = 10s
-    process = start_unhurried_worker()
+    process = start_worker()
+    wait(59s)
     if does_rain {
       Peers.humidity = 95.0
       wait(121s)
@@ -846,11 +896,12 @@ type DeadRelays = List<(u8, DeadSeconds)> where it.size <= 2
 
 fn check_rain_in_turns(count: FanCount, turn_time: TurnTime, dead_relays: DeadRelays) {
   on_the_farm(() => {
-    run_fans_by_hand(count)
+    use_running_farm(count)
     Peers.turn_time = 1ms * turn_time
     for (at, seconds) in dead_relays { Peers.bins["bin-{Int(at) % count}"].dead_for = 1s * seconds }
     dead = Peers.running().filter(id => Peers.bins[id].dead_for is not none)
-    _ = start_unhurried_worker()
+    _ = start_worker()
+    wait(59s)
     Peers.humidity = 95.0
 
     // A client that knew of the turns, and never gave up on a call, would take this long.
@@ -874,9 +925,10 @@ test "a shutdown at any point in the rain's stops gets the rest through" (onset:
   set_time_limit(120s)
   (count, turn_time) = each((10, 1s), (24, 500ms))
   on_the_farm(() => {
-    run_fans_by_hand(count)
+    use_running_farm(count)
     Peers.turn_time = turn_time
-    process = start_unhurried_worker()
+    process = start_worker()
+    wait(59s)
     Peers.humidity = 95.0
     wait(1ms * onset)
     expect stop(process, 30s) == 0 and Peers.running().is_empty()
@@ -892,7 +944,8 @@ fn check_starts_in_turns(seconds: DeadSeconds, is_running: Bool) {
     // It's either due to be stopped, or first in the queue.
     if is_running { Peers.switch_on_by_hand("shed") } else { Peers.bins["shed"].temperature = 30.0 }
     Peers.humidity = 90.0
-    _ = start_worker(poll: 20s)
+    Peers.poll = 20s
+    _ = start_worker()
     wait(70s)
     Peers.humidity = 50.0
 
@@ -924,9 +977,10 @@ test "slow stops all go at once, and again at their deadline, even if a relay ha
   is_shutdown = each(false, true)
   are_lost_at_first = each(false, true)
   on_the_farm(() => {
-    run_fans_by_hand(24)
+    use_running_farm(24)
     Peers.befall("bin-0", :hanging)
-    process = start_unhurried_worker()
+    process = start_worker()
+    wait(59s)
     Peers.humidity = 95.0
     if is_shutdown { wait(900ms) }
 
@@ -942,8 +996,9 @@ test "slow stops all go at once, and again at their deadline, even if a relay ha
 
 test "an outage doesn't leave the stops going one by one" {
   on_the_farm(() => {
-    run_fans_by_hand(60)
-    _ = start_unhurried_worker()
+    use_running_farm(60)
+    _ = start_worker()
+    wait(59s)
     set_peer("bins", :stall)
     Peers.humidity = 95.0
     wait(1s * each(5, 12, 30))
@@ -955,19 +1010,10 @@ test "an outage doesn't leave the stops going one by one" {
 
 // ## Missing bins
 
-// North and south are running, and shed is too cold to.
-fn start_worker_with_shed() -> HostProcess {
-  process = start_quick_worker()
-  Peers.bins["shed"] = FarmBin { temperature: 5.0 }
-  wait(7s)
-  expect Peers.running() == ["north", "south"]
-  process
-}
-
 test "a shutdown stops the fan of a bin that's left out, or says that it may be running" {
   is_refused = each(false, true)
   on_the_farm(() => {
-    process = start_worker_with_shed()
+    process = run_two_fans()
     Peers.bins["shed"].is_left_out = true
     if is_refused { Peers.befall("shed", :refusing) }
     wait(1s)
@@ -988,7 +1034,7 @@ test "a bin that's removed gets one stop, holds up no shutdown, and is used agai
   )
   does_return = each(false, true)
   on_the_farm(() => {
-    process = start_worker_with_shed()
+    process = run_two_fans()
     since = checkpoint()
     _ = Peers.bins.swap_remove(id)
     wait(10s)
@@ -1009,7 +1055,7 @@ test "a bin that's removed gets one stop, holds up no shutdown, and is used agai
 test "a shutdown names the gone bins whose fans were running, and doesn't wait for them" {
   were_running = each(true, false)
   on_the_farm(() => {
-    process = start_worker_with_shed()
+    process = run_two_fans()
     if not were_running { Peers.humidity = 95.0 }
     wait(3s)
     for id in Peers.bins.keys() {
@@ -1034,7 +1080,7 @@ test "a shutdown names the gone bins whose fans were running, and doesn't wait f
 test "a shutdown doesn't trust an earlier stop of a fan that no report can speak for" {
   mishap = each(Mishap.left_out, :bad_fan_state)
   on_the_farm(() => {
-    process = start_worker_with_shed()
+    process = run_two_fans()
     Peers.befall("shed", mishap)
     wait_for_next_order()
     Peers.switch_on_by_hand("shed")
@@ -1044,7 +1090,7 @@ test "a shutdown doesn't trust an earlier stop of a fan that no report can speak
 
 test "a 404 for a bin that's listed confirms nothing" {
   on_the_farm(() => {
-    process = start_worker_with_shed()
+    process = run_two_fans()
     for id in ["north", "south"] { Peers.bins[id].refusal = 404 }
     expect stop(process, 8s) == 1
     expect log_of(process).last_items(2)
@@ -1081,7 +1127,7 @@ test "whatever becomes of a bin, a shutdown stops every fan that it can, and nam
   id = each("south", "shed")
   is_started_last = each(false, true)
   on_the_farm(() => {
-    process = start_worker_with_shed()
+    process = run_two_fans()
     play(id, mishaps)
     if is_started_last and Peers.bins.has(id) { Peers.switch_on_by_hand(id) }
 
@@ -1113,7 +1159,8 @@ test "whatever becomes of a bin, a shutdown stops every fan that it can, and nam
 
 test "the fans follow the weather while the log is blocked" {
   on_the_farm(() => {
-    process = start_quick_worker()
+    use_quick_farm()
+    process = start_worker()
     wait(7s)
     expect Peers.running() == ["north", "south"]
     LogStream.room = 0
@@ -1136,7 +1183,8 @@ test "lines come out in order and with their own times, even if the log is freed
   is_freed_late = each(false, true)
   on_the_farm(() => {
     LogStream.room = 30  // It's blocked partway through a line.
-    process = start_quick_worker()
+    use_quick_farm()
+    process = start_worker()
     wait(20s)
     if not is_freed_late {
       LogStream.room = Size.max_items()
@@ -1165,7 +1213,7 @@ test "lines come out in order and with their own times, even if the log is freed
 
 test "a shutdown that fails waits 5 s more for a blocked log, and still exits with 1" {
   on_the_farm(() => {
-    process = start_worker_with_shed()
+    process = run_two_fans()
     LogStream.room = 0
     set_peer("bins", :stall)
     expect stop(process, 12501ms) == 1
@@ -1174,7 +1222,7 @@ test "a shutdown that fails waits 5 s more for a blocked log, and still exits wi
 
 test "a shutdown doesn't wait for a log that's closed" {
   on_the_farm(() => {
-    process = start_worker_with_shed()
+    process = run_two_fans()
     LogStream.is_closed = true
     expect stop(process, 1500ms) == 0 and Peers.running().is_empty()
   })
@@ -1182,40 +1230,10 @@ test "a shutdown doesn't wait for a log that's closed" {
 
 // ## Following a plan
 
-const farm_plan = """
-  bin,mode,target,max_humidity,min_cooling
-  north,,10,,
-  south,,,60,8
-  shed,off,,,
-  dryer,manual,,,
-  East,auto,,,
-  """
-
-// By the plan, north starts at 3 s, and south before 6 s.
-fn start_planned_worker(options: Str = "--plan plan.csv") -> HostProcess {
-  write_file("plan.csv", farm_plan)
-  Peers.start_delay = 2s
-  Peers.min_run = 4s
-  Peers.max_age = 15m
-  Peers.air_temperature = 2.0
-  Peers.humidity = 55.0
-  Peers.bins = Map.of_pairs([
-    ("north", FarmBin { temperature: 20.0 }),
-    ("south", FarmBin { temperature: 18.0 }),
-    ("shed", FarmBin { temperature: 25.0, mode: :off }),
-    ("dryer", FarmBin { temperature: 30.0, mode: :manual }),
-    ("east", FarmBin { temperature: 22.0 }),
-  ])
-  start_worker(timeout: 500ms, poll: 300ms, options: options)
-}
-
-fn restart_planned_worker() -> HostProcess {
-  start_worker(timeout: 500ms, poll: 300ms, options: "--plan plan.csv")
-}
-
 test "only the plan's auto bins start, each by its own limits" {
   on_the_farm(() => {
-    process = start_planned_worker()
+    use_planned_farm()
+    process = start_worker("--plan plan.csv")
     wait(6s)
     expect Peers.starts == ["north", "south"]
 
@@ -1246,7 +1264,8 @@ test "only the plan's auto bins start, each by its own limits" {
 test "a row that wasn't reported is logged even if the first report comes during the shutdown" {
   on_the_farm(() => {
     set_peer("bins", :down)
-    process = start_planned_worker()
+    use_planned_farm()
+    process = start_worker("--plan plan.csv")
     wait(2s)
     set_peer("bins", :ok)
     expect stop(process, 8s) == 0
@@ -1260,7 +1279,8 @@ test "a row that wasn't reported is logged even if the first report comes during
 test "a bin that reaches its target gets its minimum run, and stays off until it has rewarmed" {
   options = each("--plan plan.csv", "--target 10")
   on_the_farm(() => {
-    process = start_planned_worker(options)
+    use_planned_farm()
+    process = start_worker(options)
     Peers.bins.retain((id, _) => id == "north")
     wait(3100ms)
     Peers.bins["north"].temperature = 10.0
@@ -1290,14 +1310,15 @@ test "a bin that reaches its target gets its minimum run, and stays off until it
 
 test "a restart forgets that a bin was cooled" {
   on_the_farm(() => {
-    process = start_planned_worker()
+    use_planned_farm()
+    process = start_worker("--plan plan.csv")
     for temperature in [10.0, 11.0] {
       Peers.bins["north"].temperature = temperature
       wait(5s)
     }
 
     expect stop(process, 2s) == 0 and Peers.starts == ["south"]
-    _ = restart_planned_worker()
+    _ = start_worker("--plan plan.csv")
     wait(6s)
     expect Peers.running() == ["north", "south"]
   })
@@ -1306,7 +1327,8 @@ test "a restart forgets that a bin was cooled" {
 test "an expired reading doesn't make a bin cooled" {
   on_the_farm(() => {
     Peers.grain_age_seconds = 900
-    _ = start_planned_worker()
+    use_planned_farm()
+    _ = start_worker("--plan plan.csv")
     Peers.bins["north"].temperature = 10.0
     wait(1s)
     Peers.bins["north"].temperature = 11.0
@@ -1318,7 +1340,8 @@ test "an expired reading doesn't make a bin cooled" {
 
 test "a target may be below freezing, with a margin of its own" {
   on_the_farm(() => {
-    _ = start_planned_worker("--plan plan.csv --target -2.5 --rewarm 0.5")
+    use_planned_farm()
+    _ = start_worker("--plan plan.csv --target -2.5 --rewarm 0.5")
     Peers.air_temperature = -20.0
     for (temperature, does_run) in [(-2.5, false), (-2.01, false), (-2.0, true)] {
       Peers.bins["south"].temperature = temperature
@@ -1332,7 +1355,8 @@ test "a target may be below freezing, with a margin of its own" {
 
 test "an off bin's fan is stopped at once, and one that has no row after its minimum run" {
   on_the_farm(() => {
-    process = start_planned_worker()
+    use_planned_farm()
+    process = start_worker("--plan plan.csv")
     wait(6s)
     for id in ["shed", "east"] { Peers.switch_on_by_hand(id) }
     wait(1s)
@@ -1349,7 +1373,8 @@ test "an off bin's fan is stopped at once, and one that has no row after its min
 test "an off bin that can't be read, or is left out, is first ordered off a minimum run later" {
   mishap = each(Mishap.bad_fan_state, :left_out)
   on_the_farm(() => {
-    _ = start_planned_worker()
+    use_planned_farm()
+    _ = start_worker("--plan plan.csv")
     wait(6s)
     Peers.befall("shed", mishap)
     wait(3900ms)
@@ -1359,21 +1384,20 @@ test "an off bin that can't be read, or is left out, is first ordered off a mini
   })
 }
 
-// Shed's mode is off, and its fan is stuck on.
-fn start_worker_with_stuck_shed(poll: Duration) -> HostProcess {
+// The quick farm with a shed, whose mode is off and whose fan is stuck on.
+fn use_farm_with_stuck_shed(poll: Duration) {
+  use_quick_farm()
   write_file("plan.csv", "bin,mode\nnorth,auto\nsouth,auto\nshed,off\n")
-  Peers.start_delay = 2s
-  Peers.min_run = 2s
-  Peers.bins["south"].temperature = 18.0
-  Peers.bins["shed"].mode = :off
+  Peers.poll = poll
+  Peers.bins["shed"] = FarmBin { temperature: 12.0, mode: :off }
   Peers.befall("shed", :stuck)
   Peers.switch_on_by_hand("shed")
-  start_worker(timeout: 500ms, poll: poll, options: "--plan plan.csv")
 }
 
 test "a stuck fan doesn't keep the others from starting, and keeps getting stops" {
   on_the_farm(() => {
-    _ = start_worker_with_stuck_shed(poll: 1s)
+    use_farm_with_stuck_shed(poll: 1s)
+    _ = start_worker("--plan plan.csv")
     wait(15s)
     expect Peers.starts == ["north", "south"]
     since = checkpoint()
@@ -1388,7 +1412,8 @@ test "however often a stuck fan is polled, and however it's reported, the others
   set_time_limit(120s)
   flicker = each(Mishap.nothing, :left_out, :bad_fan_state)
   on_the_farm(() => {
-    _ = start_worker_with_stuck_shed(poll: 100ms + 1ms * pause)
+    use_farm_with_stuck_shed(poll: 100ms + 1ms * pause)
+    _ = start_worker("--plan plan.csv")
     for second in 0..20 {
       Peers.bins["shed"].is_left_out = false
       Peers.bins["shed"].garbled = none
@@ -1406,7 +1431,8 @@ test "a manual fan delays the next start, gets no order, and is named if it may 
   mishap = each(Mishap.nothing, :left_out, :bad_fan_state, :removed)
   is_switched_off = each(false, true)
   on_the_farm(() => {
-    process = start_planned_worker()
+    use_planned_farm()
+    process = start_worker("--plan plan.csv")
     wait(4s)
     Peers.switch_on_by_hand("dryer")
     wait(2s)
@@ -1433,7 +1459,8 @@ test "a manual fan delays the next start, gets no order, and is named if it may 
 
 test "a shutdown names a manual fan that has come on since the last poll" {
   on_the_farm(() => {
-    process = start_planned_worker()
+    use_planned_farm()
+    process = start_worker("--plan plan.csv")
     wait(7s)
     Peers.switch_on_by_hand("dryer")
     expect stop(process, 2s) == 0 and Peers.running() == ["dryer"]
@@ -1443,7 +1470,8 @@ test "a shutdown names a manual fan that has come on since the last poll" {
 
 test "a shutdown that fails names a manual fan apart from those that it couldn't switch off" {
   on_the_farm(() => {
-    process = start_planned_worker()
+    use_planned_farm()
+    process = start_worker("--plan plan.csv")
     wait(7s)
     Peers.switch_on_by_hand("dryer")
     Peers.befall("south", :refusing)
@@ -1455,7 +1483,8 @@ test "a shutdown that fails names a manual fan apart from those that it couldn't
 test "whatever fails, the modes are kept to, and the plan is followed once it's over" {
   set_time_limit(120s)
   on_the_farm(() => {
-    var process = start_planned_worker()
+    use_planned_farm()
+    var process = start_worker("--plan plan.csv")
     for id in ["shed", "dryer"] { Peers.switch_on_by_hand(id) }
     simulate(() => {
       wait(4s)
@@ -1464,7 +1493,7 @@ test "whatever fails, the modes are kept to, and the plan is followed once it's 
     })
 
     wait(20s)
-    if process.exit_code() is not none { process = restart_planned_worker() }
+    if process.exit_code() is not none { process = start_worker("--plan plan.csv") }
     wait(10s)
     expect Peers.running() == ["south", "dryer"]
     expect stop(process, 8s) == 0 and Peers.running() == ["dryer"]
@@ -1473,19 +1502,20 @@ test "whatever fails, the modes are kept to, and the plan is followed once it's 
 
 // ## Air that's too cold
 
-// A quick worker with a minimum run of 4 s, and no air below -2 °C.
-fn start_winter_worker(air_temperature: F64, options: Str = "") -> HostProcess {
-  process = start_quick_worker(min_run: 4s, options: "--min-air -2 {options}")
+// The quick farm, with a minimum run of 4 s and no air below -2 °C.
+fn use_winter_farm(air_temperature: F64) {
+  use_quick_farm()
+  Peers.min_run = 4s
   Peers.min_air = -2.0
   Peers.air_temperature = air_temperature
-  process
 }
 
 test "no fan gets an order until the air is at --min-air, with or without a plan" {
   options = each("", "--plan plan.csv")
   on_the_farm(() => {
     write_file("plan.csv", "bin,mode,target\nnorth,auto,-5\nsouth,auto,-5\n")
-    process = start_winter_worker(-2.01, options)
+    use_winter_farm(-2.01)
+    process = start_worker(options)
     wait(10s)
     expect Peers.ordered.is_empty()
     expect log_of(process)
@@ -1499,7 +1529,8 @@ test "no fan gets an order until the air is at --min-air, with or without a plan
 
 test "the queued starts are canceled when the air gets too cold" {
   on_the_farm(() => {
-    process = start_winter_worker(2.0)
+    use_winter_farm(2.0)
+    process = start_worker()
     wait(1s)
     Peers.air_temperature = -3.0
     wait(10s)
@@ -1515,7 +1546,8 @@ test "the queued starts are canceled when the air gets too cold" {
 
 test "fans that have had their minimum run stop as soon as the air is too cold" {
   on_the_farm(() => {
-    process = start_winter_worker(2.0)
+    use_winter_farm(2.0)
+    process = start_worker()
     wait(16s)
     expect Peers.running() == ["north", "south"]
     Peers.air_temperature = -2.01
@@ -1533,7 +1565,8 @@ test "fans that have had their minimum run stop as soon as the air is too cold" 
 
 test "a fan that has just started gets its minimum run, even in air that's too cold" {
   on_the_farm(() => {
-    process = start_winter_worker(2.0)
+    use_winter_farm(2.0)
+    process = start_worker()
     wait(3100ms)
     Peers.air_temperature = -30.0
     wait(3900ms)
@@ -1546,7 +1579,8 @@ test "a fan that has just started gets its minimum run, even in air that's too c
 
 test "air that's too humid as well as too cold is logged as too humid" {
   on_the_farm(() => {
-    process = start_winter_worker(-30.0)
+    use_winter_farm(-30.0)
+    process = start_worker()
     Peers.humidity = 95.0
     wait(10s)
     Peers.humidity = 55.0
@@ -1559,8 +1593,10 @@ test "air that's too humid as well as too cold is logged as too humid" {
 
 test "without --min-air, no air is too cold" {
   on_the_farm(() => {
-    _ = start_quick_worker(min_run: 4s)
+    use_quick_farm()
+    Peers.min_run = 4s
     Peers.air_temperature = -30.0
+    _ = start_worker()
     wait(6s)
     expect Peers.starts == ["north", "south"]
   })
@@ -1568,8 +1604,9 @@ test "without --min-air, no air is too cold" {
 
 test "air that's too cold stops a bin with limits of its own, and leaves a manual fan alone" {
   on_the_farm(() => {
-    process = start_planned_worker("--plan plan.csv --min-air -2")
+    use_planned_farm()
     Peers.min_air = -2.0
+    process = start_worker("--plan plan.csv")
     wait(7s)
     Peers.switch_on_by_hand("dryer")
     wait(5s)
