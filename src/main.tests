@@ -1,110 +1,20 @@
-// These tests run the real main against the fake farm, on a simulated network and clock.
+// An ordinary night, and the command line. The scenes on other subjects are in scenes/.
 import sim
 import time
 import unix
 import server/scenarios {
-  Behavior, HostProcess, Peers, checkpoint, move_clock, peer_address, run_command, set_peer,
-  set_peer_behavior, set_peer_deadline, start_command, wait, write_file,
+  Behavior, Peers, checkpoint, move_clock, run_command, set_peer, set_peer_behavior,
+  set_peer_deadline, start_command, wait, write_file,
 }
 import ./fake_log { FakeLog }
-import ./farm { Farm, FarmBin, Mishap }
+import ./scenes/farm { Farm, FarmBin, Mishap }
+import ./scenes/setup {
+  Milliseconds, Onset, limits, log_of, named_as_running, on_the_farm, run_two_fans, start_worker,
+  stop, use_planned_farm, use_quick_farm,
+}
 
 with scenarios
-with Peers = Farm {}
-with LogStream = FakeLog {}
-with unix.Process = unix.FakeProcess.new()
-
-const limits = "--max-humidity 70 --min-cooling 5"
-
-fn on_the_farm(story: fn()) {
-  variables: [Str] = ["WEATHER_URL={peer_address("weather")}", "BINS_URL={peer_address("bins")}"]
-  scenarios.run(main, autostart: false, settings: variables, () => {
-    since = checkpoint()
-    story()
-
-    // Only a shutdown may cut a run short. `simulate` sends signals that the farm isn't told of.
-    for id in Peers.short_runs {
-      expect since.was_logged("fan {id}: stopped for the shutdown")
-    }
-  })
-}
-
-// ## Farms
-// A test that sets up none of these gets a `Farm` as it comes, where south starts at about 14 s and
-// north at about 26 s.
-
-// Two bins, in quick time. North starts at 3 s, and south before 6 s.
-fn use_quick_farm() {
-  Peers.start_delay = 2s
-  Peers.min_run = 2s
-  Peers.max_age = 15m
-  Peers.timeout = 500ms
-  Peers.poll = 300ms
-  Peers.air_temperature = 8.0
-  Peers.humidity = 55.0
-  Peers.bins = Map.of_pairs([
-    ("north", FarmBin { temperature: 20.0 }),
-    ("south", FarmBin { temperature: 18.0 }),
-  ])
-}
-
-const farm_plan = """
-  bin,mode,target,max_humidity,min_cooling
-  north,,10,,
-  south,,,60,8
-  shed,off,,,
-  dryer,manual,,,
-  East,auto,,,
-  """
-
-// The quick farm, with a minimum run of 4 s and three more bins that plan.csv doesn't let start.
-fn use_planned_farm() {
-  use_quick_farm()
-  write_file("plan.csv", farm_plan)
-  Peers.min_run = 4s
-  Peers.air_temperature = 2.0
-  Peers.bins["shed"] = FarmBin { temperature: 25.0, mode: :off }
-  Peers.bins["dryer"] = FarmBin { temperature: 30.0, mode: :manual }
-  Peers.bins["east"] = FarmBin { temperature: 22.0 }
-}
-
-// ## The worker
-
-// Starts it with the options that the farm checks it against, and then `more_options`.
-fn start_worker(more_options: Str = "") -> HostProcess {
-  var command = "{limits} --start-delay {Peers.start_delay} --min-run {Peers.min_run}"
-  command.add(" --max-age {Peers.max_age} --poll {Peers.poll} --timeout {Peers.timeout}")
-  if Peers.min_air is some(coldest) { command.add(" --min-air {coldest}") }
-  start_command("{command} {more_options}")
-}
-
-// Runs it on the quick farm until north and south are running. A third bin, shed, is too cold to.
-fn run_two_fans() -> HostProcess {
-  use_quick_farm()
-  Peers.bins["shed"] = FarmBin { temperature: 5.0 }
-  process = start_worker()
-  wait(7s)
-  expect Peers.running() == ["north", "south"]
-  process
-}
-
-// Returns the exit code, or none if it's still running after `time`.
-fn stop(process: HostProcess, time: Duration, signal: unix.SignalKind = :term) -> Int? {
-  Peers.is_shutting_down = true
-  process.signal(signal)
-  process.wait_for_exit(time)
-}
-
-// The log, without the time that begins each line.
-fn log_of(process: HostProcess) -> List<Text> {
-  process.stderr().lines().map(line => copy (line.cut(' ').1 else panic("a line has no time")))
-}
-
-fn named_as_running(process: HostProcess) -> List<Text> {
-  log_of(process).filter_map(line => {
-    copy try (try line.strip_prefix("fan ")).strip_suffix(": may still be running")
-  })
-}
+with Peers = Farm {}, LogStream = FakeLog {}, unix.Process = unix.FakeProcess.new()
 
 // ## An ordinary night
 
@@ -219,9 +129,6 @@ fn Breakage.body(self) -> Text {
     :no_reading(text) => text.replace("humidity", "")
   }
 }
-
-// in milliseconds, from before the first start to after the last
-type Onset = Int where 0 <= it < 30_000
 
 test "however and whenever the weather breaks, no fan starts or runs on until it's usable again" (
   breakage: Breakage,
@@ -431,8 +338,6 @@ test "a dead sensor's bare word only stops its own bin's fan" {
 
 // The mishaps that keep a fan from being started.
 type Fault = Mishap where it is :bad_temperature | :bad_age | :bad_fan_state | :hanging | :removed
-
-type Milliseconds = Int where 0 <= it < 1990  // inside the timeout
 
 test "whatever is wrong with one bin and however slow the link, the others follow the weather" (
   fault: Fault,

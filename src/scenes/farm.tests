@@ -3,7 +3,7 @@
 // order. It lists the fans that were stopped before a minimum run that was their due.
 import json { Json }
 import server/scenarios { FakeResponse, PeerRequest, Peers }
-import ./plan { Mode }
+import ../plan { Mode }
 
 const max_humidity = 70.0
 const min_cooling = 5.0
