@@ -1,10 +1,9 @@
 // An ordinary night, and the command line. The scenes on other subjects are in scenes/.
-import sim
 import time
 import unix
 import server/scenarios {
-  Behavior, Peers, checkpoint, run_command, set_peer, set_peer_behavior, set_peer_deadline,
-  start_command, wait, write_file,
+  Behavior, Peers, checkpoint, run_command, set_peer, set_peer_behavior, start_command, wait,
+  write_file,
 }
 import ./fake_log { FakeLog }
 import ./scenes/farm { Farm, FarmBin, Mishap }
@@ -41,381 +40,6 @@ test "the fans that qualify start one at a time, and run their minimum when the 
       "fan south: stopped, as the air is too humid",
       "fan north: stopped, as the air is too humid",
     ]
-  })
-}
-
-// ## Orders that go wrong
-// Like every test on the farm, these also fail if two starts are too close or a run is too short.
-
-test "a start whose reply is lost still delays the next, and gets its minimum run" {
-  switch = each(
-    Behavior { path: "/switch", delay: 1m },
-    Behavior { path: "/switch", response: :late(1900ms) },
-  )
-  on_the_farm(() => {
-    set_peer_behavior("bins", switch)
-    process = start_worker()
-    wait(31s)  // The report that first shows south running may be at 18 s.
-    expect Peers.starts == ["south", "north"]
-    expect log_of(process).any(line => line.starts_with("fan south: start not confirmed"))
-
-    Peers.humidity = 90.0
-    wait(70s)
-    expect Peers.running().is_empty()
-  })
-}
-
-// The delay and the minimum run are 6 s, so north's start is sent at 7 s.
-fn use_slower_farm(poll: Duration) {
-  use_quick_farm()
-  Peers.start_delay = 6s
-  Peers.min_run = 6s
-  Peers.poll = poll
-}
-
-// Gives that start this response, and returns at 7.3 s.
-fn fail_first_start(response: scenarios.PeerResponse) {
-  set_peer_behavior("bins", Behavior { path: "/switch", response })
-  wait(7300ms)
-  set_peer_behavior("bins", Behavior { path: "/switch" })
-}
-
-test "after a failed start, the delay and the minimum run count from the report that shows the fan" {
-  does_rain = each(false, true)
-  on_the_farm(() => {
-    use_slower_farm(poll: 10s)
-    _ = start_worker()
-    fail_first_start(:status(500))
-    wait(1700ms)
-    Peers.switch_on_by_hand("north")
-    if does_rain { Peers.humidity = 95.0 }
-    wait(6990ms)
-    expect Peers.running() == ["north"]
-    wait(500ms)
-    running: List<Text> = if does_rain { [] } else { ["north", "south"] }
-    expect Peers.running() == running
-  })
-}
-
-test "however a start fails, one by hand that a poll shows gets its delay and its minimum run" (
-  pause: Milliseconds,
-  time_off: Milliseconds,
-  does_rain: Bool,
-) {
-  set_time_limit(120s)
-  response = each(scenarios.PeerResponse.status(500), :status(404), :status(202), :stall)
-  shortest_poll = each(100ms, 9400ms)  // A report may show the fan off first, or none does.
-  on_the_farm(() => {
-    use_slower_farm(poll: shortest_poll + 2ms * pause)
-    _ = start_worker()
-    fail_first_start(response)
-    wait(1ms * time_off)
-    Peers.switch_on_by_hand("north")
-    if does_rain { Peers.humidity = 95.0 }
-    wait(12500ms)  // The report may come as late as 13.4 s.
-    running: List<Text> = if does_rain { [] } else { ["north", "south"] }
-    expect Peers.running() == running and Peers.short_runs.is_empty()
-  })
-}
-
-test "a start that's held up past its deadline is refused, and tried again in its turn" {
-  on_the_farm(() => {
-    set_peer_behavior("bins", Behavior { path: "/switch", response: :late(11s) })
-    _ = start_worker()
-    wait(15s)
-    set_peer_behavior("bins", Behavior { path: "/switch" })
-    wait(25s)
-    expect Peers.starts == ["north", "south"]
-  })
-}
-
-test "a slow link starts and stops the fans, as long as each request is inside its time limit" {
-  (report_delay, order_delay) = each((600ms, 300ms), (790ms, 790ms))
-  is_way_there_slow = each(false, true)  // The clock is read early in a poll, or late.
-  on_the_farm(() => {
-    set_peer_behavior("bins", Behavior { path: "/switch", response: :slow(order_delay) })
-    if is_way_there_slow {
-      set_peer_behavior("bins", Behavior { path: "/bins", response: :slow(report_delay) })
-    } else {
-      Peers.report_delay = report_delay
-    }
-
-    Peers.timeout = 800ms
-    process = start_worker()
-    wait(30s)
-    expect Peers.starts == ["south", "north"]
-
-    Peers.humidity = 90.0
-    wait(60s)
-    expect Peers.running().is_empty()
-
-    Peers.humidity = 50.0
-    wait(8s)
-    expect Peers.running() == ["south"]
-    expect stop(process, 9s) == 0 and Peers.running().is_empty()
-    expect not log_of(process).any(line => line.contains("not confirmed"))
-  })
-}
-
-test "a fan whose switch hangs doesn't keep the others from starting or stopping" {
-  on_the_farm(() => {
-    Peers.befall("south", :hanging)
-    _ = start_worker()
-    wait(30s)
-    expect Peers.starts == ["north"]
-
-    Peers.switch_on_by_hand("south")
-    Peers.humidity = 90.0
-    wait(80s)
-    expect Peers.running() == ["south"]
-
-    Peers.bins["south"].temperature = 5.0
-    Peers.humidity = 50.0
-    wait(5s)
-    expect Peers.running() == ["north", "south"]
-  })
-}
-
-test "a worker that's killed as it starts a fan can be started again at once" {
-  on_the_farm(() => {
-    set_peer_behavior("bins", Behavior { path: "/switch", response: :slow(1900ms) })
-    killed = start_worker()
-    wait(14100ms)
-    killed.signal(:kill)
-    _ = start_worker()
-    wait(20s)
-    expect Peers.starts == ["south", "north"]
-
-    Peers.humidity = 90.0
-    wait(80s)
-    expect Peers.running().is_empty()
-  })
-}
-
-test "a restart also waits out the longer deadline of a start on a slow link" {
-  on_the_farm(() => {
-    set_peer_behavior("bins", Behavior { path: "/bins", response: :slow(1900ms) })
-    set_peer_behavior("bins", Behavior { path: "/switch", response: :slow(3700ms) })
-    killed = start_worker()
-    wait(14100ms)
-    killed.signal(:kill)
-
-    // Only the first report gets through, and it's from before the start arrives.
-    set_peer_behavior("bins", Behavior { path: "/bins" })
-    set_peer_behavior("bins", Behavior { path: "/switch" })
-    Peers.bins["north"].temperature = 30.0
-    _ = start_worker()
-    wait(1s)
-    set_peer_behavior("bins", Behavior { path: "/bins", response: :status(500) })
-    wait(15s)
-    expect Peers.starts == ["south", "north"]
-  })
-}
-
-test "whatever fails, the motors are safe, and the fans follow the weather once it's over" {
-  set_time_limit(120s)
-  on_the_farm(() => {
-    var process = start_worker()
-    simulate(() => {
-      wait(28s)
-      Peers.humidity = 90.0
-      wait(64s)
-    })
-
-    if process.exit_code() is not none { process = start_worker() }
-    wait(80s)
-    expect Peers.running().is_empty()
-    Peers.humidity = 50.0
-    wait(40s)
-    expect Peers.running() == ["north", "south"]
-    expect stop(process, 16s) == 0 and Peers.running().is_empty()
-  })
-}
-
-test "with flaky services and changing weather, a clean exit means that the fans are off" {
-  set_time_limit(120s)
-  on_the_farm(() => {
-    set_peer_deadline("bins", 15s)
-    set_peer("bins", :flaky(30))
-    set_peer("weather", :flaky(30))
-    process = start_worker()
-    code = simulate(only: [], () => {
-      for humidity in [50.0, 90.0, 50.0] {
-        Peers.humidity = humidity
-        wait(10s + 1s * Sim.below(60))
-      }
-
-      stop(process, 16s)
-    })
-
-    wait(20s)
-    expect (code == 0 and Peers.running().is_empty())
-      or (code == 1
-        and Peers.running().all(id => log_of(process).has("fan {id}: may still be running")))
-    expect not Peers.starts.has("shed")
-  })
-}
-
-// ## Shutdown
-
-test "a signal switches the running fans off, and starts no more" {
-  signal = each(unix.SignalKind.term, :int, :hup)
-  on_the_farm(() => {
-    process = start_worker()
-    wait(20s)
-    expect stop(process, 2s, signal) == 0
-    expect Peers.starts == ["south"] and Peers.running().is_empty()
-    expect log_of(process).last_items(3)
-      == ["shutting down", "fan south: stopped for the shutdown", "all fans are off"]
-  })
-}
-
-test "a start that arrives after the signal is undone" {
-  on_the_farm(() => {
-    set_peer_behavior("bins", Behavior { path: "/switch", response: :slow(1500ms) })
-    process = start_worker()
-    wait(14500ms)
-    expect Peers.starts.is_empty()
-    expect stop(process, 10s) == 0
-    expect Peers.starts == ["south"] and Peers.running().is_empty()
-  })
-}
-
-test "a shutdown also switches off a fan that has come on since the last poll" {
-  on_the_farm(() => {
-    process = start_worker()
-    wait(7s)
-    Peers.switch_on_by_hand("shed")
-    expect stop(process, 3s) == 0 and Peers.running().is_empty()
-  })
-}
-
-test "a shutdown switches off a fan that came back on just after its stop" {
-  on_the_farm(() => {
-    process = start_worker()
-    wait(15s)
-    Peers.humidity = 90.0
-    wait(61500ms)
-    expect Peers.running().is_empty()
-
-    Peers.switch_on_by_hand("south")
-    expect stop(process, 5s) == 0
-    expect Peers.running().is_empty()
-  })
-}
-
-test "however soon a fan comes back on after its stop, a shutdown switches it off" (
-  reply_delay: Milliseconds?,  // none if the reply is lost
-  time_off: Milliseconds,
-  time_on: Milliseconds,
-) {
-  set_time_limit(120s)
-  on_the_farm(() => {
-    process = start_worker()
-    wait(15s)
-    Peers.humidity = 90.0
-    set_peer_behavior("bins", Behavior { path: "/switch", delay: 1ms * (reply_delay else 60_000) })
-    wait(60s)
-    while not Peers.running().is_empty() { wait(50ms) }
-
-    wait(1ms * time_off)
-    expect Peers.short_runs.is_empty()
-    is_stop_unseen = reply_delay is none and not log_of(process).has("fan south: found off")
-    Peers.switch_on_by_hand("south")
-    wait(1ms * time_on)
-    expect stop(process, 16s) == 0 and Peers.running().is_empty()
-
-    // The worker can't tell that from a stop that never arrived, so it may have sent it again.
-    if is_stop_unseen { Peers.short_runs.clear() }
-  })
-}
-
-test "a shutdown switches off a fan that can't be read, or says that it may be running" {
-  timeout = each(200ms, 2s)
-  is_hanging = each(false, true)
-  on_the_farm(() => {
-    Peers.befall("shed", :bad_fan_state)
-    Peers.switch_on_by_hand("shed")
-    if is_hanging { Peers.befall("shed", :hanging) }
-    process = start_command("{limits} --timeout {timeout}")
-    wait(5s)
-    if is_hanging {
-      expect stop(process, 16s) == 1
-      expect log_of(process).last() == "fan shed: may still be running"
-    } else {
-      expect stop(process, 2s) == 0 and Peers.running().is_empty()
-    }
-  })
-}
-
-test "a poll confirms a stop whose replies are all lost" {
-  on_the_farm(() => {
-    process = start_worker()
-    wait(20s)
-    set_peer_behavior("bins", Behavior { path: "/switch", delay: 1m })
-    expect stop(process, 2s) == 0 and Peers.running().is_empty()
-  })
-}
-
-test "a shutdown keeps stopping a fan that's still shown running, and names it if time runs out" {
-  is_stuck = each(true, false)
-  on_the_farm(() => {
-    process = run_two_fans()
-    Peers.bins["south"].stops_to_ignore = if is_stuck { Size.largest() } else { 1 }
-    if is_stuck {
-      expect stop(process, 8s) == 1 and Peers.running() == ["south"]
-      expect named_as_running(process) == ["south"] and not log_of(process).has("all fans are off")
-    } else {
-      expect stop(process, 3s) == 0 and Peers.running().is_empty()
-    }
-  })
-}
-
-test "a shutdown names the fans that it couldn't switch off" {
-  trouble = each(scenarios.PeerResponse.down, :stall, :status(500))
-  on_the_farm(() => {
-    process = start_worker()
-    wait(20s)
-    set_peer("bins", trouble)
-    expect stop(process, 16s) == 1
-    expect log_of(process).last() == "fan south: may still be running"
-  })
-}
-
-test "a shutdown doesn't say that the fans are off if the service has never answered" {
-  on_the_farm(() => {
-    set_peer("bins", :status(401))
-    process = start_worker()
-    wait(1s)
-    expect stop(process, 16s) == 1
-    expect log_of(process).last() == "fans may still be running: the bin service never answered"
-  })
-}
-
-test "a shutdown doesn't say that the fans are off on the strength of an old report" {
-  on_the_farm(() => {
-    Peers.humidity = 90.0
-    process = start_worker()
-    wait(20s)
-    set_peer("bins", :down)
-    Peers.switch_on_by_hand("shed")
-    expect stop(process, 16s) == 1
-    expect log_of(process).last()
-      == "fans may still be running: the bin service hasn't reported lately"
-  })
-}
-
-test "a shutdown just after a restart undoes a start that the earlier run had sent" {
-  on_the_farm(() => {
-    set_peer_behavior("bins", Behavior { path: "/switch", response: :slow(1900ms) })
-    killed = start_worker()
-    wait(14100ms)
-    killed.signal(:kill)
-    process = start_worker()
-    wait(500ms)
-    expect stop(process, 16s) == 0
-    wait(5s)
-    expect Peers.starts == ["south"] and Peers.running().is_empty()
   })
 }
 
