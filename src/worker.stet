@@ -157,7 +157,7 @@ fn Worker.keep_stopping(self, phase: Phase) {
     now = uptime.now()
     due = Fans.due_bins(phase, now)
     Pacing.forget_old_stops(due, now)
-    chosen = Pacing.begin_round(due, now)
+    chosen: List<Text> = if due.is_empty() { [] } else { Pacing.begin_round(due, now) }
     if chosen.is_empty() {
       if tasks.sleep(tick) is not :woke { return }
     } else {
